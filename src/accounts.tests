@@ -1,0 +1,26 @@
+import keys
+import server/scenarios { anonymous }
+import ./scene { admin, refusal, with_server, with_token }
+
+with scenarios
+with Keys, keys.KeyChecks = scene.test_keys()
+
+test "only the admin adds accounts, each under a name of its own" {
+  with_server(() => {
+    ann = scene.add_account("ann")
+    expect anonymous().post("/accounts", `{"name":"bo"}`).status() == 401
+    expect ann.post("/accounts", `{"name":"bo"}`).status() == 403
+    expect refusal(admin().post("/accounts", `{"name":"ann"}`)) == "409 name_taken"
+    expect admin().post("/accounts", `{"name":"Ann"}`).status() == 400
+  })
+}
+
+test "a new token ends the last one" {
+  with_server(() => {
+    before = scene.add_account("ann")
+    after = with_token("ann", admin().post("/accounts/ann/token", "").text_at("token"))
+    expect before.post("/accounts/ann/token", "").status() == 401
+    expect after.post("/accounts/ann/token", "").status() == 403
+    expect admin().post("/accounts/nobody/token", "").status() == 404
+  })
+}
