@@ -1,11 +1,17 @@
 // Who is calling, and which rows they may reach. A statement takes each table from one of these
 // functions, so a handler can't forget whose rows they are.
 
+import error
+import json { Json }
 import keys
 import sql { Row }
 import server/auth
-import server/http { Staff }
+import server/db { Tx }
+import server/http { SignedIn, Staff }
+import server/row_ids
 import server/tables
+import server/verbs
+import ./names { Prefix }
 
 // ## Signing in
 
@@ -42,4 +48,95 @@ Accounts is tables.Shared {
 
 pub fn accounts(admin: Staff<Text>) -> sql.Writable<Accounts, sql.Everyone> {
   Accounts.whole().for_staff(admin)
+}
+
+pub fn has_account(edit tx: Tx, _lead: Lead, name: Str) -> Bool {
+  tx.one<Text>("select name from {Accounts.rows()} where name = {name}") is not none
+}
+
+// ## Members and leads
+
+pub type Role = member | lead
+pub Role is Json
+pub Role is Row
+
+// The caller belongs to this project.
+pub check Member { pub project: Text, pub account: Text, pub role: Role }
+
+// The caller leads this project.
+pub check Lead { pub member: Member }
+
+pub fn find_member(edit tx: Tx, account: Str, project: Str) -> Member? {
+  role = try tx.one<Role>(
+    "select role from {Members.rows()} where project = {project} and account = {account}"
+  )
+  Member { project, account, role }
+}
+
+data InProject { project: Prefix }
+
+// To anyone else, a project looks as if it didn't exist.
+pub Member is verbs.Caller<Text> {
+  checks = ["member"]
+
+  fn admit(take by: SignedIn<Text>, given: InProject, edit tx: Tx) -> Member {
+    error.found(find_member(edit tx, by.id, given.project))
+  }
+}
+
+pub Lead is verbs.Caller<Text> {
+  checks = ["member", "lead"]
+
+  fn admit(take by: SignedIn<Text>, given: InProject, edit tx: Tx) -> Lead {
+    member = error.found(find_member(edit tx, by.id, given.project))
+    if member.role is not :lead { fail error.forbidden("Only a lead may do that.") }
+    Lead { member }
+  }
+}
+
+// ## Projects
+
+pub type Projects {}
+
+Projects is tables.Shared {
+  name = "project"
+  fixed = ["prefix"]
+}
+
+pub Projects is row_ids.Table {
+  fn column() -> row_ids.Column { Projects.whole().ids_in("prefix") }
+}
+
+pub type Members {}
+
+Members is tables.Shared {
+  name = "member"
+  fixed = ["project", "account"]
+}
+
+// Adds a project with the caller as its lead, or returns none if the prefix is taken.
+pub fn add_project(edit tx: Tx, user: SignedIn<Text>, prefix: Prefix, name: Str) -> Lead? {
+  added = tx.execute_and_count("""
+    insert into {Projects.rows()} (prefix, name) values ({prefix}, {name})
+    on conflict (prefix) do nothing
+    """)
+  if added == 0 { return none }
+
+  tx.execute(
+    "insert into {Members.rows()} (project, account, role) values ({prefix}, {user.id}, 'lead')"
+  )
+  Lead { member: Member { project: prefix, account: user.id, role: :lead } }
+}
+
+pub fn projects_of(user: SignedIn<Text>) -> sql.Rows<Projects> {
+  mine = Members.rows().where("account = {user.id}")
+  Projects.rows().where("prefix in (select member.project from {mine})").read_only()
+}
+
+pub fn Member.members(self) -> sql.Rows<Members> {
+  Members.rows().where("project = {@project}").read_only()
+}
+
+pub fn Lead.members(self) -> sql.Writable<Members, sql.Everyone> {
+  Members.rows().restrict_to("project = {@member.project}")
 }

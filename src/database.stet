@@ -1,5 +1,6 @@
 // The tables, and the rules that the database keeps whichever route writes to them.
 import server/db
+import server/db_rules
 import server/idempotency_sql
 
 pub type Migrations {}
@@ -16,6 +17,24 @@ pub Migrations is db.Schema {
         create table account (name text primary key, token_hash bytea unique);
         insert into account (name) values ('admin')
         """,
+    ),
+    db.step(
+      "create_project",
+      """
+        create table project (prefix text primary key, name text not null);
+        create table member (
+          project text not null references project,
+          account text not null references account,
+          role text not null check (role in ('member', 'lead')),
+          primary key (project, account));
+        create index member_by_account on member (account, project)
+        """,
+    ),
+    db_rules.always(
+      "project_has_lead",
+      "project",
+      "exists (select 1 from member where member.project = project.prefix and role = 'lead')",
+      message: "A project needs a lead.",
     ),
   ]
 }

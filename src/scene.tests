@@ -29,3 +29,18 @@ pub fn add_account(name: Str) -> TestClient {
 
 // A refusal's status and code, as in "409 name_taken".
 pub fn refusal(reply: Reply) -> Text { "{reply.status()} {reply.text_at("code")}" }
+
+pub fn add_project(lead: TestClient, prefix: Str) {
+  body = json.object().put("prefix", prefix).put("name", "Team {lead.name}").finish()
+  expect lead.post("/projects", body).status() == 201
+}
+
+// Adds a new account to each of the lead's `projects`.
+pub fn add_member(lead: TestClient, name: Str, projects: [Str]) -> TestClient {
+  member = add_account(name)
+  for project in projects {
+    expect lead.put("/projects/{project}/members/{name}", `{"role":"member"}`).status() == 204
+  }
+
+  member
+}

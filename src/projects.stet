@@ -1,0 +1,56 @@
+// Projects and their members.
+import error
+import json { Json }
+import sql { Row }
+import server/db { Page, Tx }
+import server/http { Created, SignedIn }
+import server/owned
+import server/row_ids { Id }
+import server/verbs { Verbs }
+import ./access { Lead, Member, Projects, Role }
+import ./names { Name, Prefix, Username }
+
+pub fn add_routes(edit router: http.Router<Text>) {
+  router.change("POST /projects", add_project)
+  router.read("GET /projects", list_projects)
+  router.query("GET /projects/:project/members", list_members)
+  router.change("PUT /projects/:project/members/:account", set_member)
+  router.change("DELETE /projects/:project/members/:account", remove_member)
+}
+
+type Paging = owned.Wanted<100>
+
+data NewProject is Json { prefix: Prefix, name: Name }
+data Project is Json, Row { prefix: Id<Projects>, name: Text }
+
+fn add_project(user: SignedIn<Text>, edit tx: Tx, new: NewProject) -> Created<Project> {
+  _ = access.add_project(edit tx, user, new.prefix, new.name)
+    else fail error.conflict("That prefix is taken.", code: "prefix_taken")
+  Created(Project { prefix: Id<Projects>(new.prefix), name: new.name })
+}
+
+fn list_projects(user: SignedIn<Text>, paging: Paging) -> Page<Project> {
+  db.page<Project>(access.projects_of(user), "prefix", paging.page())
+}
+
+data Membership is Json, Row { account: Text, role: Role }
+
+fn list_members(member: Member, edit tx: Tx, paging: Paging) -> Page<Membership> {
+  tx.page<Membership>(member.members(), "account", paging.page())
+}
+
+data NewRole is Json { role: Role }
+
+// The database refuses this and `remove_member` if the project would be left without a lead.
+fn set_member(lead: Lead, edit tx: Tx, account: Username, new: NewRole) {
+  if not access.has_account(edit tx, lead, account) { fail error.not_found("No such account.") }
+  tx.execute("""
+    insert into {lead.members()} (project, account, role)
+    values ({lead.member.project}, {account}, {new.role})
+    on conflict (project, account) do update set role = excluded.role
+    """)
+}
+
+fn remove_member(lead: Lead, edit tx: Tx, account: Username) {
+  tx.must_change("delete from {lead.members()} where account = {account}")
+}
