@@ -133,10 +133,62 @@ pub fn projects_of(user: SignedIn<Text>) -> sql.Rows<Projects> {
   Projects.rows().where("prefix in (select member.project from {mine})").read_only()
 }
 
+pub fn Member.project_row(self) -> sql.Rows<Projects> {
+  Projects.rows().where("prefix = {@project}").read_only()
+}
+
 pub fn Member.members(self) -> sql.Rows<Members> {
   Members.rows().where("project = {@project}").read_only()
 }
 
 pub fn Lead.members(self) -> sql.Writable<Members, sql.Everyone> {
   Members.rows().restrict_to("project = {@member.project}")
+}
+
+// ## Statuses, labels and milestones
+// Members read them, and leads change them.
+
+pub type Statuses {}
+
+Statuses is tables.Shared {
+  name = "status"
+  fixed = ["project", "kind"]
+}
+
+pub type Labels {}
+
+Labels is tables.Shared {
+  name = "label"
+  fixed = ["project"]
+}
+
+pub type Milestones {}
+
+Milestones is tables.Shared {
+  name = "milestone"
+  fixed = ["project"]
+}
+
+pub fn Member.statuses(self) -> sql.Rows<Statuses> {
+  Statuses.rows().where("project = {@project}").read_only()
+}
+
+pub fn Lead.statuses(self) -> sql.Writable<Statuses, sql.Everyone> {
+  Statuses.rows().restrict_to("project = {@member.project}")
+}
+
+pub fn Member.labels(self) -> sql.Rows<Labels> {
+  Labels.rows().where("project = {@project}").read_only()
+}
+
+pub fn Lead.labels(self) -> sql.Writable<Labels, sql.Everyone> {
+  Labels.rows().restrict_to("project = {@member.project}")
+}
+
+pub fn Member.milestones(self) -> sql.Rows<Milestones> {
+  Milestones.rows().where("project = {@project}").read_only()
+}
+
+pub fn Lead.milestones(self) -> sql.Writable<Milestones, sql.Everyone> {
+  Milestones.rows().restrict_to("project = {@member.project}")
 }

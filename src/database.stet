@@ -36,5 +36,38 @@ pub Migrations is db.Schema {
       "exists (select 1 from member where member.project = project.prefix and role = 'lead')",
       message: "A project needs a lead.",
     ),
+    db.step(
+      "create_catalog",
+      """
+        create table status (
+          id bigserial primary key,
+          project text not null references project,
+          name text not null,
+          folded text not null,
+          kind text not null check (kind in ('todo', 'in_progress', 'done', 'canceled')),
+          unique (project, id),
+          unique (project, folded));
+        create table label (
+          id bigserial primary key,
+          project text not null references project,
+          name text not null,
+          folded text not null,
+          unique (project, id),
+          unique (project, folded));
+        create table milestone (
+          id bigserial primary key,
+          project text not null references project,
+          name text not null,
+          folded text not null,
+          unique (project, id),
+          unique (project, folded))
+        """,
+    ),
+    db_rules.always(
+      "project_has_todo_status",
+      "project",
+      "exists (select 1 from status where status.project = project.prefix and kind = 'todo')",
+      message: "A project needs a status of the kind todo, for new issues.",
+    ),
   ]
 }

@@ -12,10 +12,12 @@ import ./access { Rank }
 import ./accounts
 import ./database
 import ./projects
+import ./catalogs
 
 fn add_routes(edit router: http.Router<Text>) {
   accounts.add_routes(edit router)
   projects.add_routes(edit router)
+  catalogs.add_routes(edit router)
   router.health("/healthz", () => true)
 }
 

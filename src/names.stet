@@ -40,3 +40,6 @@ test is_prefix {
 pub type Name = Text
   where it.char_count() <= 100 and not unicode.trim(it).is_empty(),
     "must be 1 to 100 characters, and not blank"
+
+// Two names are the same if they fold to the same text, as "Bug" and " bug" do.
+pub fn fold(name: Str) -> Text { unicode.name_key(name) }

@@ -5,14 +5,18 @@ import sql { Row }
 import server/db { Page, Tx }
 import server/http { Created, SignedIn }
 import server/owned
+import server/row
 import server/row_ids { Id }
 import server/verbs { Verbs }
 import ./access { Lead, Member, Projects, Role }
+import ./catalog { Entry, Status }
+import ./catalogs { NewStatus }
 import ./names { Name, Prefix, Username }
 
 pub fn add_routes(edit router: http.Router<Text>) {
   router.change("POST /projects", add_project)
   router.read("GET /projects", list_projects)
+  router.query("GET /projects/:project", show_project)
   router.query("GET /projects/:project/members", list_members)
   router.change("PUT /projects/:project/members/:account", set_member)
   router.change("DELETE /projects/:project/members/:account", remove_member)
@@ -20,17 +24,40 @@ pub fn add_routes(edit router: http.Router<Text>) {
 
 type Paging = owned.Wanted<100>
 
-data NewProject is Json { prefix: Prefix, name: Name }
+data NewProject is Json { prefix: Prefix, name: Name, statuses: List<NewStatus>? = none }
 data Project is Json, Row { prefix: Id<Projects>, name: Text }
 
 fn add_project(user: SignedIn<Text>, edit tx: Tx, new: NewProject) -> Created<Project> {
-  _ = access.add_project(edit tx, user, new.prefix, new.name)
+  lead = access.add_project(edit tx, user, new.prefix, new.name)
     else fail error.conflict("That prefix is taken.", code: "prefix_taken")
+  for status in new.statuses else catalogs.usual_statuses {
+    _ = catalogs.add_status(lead, edit tx, status)
+  }
+
   Created(Project { prefix: Id<Projects>(new.prefix), name: new.name })
 }
 
 fn list_projects(user: SignedIn<Text>, paging: Paging) -> Page<Project> {
   db.page<Project>(access.projects_of(user), "prefix", paging.page())
+}
+
+data ProjectDetail is Json {
+  prefix: Text,
+  name: Text,
+  statuses: List<Status>,
+  labels: List<Entry>,
+  milestones: List<Entry>,
+}
+
+fn show_project(member: Member, edit tx: Tx) -> ProjectDetail {
+  offered = catalogs.load(edit tx, member)
+  ProjectDetail {
+    prefix: member.project,
+    name: row.required(tx.one<Text>("select name from {member.project_row()}")),
+    statuses: offered.statuses,
+    labels: offered.labels.values(),
+    milestones: offered.milestones.values(),
+  }
 }
 
 data Membership is Json, Row { account: Text, role: Role }

@@ -44,3 +44,8 @@ pub fn add_member(lead: TestClient, name: Str, projects: [Str]) -> TestClient {
 
   member
 }
+
+// The `field` of each item in the list at `path`, joined by commas.
+pub fn column(reply: Reply, path: Str, field: Str) -> Text {
+  List.filled_by(reply.int_at("{path}.size"), i => reply.text_at("{path}.{i}.{field}")).join(", ")
+}

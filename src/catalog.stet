@@ -1,0 +1,36 @@
+// What a project offers its issues: statuses, labels and milestones.
+import json { Json }
+import sql { Row }
+import ./names
+
+// What a status means, whatever its project calls it.
+pub table Kind | is_finished: Bool {
+  todo         | false
+  in_progress  | false
+  done         | true
+  canceled     | true
+}
+
+pub Kind is Json
+pub Kind is Row
+
+// Names are compared by `folded` (see names.fold).
+pub data Status { id: Int, name: Text, kind: Kind, folded: Text = "" }
+pub Status is Row
+pub Status is Json { skip folded }
+
+// A label or a milestone.
+pub data Entry { id: Int, name: Text, folded: Text = "" }
+pub Entry is Row
+pub Entry is Json { skip folded }
+
+// A project's labels or milestones, by their folded names.
+pub type Entries = Map<Text, Entry>
+
+// Each of these is in the order that it was added.
+pub data Catalog { statuses: List<Status>, labels: Entries, milestones: Entries }
+
+pub fn Catalog.status_named(self, name: Str) -> Status? {
+  folded = names.fold(name)
+  @statuses.first_where(status => status.folded == folded)
+}
