@@ -8,9 +8,11 @@ import sql { Row }
 import server/auth
 import server/db { Tx }
 import server/http { SignedIn, Staff }
+import server/row
 import server/row_ids
 import server/tables
 import server/verbs
+import ./issue_key { Key }
 import ./names { Prefix }
 
 // ## Signing in
@@ -191,4 +193,81 @@ pub fn Member.milestones(self) -> sql.Rows<Milestones> {
 
 pub fn Lead.milestones(self) -> sql.Writable<Milestones, sql.Everyone> {
   Milestones.rows().restrict_to("project = {@member.project}")
+}
+
+// ## Issues
+// Any member may change any of the project's issues.
+
+pub type Issues {}
+
+Issues is tables.Shared {
+  name = "issue"
+  fixed = ["reporter", "created_at"]
+}
+
+pub Issues is row_ids.Table {
+  Key = Int
+  fn column() -> row_ids.Column { Issues.whole().ids_in("id") }
+}
+
+pub type IssueLabels {}
+IssueLabels is tables.Shared { name = "issue_label" }
+
+type IssueKeys {}
+IssueKeys is tables.Shared { name = "issue_key" }
+
+pub fn Member.issues(self) -> sql.Writable<Issues, sql.Everyone> {
+  Issues.rows().where("project = {@project}")
+}
+
+pub fn Member.issue_labels(self) -> sql.Writable<IssueLabels, sql.Everyone> {
+  IssueLabels.rows().where("project = {@project}")
+}
+
+// ## Keys
+
+// Takes the project's next `count` numbers, and returns the first of them.
+pub fn Member.take_numbers(self, edit tx: Tx, count: Int) -> Int {
+  row.required(tx.execute_one<Int>("""
+    update {Projects.rows()} set last_number = last_number + {count} where prefix = {@project}
+    returning last_number - {count} + 1
+    """))
+}
+
+// Records for good the keys that these issues of the project now have.
+pub fn Member.record_keys(self, edit tx: Tx, issue_ids: [Int]) {
+  tx.execute("""
+    insert into {IssueKeys.rows()} (project, number, issue_id)
+    select issue.project, issue.number, issue.id from {@issues()} where issue.id = any({issue_ids})
+    """)
+}
+
+data Location is Row { id: Int, project: Text }
+
+// Finds an issue by its key or a former one.
+fn locate(edit tx: Tx, key: Key) -> Location? {
+  tx.one<Location>("""
+    select issue.id, issue.project from {IssueKeys.rows()} join {Issues.rows()} on issue.id = issue_id
+    where issue_key.project = {key.project} and issue_key.number = {key.number}
+    """)
+}
+
+// Returns the id of the issue that has or had this key, if it's in the member's project now.
+pub fn Member.find_issue(self, edit tx: Tx, key: Key) -> Int? {
+  found = try locate(edit tx, key)
+  if found.project == @project { found.id } else { none }
+}
+
+// The caller belongs to the project that this issue is in now, whichever of its keys they used.
+pub check OnIssue { pub member: Member, pub id: Int }
+
+data WithKey { key: Key }
+
+pub OnIssue is verbs.Caller<Text> {
+  checks = ["member"]
+
+  fn admit(take by: SignedIn<Text>, given: WithKey, edit tx: Tx) -> OnIssue {
+    found = error.found(locate(edit tx, given.key))
+    OnIssue { member: error.found(find_member(edit tx, by.id, found.project)), id: found.id }
+  }
 }

@@ -34,3 +34,9 @@ pub fn Catalog.status_named(self, name: Str) -> Status? {
   folded = names.fold(name)
   @statuses.first_where(status => status.folded == folded)
 }
+
+pub fn Catalog.first_of_kind(self, kind: Kind) -> Status? {
+  @statuses.first_where(status => status.kind == kind)
+}
+
+pub fn entry_named(entries: Entries, name: Str) -> Entry? { entries.get(names.fold(name)) }

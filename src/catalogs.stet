@@ -88,6 +88,7 @@ fn check_room<T: sql.Named>(edit tx: Tx, rows: sql.Writable<T, sql.Everyone>, mo
 
 fn name_taken() -> error.Error { error.conflict("That name is taken.", code: "name_taken") }
 
+// The database refuses each of these with 409 while an issue uses the row.
 fn delete_status(lead: Lead, edit tx: Tx, id: Int) {
   tx.must_change("delete from {lead.statuses()} where id = {id}")
 }

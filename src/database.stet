@@ -69,5 +69,62 @@ pub Migrations is db.Schema {
       "exists (select 1 from status where status.project = project.prefix and kind = 'todo')",
       message: "A project needs a status of the kind todo, for new issues.",
     ),
+    // `project` is in each foreign key, so all that an issue refers to is in the same project. The
+    // keys that are deferred can be broken partway through a transaction, but not at its commit.
+    db.step(
+      "create_issue",
+      """
+        alter table project add last_number bigint not null default 0;
+        create table issue (
+          id bigserial primary key,
+          project text not null references project,
+          number bigint not null,
+          parent_id bigint constraint parent_is_older check (parent_id < id),
+          title text not null,
+          description text not null,
+          status_id bigint not null,
+          milestone_id bigint,
+          assignee text,
+          reporter text not null references account,
+          created_at timestamptz not null default now(),
+          unique (project, id),
+          unique (project, number),
+          constraint subtask_with_parent foreign key (project, parent_id)
+            references issue (project, id) deferrable initially deferred,
+          foreign key (project, status_id) references status (project, id),
+          foreign key (project, milestone_id) references milestone (project, id),
+          foreign key (project, assignee) references member (project, account));
+        create index issue_by_parent on issue (parent_id);
+        create index issue_by_status on issue (status_id);
+        create index issue_by_milestone on issue (milestone_id);
+        create index issue_by_assignee on issue (project, assignee);
+        create table issue_label (
+          project text not null,
+          issue_id bigint not null,
+          label_id bigint not null,
+          primary key (issue_id, label_id),
+          foreign key (project, issue_id) references issue (project, id),
+          foreign key (project, label_id) references label (project, id));
+        create index issue_label_by_label on issue_label (label_id)
+        """,
+    ),
+
+    // Every key that was ever given out. A row can be neither changed nor deleted, so its primary
+    // key stops the key from going to a second issue.
+    db.step(
+      "create_issue_key",
+      """
+        create table issue_key (
+          project text not null references project,
+          number bigint not null check (number >= 1),
+          issue_id bigint not null references issue,
+          primary key (project, number),
+          unique (issue_id, project, number));
+        alter table issue add constraint key_is_its_own foreign key (id, project, number)
+          references issue_key (issue_id, project, number) deferrable initially deferred
+        """,
+    ),
+    db_rules.on_update("key_never_changes", "issue_key", "false"),
+    db_rules.on_delete("key_is_never_deleted", "issue_key", "false"),
   ]
 }

@@ -13,11 +13,13 @@ import ./accounts
 import ./database
 import ./projects
 import ./catalogs
+import ./issues
 
 fn add_routes(edit router: http.Router<Text>) {
   accounts.add_routes(edit router)
   projects.add_routes(edit router)
   catalogs.add_routes(edit router)
+  issues.add_routes(edit router)
   router.health("/healthz", () => true)
 }
 
@@ -31,7 +33,7 @@ pub fn main() {
     fail config.invalid("ADMIN_TOKEN", "it's under 16 bytes, so it could be guessed")
   }
 
-  http_config = http.Config { max_body: 65_536, staff_role: Int(Rank.admin) }
+  http_config = http.Config { max_body: 262_144, staff_role: Int(Rank.admin) }
 
   // Check the settings first, since a migration can't be undone.
   http_config.validate(host)

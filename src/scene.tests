@@ -1,6 +1,7 @@
 // Helpers for tests that run the real server beside an empty database, on a simulated network.
 import json
 import keys { FakeKeys }
+import sql
 import server/db { Schema }
 import server/scenarios { Reply, TestClient, as_user }
 import server/test_db
@@ -48,4 +49,39 @@ pub fn add_member(lead: TestClient, name: Str, projects: [Str]) -> TestClient {
 // The `field` of each item in the list at `path`, joined by commas.
 pub fn column(reply: Reply, path: Str, field: Str) -> Text {
   List.filled_by(reply.int_at("{path}.size"), i => reply.text_at("{path}.{i}.{field}")).join(", ")
+}
+
+// `list` is "labels" or "milestones".
+pub fn add_entries(lead: TestClient, project: Str, list: Str, entries: [Str]) {
+  for name in entries {
+    body = json.object().put("name", name).finish()
+    expect lead.post("/projects/{project}/{list}", body).status() == 201
+  }
+}
+
+// Files an issue with these fields besides its title, and returns the reply.
+pub fn try_to_file(member: TestClient, project: Str, fields: Str = "") -> Reply {
+  title = `"title":` + json.quote("Work for {member.name}")
+  member.post(
+    "/projects/{project}/issues",
+    "\{{title}{if fields == "" { "" } else { "," }}{fields}}",
+  )
+}
+
+// Files an issue, and returns its key.
+pub fn file(member: TestClient, project: Str, fields: Str = "") -> Text {
+  try_to_file(member, project, fields).text_at("key")
+}
+
+// Sends a statement straight to the database, so that no route's checks apply.
+pub fn run_sql(take statement: Sql) {
+  with db.Pool = db.new_pool(), db.Db = test_db.of_scene() {
+    _ = db.execute(db.unchecked(statement))
+  }
+}
+
+// Whether the database refuses the statement because of the rule or constraint with this name.
+pub fn breaks(rule: Str, statement: Sql) -> Bool {
+  run_sql(statement) catch e { return e.operator_message().contains(rule) }
+  false
 }
