@@ -1,15 +1,16 @@
-// Members file issues, and look them up by key.
+// Members file issues, look them up and edit them.
 import error
 import json { Json }
 import sql { Row }
 import unicode
-import server/db { Tx }
+import server/db { Page, Tx }
 import server/http { Created }
+import server/owned
 import server/row
 import server/row_ids { Id }
 import server/verbs { Verbs }
 import ./access { Issues, Member, OnIssue }
-import ./catalog { Kind }
+import ./catalog { Kind, entry_named }
 import ./catalogs
 import ./issue_key { Key }
 import ./names { Name, Username }
@@ -18,7 +19,10 @@ const max_subtasks = 1000
 
 pub fn add_routes(edit router: http.Router<Text>) {
   router.change("POST /projects/:project/issues", file_issue)
+  router.query("GET /projects/:project/issues", list_issues)
   router.query("GET /issues/:key", show_issue)
+  router.change("PATCH /issues/:key", edit_issue)
+  router.change("DELETE /issues/:key/parent", detach)
 }
 
 // ## Showing issues
@@ -44,7 +48,7 @@ data Issue {
 Issue is Row
 Issue is Json { writes_null = true }
 
-fn shown(member: Member, issues: sql.Writable<Issues, sql.Everyone>) -> sql.Rows<Issue> {
+fn shown(member: Member) -> sql.Rows<Issue> {
   """
     select issue.id, issue.project, issue.number, issue.project || '-' || issue.number as key,
       issue.title, issue.description, issue.assignee, issue.reporter, issue.created_at,
@@ -56,17 +60,21 @@ fn shown(member: Member, issues: sql.Writable<Issues, sql.Everyone>) -> sql.Rows
         where parent.id = issue.parent_id) as parent,
       array(select child.project || '-' || child.number from {member.issues()} child
         where child.parent_id = issue.id order by child.number) as subtasks
-    from {issues}
+    from {member.issues()}
     join {member.statuses()} on status.id = issue.status_id
     left join {member.milestones()} on milestone.id = issue.milestone_id
     """
 }
 
 fn load(edit tx: Tx, member: Member, id: Int) -> Issue {
-  row.required(tx.find<Issue>(shown(member, member.issues()), id))
+  row.required(tx.find<Issue>(shown(member), id))
 }
 
 fn show_issue(on: OnIssue, edit tx: Tx) -> Issue { load(edit tx, on.member, on.id) }
+
+fn list_issues(member: Member, edit tx: Tx, paging: owned.Wanted<100>) -> Page<Issue> {
+  tx.page<Issue>(shown(member), "number", paging.page())
+}
 
 // ## Filing them
 
@@ -87,34 +95,52 @@ data NewIssue is Json {
   parent: Key? = none,
 }
 
-fn file_issue(member: Member, edit tx: Tx, new: NewIssue) -> Created<Issue> {
+// The rows that an issue's names stand for.
+data Links { status_id: Int, label_ids: List<Int>, milestone_id: Int? }
+
+// Fails with 400 if the project lacks something that's named. With no status, it's the first to-do.
+fn look_up(
+  edit tx: Tx,
+  member: Member,
+  status: Str?,
+  labels: [Name],
+  milestone: Str?,
+  assignee: Str?,
+) -> Links {
+  if assignee is some(account) {
+    _ = known("assignee", access.find_member(edit tx, account, member.project))
+  }
+
   offered = catalogs.load(edit tx, member)
-  status = if new.status is some(name) {
+  chosen = if status is some(name) {
     offered.status_named(name)
   } else {
     offered.first_of_kind(:todo)
   }
 
-  status_id = known("status", status).id
-  label_ids = new.labels.map(name => known("labels", catalog.entry_named(offered.labels, name)).id)
-  milestone_id =
-    new.milestone.map(name => known("milestone", catalog.entry_named(offered.milestones, name)).id)
-  if new.assignee is some(account) {
-    _ = known("assignee", access.find_member(edit tx, account, member.project))
+  Links {
+    status_id: known("status", chosen).id,
+    label_ids: labels.map(name => known("labels", entry_named(offered.labels, name)).id),
+    milestone_id: milestone.map(
+      name => known("milestone", entry_named(offered.milestones, name)).id
+    ),
   }
+}
 
+fn file_issue(member: Member, edit tx: Tx, new: NewIssue) -> Created<Issue> {
+  links = look_up(edit tx, member, new.status, new.labels, new.milestone, new.assignee)
   parent_id = new.parent.map(key => parent_with_room(edit tx, member, key))
 
   number = member.take_numbers(edit tx, 1)
   id = row.required(tx.execute_one<Int>("""
     insert into {member.issues()}
       (project, number, parent_id, title, description, status_id, milestone_id, assignee, reporter)
-    values ({member.project}, {number}, {parent_id}, {new.title}, {new.description}, {status_id},
-      {milestone_id}, {new.assignee}, {member.account})
+    values ({member.project}, {number}, {parent_id}, {new.title}, {new.description},
+      {links.status_id}, {links.milestone_id}, {new.assignee}, {member.account})
     returning id
     """))
   member.record_keys(edit tx, [id])
-  add_labels(edit tx, member, id, label_ids)
+  add_labels(edit tx, member, id, links.label_ids)
   Created(load(edit tx, member, id))
 }
 
@@ -137,4 +163,38 @@ fn add_labels(edit tx: Tx, member: Member, id: Int, label_ids: [Int]) {
     insert into {member.issue_labels()} (project, issue_id, label_id)
     select {member.project}, {id}, label.id from {member.labels()} where label.id = any({label_ids})
     """)
+}
+
+// ## Editing them
+
+data Editable is Json {
+  title: Title,
+  description: Description,
+  status: Name,
+  labels: LabelNames,
+  milestone: Name?,
+  assignee: Username?,
+}
+
+Editable is Row
+
+fn edit_issue(on: OnIssue, edit tx: Tx, patch: http.Patch<Editable>) -> Issue {
+  member = on.member
+  current = row.required(tx.one<Editable>("select * from {shown(member)} issue where id = {on.id}"))
+  new = patch.applied_to(current)
+  links = look_up(edit tx, member, new.status, new.labels, new.milestone, new.assignee)
+  tx.must_change("""
+    update {member.issues()}
+    set title = {new.title}, description = {new.description}, status_id = {links.status_id},
+      milestone_id = {links.milestone_id}, assignee = {new.assignee}
+    where id = {on.id}
+    """)
+  tx.execute("delete from {member.issue_labels()} where issue_id = {on.id}")
+  add_labels(edit tx, member, on.id, links.label_ids)
+  load(edit tx, member, on.id)
+}
+
+// Makes a subtask an issue of its own, which can then be moved without its parent.
+fn detach(on: OnIssue, edit tx: Tx) {
+  tx.must_change("update {on.member.issues()} set parent_id = null where id = {on.id}")
 }

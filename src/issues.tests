@@ -63,6 +63,37 @@ test "an issue can't use what belongs to another project" {
   })
 }
 
+test "a project's issues are listed by number, a page at a time" {
+  with_team((ann, bo) => {
+    for project in ["WEB", "APP", "WEB", "WEB"] { _ = file(ann, project) }
+    first = bo.get("/projects/WEB/issues?limit=2")
+    expect scene.column(first, "items", "key") == "WEB-1, WEB-2"
+    rest = bo.get("/projects/WEB/issues?after={first.text_at("next")}")
+    expect scene.column(rest, "items", "key") == "WEB-3"
+  })
+}
+
+test "an edit changes only the fields that it names, and null clears one" {
+  with_team((ann, bo) => {
+    _ = file(ann, "WEB", `"labels":["bug"],"milestone":"1.0","assignee":"bo"`)
+    edited = bo.patch("/issues/WEB-1", `{"status":"Done","assignee":null}`)
+    expect edited.text_at("status") == "Done" and edited.json_at("assignee") == "null"
+    expect edited.json_at("labels") == `["bug"]` and edited.text_at("milestone") == "1.0"
+    expect bo.patch("/issues/WEB-1", `{"labels":["ui"]}`).json_at("labels") == `["ui"]`
+    for body in [`{"status":null}`, `{"title":" "}`, `{"project":"APP"}`, `{"assignee":"admin"}`] {
+      expect bo.patch("/issues/WEB-1", body).status() == 400
+    }
+  })
+}
+
+test "a subtask can be detached from its parent" {
+  with_team((ann, bo) => {
+    _ = [file(ann, "WEB"), file(ann, "WEB", `"parent":"WEB-1"`)]
+    expect bo.delete("/issues/WEB-2/parent").status() == 204
+    expect bo.get("/issues/WEB-1").json_at("subtasks") == "[]"
+  })
+}
+
 test "issues that are filed at once get different keys" {
   with_team((ann, bo) => {
     filed = tasks.map_index(6, i => file(if i % 2 == 0 { ann } else { bo }, "WEB"))
