@@ -3,14 +3,8 @@ import json { Json }
 import sql { Row }
 import ./names
 
-// What a status means, whatever its project calls it.
-pub table Kind | is_finished: Bool {
-  todo         | false
-  in_progress  | false
-  done         | true
-  canceled     | true
-}
-
+// What a status means, whatever its project calls it. The last two are finished.
+pub type Kind = todo | in_progress | done | canceled
 pub Kind is Json
 pub Kind is Row
 

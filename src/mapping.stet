@@ -1,0 +1,63 @@
+// What an issue's status, labels, milestone and assignee become in another project.
+import ./catalog { Catalog, Entry, Status }
+
+// The parts of an issue that belong to its project.
+pub data Fields { status: Status, labels: List<Entry>, milestone: Entry?, assignee: Text? }
+
+// The project that issues are moving to.
+pub data Target { catalog: Catalog, members: Set<Text> }
+
+// Returns the target's status of the same name and kind, or else its first of that kind. A name
+// alone isn't a match, since "Resolved" may be finished in one project and not in another.
+pub fn Target.status_for(self, status: Status) -> Status? {
+  claim (result is not none) == @catalog.statuses.any(other => other.kind == status.kind)
+  claim if result is some(mapped) { mapped.kind == status.kind and @catalog.statuses.has(mapped) }
+  claim if @catalog.statuses.any(
+    other => other.kind == status.kind and other.folded == status.folded
+  ) {
+    result is some(mapped) and mapped.folded == status.folded
+  }
+
+  @catalog.statuses.first_where(
+    other => other.kind == status.kind and other.folded == status.folded
+  ) else @catalog.first_of_kind(status.kind)
+}
+
+// A label or a milestone goes to the one of the same name, and is dropped if there's none.
+pub fn Target.label_for(self, label: Entry) -> Entry? { @catalog.labels.get(label.folded) }
+
+pub fn Target.milestone_for(self, milestone: Entry) -> Entry? {
+  @catalog.milestones.get(milestone.folded)
+}
+
+// Returns none if the target has no status of the same kind.
+pub fn Target.fields_for(self, before: Fields) -> Fields? {
+  claim (result is not none) == @catalog.statuses.any(status => status.kind == before.status.kind)
+
+  // Finished work isn't reopened, and unfinished work isn't closed.
+  claim if result is some(after) {
+    (after.status.kind is :done | :canceled) == (before.status.kind is :done | :canceled)
+  }
+
+  claim if result is some(after) { after.status == @status_for(before.status) }
+
+  // An assignee stays just if they have access, and nobody else is assigned.
+  claim if result is some(after) {
+    if before.assignee is some(account) and @members.has(account) {
+      after.assignee == before.assignee
+    } else {
+      after.assignee is none
+    }
+  }
+
+  Fields {
+    status: try @status_for(before.status),
+    labels: before.labels.filter_map(label => @label_for(label)),
+    milestone: if before.milestone is some(milestone) { @milestone_for(milestone) } else { none },
+    assignee: if before.assignee is some(account) and @members.has(account) {
+      account
+    } else {
+      none
+    },
+  }
+}
