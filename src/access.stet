@@ -63,12 +63,12 @@ pub Role is Json
 pub Role is Row
 
 // The caller belongs to this project.
-pub check Member { pub project: Text, pub account: Text, pub role: Role }
+pub check Member { pub project: Prefix, pub account: Text, pub role: Role }
 
 // The caller leads this project.
 pub check Lead { pub member: Member }
 
-pub fn find_member(edit tx: Tx, account: Str, project: Str) -> Member? {
+pub fn find_member(edit tx: Tx, account: Str, project: Prefix) -> Member? {
   role = try tx.one<Role>(
     "select role from {Members.rows()} where project = {project} and account = {account}"
   )
@@ -242,20 +242,25 @@ pub fn Member.record_keys(self, edit tx: Tx, issue_ids: [Int]) {
     """)
 }
 
-data Location is Row { id: Int, project: Text }
+// Where the issue that has or had `key` is now.
+data Location is Row { key: Key, id: Int, project: Prefix }
 
-// Finds an issue by its key or a former one.
-fn locate(edit tx: Tx, key: Key) -> Location? {
-  tx.one<Location>("""
-    select issue.id, issue.project from {IssueKeys.rows()} join {Issues.rows()} on issue.id = issue_id
-    where issue_key.project = {key.project} and issue_key.number = {key.number}
+// Leaves out a key that was never given out.
+fn locate(edit tx: Tx, wanted: [Key]) -> List<Location> {
+  projects: List<Text> = wanted.map(key => copy key.project)
+  numbers: List<Int> = wanted.map(key => key.number)
+  tx.all<Location>("""
+    select issue_key.project || '-' || issue_key.number as key, issue.id, issue.project
+    from {IssueKeys.rows()} join {Issues.rows()} on issue.id = issue_key.issue_id
+    where (issue_key.project, issue_key.number)
+      in (select * from unnest({projects}::text[], {numbers}::bigint[]))
     """)
 }
 
-// Returns the id of the issue that has or had this key, if it's in the member's project now.
-pub fn Member.find_issue(self, edit tx: Tx, key: Key) -> Int? {
-  found = try locate(edit tx, key)
-  if found.project == @project { found.id } else { none }
+// Returns the id of the issue that has or had each key, if it's in the member's project now.
+pub fn Member.find_issues(self, edit tx: Tx, wanted: [Key]) -> Map<Key, Int> {
+  here = locate(edit tx, wanted).filter(found => found.project == @project)
+  Map.of(here, found => (copy found.key, found.id))
 }
 
 // The caller belongs to the project that this issue is in now, whichever of its keys they used.
@@ -267,7 +272,7 @@ pub OnIssue is verbs.Caller<Text> {
   checks = ["member"]
 
   fn admit(take by: SignedIn<Text>, given: WithKey, edit tx: Tx) -> OnIssue {
-    found = error.found(locate(edit tx, given.key))
+    found = error.found(locate(edit tx, [given.key]).first())
     OnIssue { member: error.found(find_member(edit tx, by.id, found.project)), id: found.id }
   }
 }

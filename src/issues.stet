@@ -149,7 +149,7 @@ fn known<T>(field: Str, take found: T?) -> T {
 }
 
 fn parent_with_room(edit tx: Tx, member: Member, key: Key) -> Int {
-  id = known("parent", member.find_issue(edit tx, key))
+  id = known("parent", member.find_issues(edit tx, [key]).get(key))
   count = row.required(tx.one<Int>("select count(*) from {member.issues()} where parent_id = {id}"))
   if count >= max_subtasks {
     fail error.conflict("An issue can have {max_subtasks} subtasks.", code: "too_many")

@@ -14,12 +14,14 @@ import ./database
 import ./projects
 import ./catalogs
 import ./issues
+import ./moves
 
 fn add_routes(edit router: http.Router<Text>) {
   accounts.add_routes(edit router)
   projects.add_routes(edit router)
   catalogs.add_routes(edit router)
   issues.add_routes(edit router)
+  moves.add_routes(edit router)
   router.health("/healthz", () => true)
 }
 

@@ -85,3 +85,11 @@ pub fn breaks(rule: Str, statement: Sql) -> Bool {
   run_sql(statement) catch e { return e.operator_message().contains(rule) }
   false
 }
+
+pub fn move_body(to: Str, issues: [Str]) -> Text {
+  json.object().put("to", to).put("issues", issues).finish()
+}
+
+pub fn preview_move(lead: TestClient, from: Str, to: Str, issues: [Str]) -> Reply {
+  lead.post("/projects/{from}/moves/preview", move_body(to, issues))
+}

@@ -1,0 +1,116 @@
+// A lead previews a move.
+import error
+import format
+import json { Json }
+import sql { Row }
+import server/db { Tx }
+import server/http
+import server/verbs { Verbs }
+import ./access { Lead, Member }
+import ./catalog { Entries, Entry }
+import ./catalogs
+import ./issue_key { Key }
+import ./mapping { Fields, Target }
+import ./names { Prefix }
+import ./plan { Plan }
+import ./preview { Preview }
+
+const max_issues = 5000  // in one move, counting subtasks
+
+pub fn add_routes(edit router: http.Router<Text>) {
+  router.query("POST /projects/:project/moves/preview", show_preview)
+}
+
+type KeyList = List<Key> where 1 <= it.size <= max_issues, "must have 1 to 5000 keys"
+
+data Wanted is Json { to: Prefix, issues: KeyList }
+data Previewed is Json { preview: format.Flat<Preview>, digest: Text }
+
+fn show_preview(lead: Lead, edit tx: Tx, wanted: Wanted) -> Previewed {
+  shown = preview.of(load_plan(edit tx, lead.member, join_target(edit tx, lead, wanted), wanted))
+  Previewed { digest: shown.digest(), preview: format.Flat(shown) }
+}
+
+// ## Reading what would move
+
+// Issues can only be moved to where the lead could have filed them.
+fn join_target(edit tx: Tx, lead: Lead, wanted: Wanted) -> Member {
+  if wanted.to == lead.member.project {
+    fail error.with_field(error.bad_request("is the project that they're in"), "to")
+  }
+
+  found = access.find_member(edit tx, lead.member.account, wanted.to)
+  error.check_field("to", found, "isn't one of your projects")
+}
+
+data Stored is Row {
+  id: Int,
+  number: issue_key.Number,
+  parent_id: Int?,
+  status_id: Int,
+  label_ids: List<Int>,
+  milestone_id: Int?,
+  assignee: Text?,
+}
+
+fn load_plan(edit tx: Tx, source: Member, target: Member, wanted: Wanted) -> Plan {
+  offered = catalogs.load(edit tx, source)
+  statuses = Map.of(offered.statuses, status => (status.id, copy status))
+  (labels, milestones) = (by_id(offered.labels), by_id(offered.milestones))
+  issues = load_with_subtasks(edit tx, source, wanted.issues).map(stored => plan.Issue {
+    id: stored.id,
+    key: Key { project: source.project, number: stored.number },
+    parent_id: stored.parent_id,
+    fields: Fields {
+      status: linked(statuses, stored.status_id),
+      labels: stored.label_ids.map(id => linked(labels, id)),
+      milestone: stored.milestone_id.map(id => linked(milestones, id)),
+      assignee: stored.assignee,
+    },
+  })
+
+  members = Set.of(tx.all<Text>("select account from {target.members()}"))
+  Plan {
+    from: source.project,
+    to: target.project,
+    issues,
+    target: Target { catalog: catalogs.load(edit tx, target), members },
+  }
+}
+
+fn by_id(entries: Entries) -> Map<Int, Entry> {
+  Map.of(entries.values(), entry => (entry.id, copy entry))
+}
+
+fn linked<T: Copy>(rows: Map<Int, T>, id: Int) -> T {
+  copy rows.get(id) else panic("foreign keys keep what an issue uses in its project")
+}
+
+fn load_with_subtasks(edit tx: Tx, source: Member, keys: [Key]) -> List<Stored> {
+  named = source.find_issues(edit tx, keys)
+  ids = keys.map(key => {
+    named.get(key) else fail error.with_field(
+      error.bad_request("has a key that isn't in this project"),
+      "issues",
+    )
+  })
+
+  found = tx.all<Stored>("""
+    with recursive moving (id) as (
+      select unnest({ids}::bigint[])
+      union
+      select issue.id from {source.issues()} join moving on issue.parent_id = moving.id)
+    select issue.id, issue.number, issue.parent_id, issue.status_id, issue.milestone_id,
+      issue.assignee,
+      array(select issue_label.label_id from {source.issue_labels()}
+        where issue_label.issue_id = issue.id order by issue_label.label_id) as label_ids
+    from {source.issues()}
+    where issue.id = any(array(select moving.id from moving limit {max_issues + 1}))
+    order by issue.number
+    """)
+  if found.size > max_issues {
+    fail error.conflict("A move can have {max_issues} issues, counting subtasks.", code: "too_many")
+  }
+
+  found
+}
