@@ -126,5 +126,14 @@ pub Migrations is db.Schema {
     ),
     db_rules.on_update("key_never_changes", "issue_key", "false"),
     db_rules.on_delete("key_is_never_deleted", "issue_key", "false"),
+    db_rules.on_update(
+      "move_keeps_kind",
+      "issue",
+      """
+        new.project = old.project
+          or (select kind from status where status.id = new.status_id)
+            = (select kind from status where status.id = old.status_id)
+        """,
+    ),
   ]
 }

@@ -1,24 +1,26 @@
-// A lead previews a move.
+// A lead previews a move, and then commits it.
 import error
 import format
 import json { Json }
 import sql { Row }
 import server/db { Tx }
 import server/http
+import server/row_ids { Id }
 import server/verbs { Verbs }
-import ./access { Lead, Member }
+import ./access { Issues, Lead, Member }
 import ./catalog { Entries, Entry }
 import ./catalogs
 import ./issue_key { Key }
 import ./mapping { Fields, Target }
 import ./names { Prefix }
-import ./plan { Plan }
+import ./plan { Plan, Step }
 import ./preview { Preview }
 
 const max_issues = 5000  // in one move, counting subtasks
 
 pub fn add_routes(edit router: http.Router<Text>) {
   router.query("POST /projects/:project/moves/preview", show_preview)
+  router.change("POST /projects/:project/moves", commit)
 }
 
 type KeyList = List<Key> where 1 <= it.size <= max_issues, "must have 1 to 5000 keys"
@@ -29,6 +31,61 @@ data Previewed is Json { preview: format.Flat<Preview>, digest: Text }
 fn show_preview(lead: Lead, edit tx: Tx, wanted: Wanted) -> Previewed {
   shown = preview.of(load_plan(edit tx, lead.member, join_target(edit tx, lead, wanted), wanted))
   Previewed { digest: shown.digest(), preview: format.Flat(shown) }
+}
+
+data Agreed is Json { wanted: format.Flat<Wanted>, digest: Text }
+data Moved is Json { id: Id<Issues>, from_key: Key, to_key: Key }
+data Committed is Json { issues: List<Moved> }
+
+// The move is worked out afresh, in the transaction that makes it.
+fn commit(lead: Lead, edit tx: Tx, agreed: Agreed) -> Committed {
+  wanted = agreed.wanted.value
+  target = join_target(edit tx, lead, wanted)
+  move = load_plan(edit tx, lead.member, target, wanted)
+  if preview.of(move).digest() != agreed.digest {
+    fail error.conflict("The move is no longer as it was previewed.", code: "stale_preview")
+  }
+
+  steps = move.steps(target.take_numbers(edit tx, move.issues.size))
+    else fail error.conflict("The preview lists what blocks this move.", code: "blocked")
+  save(edit tx, lead, target, steps)
+  Committed {
+    issues: steps.map(step => Moved {
+      id: Id<Issues>(step.issue_id),
+      from_key: step.from_key,
+      to_key: step.to_key,
+    }),
+  }
+}
+
+data IssueLabel is Row { project: Text, issue_id: Int, label_id: Int }
+
+fn save(edit tx: Tx, lead: Lead, target: Member, steps: [Step]) {
+  source = lead.member
+  ids = steps.map(step => step.issue_id)
+  tx.execute("delete from {source.issue_labels()} where issue_id = any({ids})")
+
+  var labels = List<IssueLabel>()
+  for step in steps {
+    after = step.after
+    tx.must_change("""
+      update {source.issues()}
+      set project = {step.to_key.project}, number = {step.to_key.number},
+        status_id = {after.status.id}, milestone_id = {after.milestone?.id},
+        assignee = {after.assignee}
+      where id = {step.issue_id}
+      """)
+    for label in after.labels {
+      labels.push(IssueLabel {
+        project: target.project,
+        issue_id: step.issue_id,
+        label_id: label.id,
+      })
+    }
+  }
+
+  _ = tx.insert_all(target.issue_labels(), labels)
+  target.record_keys(edit tx, ids)
 }
 
 // ## Reading what would move

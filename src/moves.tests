@@ -1,6 +1,9 @@
 import keys
 import server/scenarios { TestClient }
-import ./scene { add_account, add_entries, add_member, file, preview_move }
+import ./scene {
+  add_account, add_entries, add_member, column, commit_move, file, move, move_body, preview_move,
+  refusal,
+}
 
 with scenarios
 with Keys, keys.KeyChecks = scene.test_keys()
@@ -60,9 +63,16 @@ test "a move is blocked by a parent that stays, or a kind of status that the tar
   with_teams((ann, _) => {
     expect preview_move(ann, "WEB", "APP", ["WEB-2"]).json_at("blockers")
       == `[{"problem":"parent_stays","subtask":"WEB-2"}]`
+    expect refusal(move(ann, "WEB", "APP", ["WEB-2"])) == "409 blocked"
     _ = ann.patch("/issues/WEB-3", `{"status":"Canceled"}`)
     expect preview_move(ann, "WEB", "APP", ["WEB-1"]).json_at("blockers")
       == `[{"problem":"no_status_of_kind","kind":"canceled"}]`
+    expect refusal(move(ann, "WEB", "APP", ["WEB-1"])) == "409 blocked"
+
+    _ = ann.post("/projects/APP/statuses", `{"name":"Dropped","kind":"canceled"}`)
+    _ = ann.delete("/issues/WEB-2/parent")
+    expect column(move(ann, "WEB", "APP", ["WEB-2"]), "issues", "to_key") == "APP-1, APP-2"
+    expect ann.get("/issues/WEB-3").text_at("status") == "Dropped"
   })
 }
 
@@ -80,5 +90,90 @@ test "a move needs a lead of the source who's in the target, and the source's ow
     }
 
     expect preview_move(ann, "WEB", "APP", []).status() == 400
+  })
+}
+
+test "a commit renumbers an issue and its subtasks, and maps them as previewed" {
+  with_teams((ann, _) => {
+    _ = file(ann, "APP")
+    expect column(move(ann, "WEB", "APP", ["WEB-1"]), "issues", "to_key") == "APP-2, APP-3, APP-4"
+    expect ann.get("/projects/WEB/issues").int_at("items.size") == 0
+
+    (parent, subtask) = (ann.get("/issues/APP-2"), ann.get("/issues/APP-3"))
+    expect parent.text_at("status") == "Inbox" and parent.json_at("labels") == `["Bug"]`
+    expect parent.json_at("milestone") == "null" and parent.json_at("assignee") == "null"
+    expect subtask.text_at("status") == "Shipped" and subtask.text_at("parent") == "APP-2"
+    expect subtask.text_at("milestone") == "2.0" and subtask.text_at("assignee") == "ann"
+  })
+}
+
+test "former keys keep working, and aren't given out again even when the issue comes back" {
+  with_teams((ann, _) => {
+    _ = move(ann, "WEB", "APP", ["WEB-1"])
+    expect file(ann, "WEB") == "WEB-4"
+    expect file(ann, "APP", `"parent":"WEB-1"`) == "APP-4"
+    expect scene.try_to_file(ann, "WEB", `"parent":"WEB-1"`).status() == 400
+    expect column(move(ann, "APP", "WEB", ["WEB-1"]), "issues", "to_key")
+      == "WEB-5, WEB-6, WEB-7, WEB-8"
+    for key in ["WEB-1", "APP-1", "WEB-5"] {
+      expect ann.get("/issues/{key}").text_at("key") == "WEB-5"
+    }
+
+    expect ann.patch("/issues/APP-1", `{"title":"Back"}`).text_at("key") == "WEB-5"
+  })
+}
+
+test "a former key gives no access to the project that the issue is in now" {
+  with_teams((ann, bo) => {
+    _ = move(ann, "WEB", "APP", ["WEB-1"])
+    expect bo.get("/issues/WEB-1").status() == 404
+    expect bo.patch("/issues/WEB-1", `{"title":"Mine"}`).status() == 404
+    expect add_member(ann, "cy", ["APP"]).get("/issues/WEB-1").text_at("key") == "APP-1"
+  })
+}
+
+test "a commit is refused if the preview would now be different" {
+  (method, path, body) = each(
+    ("POST", "/projects/WEB/issues", `{"title":"Late","parent":"WEB-3"}`),
+    ("PATCH", "/issues/WEB-3", `{"assignee":"bo"}`),
+    ("PATCH", "/issues/WEB-3", `{"labels":["ui"]}`),
+    ("POST", "/projects/APP/statuses", `{"name":"To do","kind":"todo"}`),
+    ("PUT", "/projects/APP/members/bo", `{"role":"member"}`),
+  )
+  with_teams((ann, _) => {
+    shown = preview_move(ann, "WEB", "APP", ["WEB-1"])
+    expect ann.call(method, path, body).status() < 300
+    expect refusal(commit_move(ann, move_body("APP", ["WEB-1"]), shown)) == "409 stale_preview"
+    expect ann.get("/issues/WEB-1").text_at("key") == "WEB-1"
+  })
+}
+
+test "a preview outlasts other work, is only a lead's to commit, and works once" {
+  with_teams((ann, bo) => {
+    (body, shown) = (move_body("APP", ["WEB-1"]), preview_move(ann, "WEB", "APP", ["WEB-1"]))
+    _ = [file(ann, "WEB"), file(ann, "APP")]
+    _ = bo.patch("/issues/WEB-1", `{"title":"Clearer"}`)
+    expect commit_move(bo, body, shown).status() == 403
+    expect commit_move(ann, body, shown).status() == 200
+    expect commit_move(ann, body, shown).status() == 400
+    expect move(ann, "APP", "WEB", ["WEB-1"]).status() == 200
+    expect refusal(commit_move(ann, body, shown)) == "409 stale_preview"
+  })
+}
+
+// Moves WEB-3 to APP with one statement, as a faulty route might. APP's statuses are 5 to 8.
+fn move_by_hand(status_id: Int) -> Sql {
+  """
+    with labels as (delete from issue_label), key as (insert into issue_key values ('APP', 9, 3))
+    update issue set project = 'APP', number = 9, status_id = {status_id} where id = 3
+    """
+}
+
+test "the database refuses a move that strands a subtask or changes a status's kind" {
+  with_teams((ann, _) => {
+    expect scene.breaks("subtask_with_parent", move_by_hand(5))
+    _ = ann.delete("/issues/WEB-3/parent")
+    expect scene.breaks("move_keeps_kind", move_by_hand(8))
+    scene.run_sql(move_by_hand(5))
   })
 }

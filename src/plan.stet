@@ -1,13 +1,14 @@
-// A move that's been asked for, and what stands in its way.
+// A move that's been asked for, what stands in its way, and what it does to each issue.
 import json { Json }
 import ./catalog { Kind }
-import ./issue_key { Key }
+import ./issue_key { Key, Number }
 import ./mapping { Fields, Target }
+import ./names { Prefix }
 
 pub data Issue { id: Int, key: Key, parent_id: Int?, fields: Fields }
 
 // `issues` has those that the lead named and all of their subtasks, in order of number.
-pub data Plan { from: Text, to: Text, issues: List<Issue>, target: Target }
+pub data Plan { from: Prefix, to: Prefix, issues: List<Issue>, target: Target }
 
 pub type Blocker = no_status_of_kind(MissingKind) | parent_stays(Stranded)
 pub data MissingKind { kind: Kind }
@@ -34,4 +35,57 @@ pub fn Plan.blockers(self) -> List<Blocker> {
   }
 
   found
+}
+
+pub data Step { issue_id: Int, from_key: Key, to_key: Key, before: Fields, after: Fields }
+
+// Renumbers the issues in order, from `first_number`. Returns none if the move is blocked.
+pub fn Plan.steps(self, first_number: Number) -> List<Step>? {
+  claim (result is not none) == @blockers().is_empty()
+
+  // Each issue has one step, which starts from how it is now.
+  claim if result is some(steps) {
+    steps.size == @issues.size and every at, issue in @issues {
+      steps[at].issue_id == issue.id
+        and steps[at].from_key == issue.key
+        and steps[at].before == issue.fields
+    }
+  }
+
+  // No two of the new keys are the same, and none has a number from before `first_number`.
+  claim if result is some(steps) {
+    every at, step in steps {
+      step.to_key.project == @to and step.to_key.number == first_number + at
+    }
+  }
+
+  // Each status is the target's, and is of the kind that it was.
+  claim if result is some(steps) {
+    every step in steps {
+      step.after.status.kind == step.before.status.kind
+        and @target.catalog.statuses.has(step.after.status)
+    }
+  }
+
+  // No subtask leaves without its parent.
+  claim if result is some(steps) {
+    every issue in @issues {
+      if issue.parent_id is some(parent) { steps.any(step => step.issue_id == parent) }
+    }
+  }
+
+  if not @blockers().is_empty() { return none }
+
+  var steps = List<Step>()
+  for at, issue in @issues {
+    steps.push(Step {
+      issue_id: issue.id,
+      from_key: issue.key,
+      to_key: Key { project: @to, number: first_number + at },
+      before: issue.fields,
+      after: @target.fields_for(issue.fields) else panic("a missing kind is a blocker"),
+    })
+  }
+
+  steps
 }

@@ -93,3 +93,13 @@ pub fn move_body(to: Str, issues: [Str]) -> Text {
 pub fn preview_move(lead: TestClient, from: Str, to: Str, issues: [Str]) -> Reply {
   lead.post("/projects/{from}/moves/preview", move_body(to, issues))
 }
+
+// Commits the move that was asked for in `body`, quoting the preview that it got.
+pub fn commit_move(lead: TestClient, body: Str, shown: Reply) -> Reply {
+  with_digest = body.trim_suffix("}") + `,"digest":` + shown.json_at("digest") + "}"
+  lead.post("/projects/{shown.text_at("from")}/moves", with_digest)
+}
+
+pub fn move(lead: TestClient, from: Str, to: Str, issues: [Str]) -> Reply {
+  commit_move(lead, move_body(to, issues), preview_move(lead, from, to, issues))
+}
