@@ -276,3 +276,14 @@ pub OnIssue is verbs.Caller<Text> {
     OnIssue { member: error.found(find_member(edit tx, by.id, found.project)), id: found.id }
   }
 }
+
+// ## Moves
+
+pub type Moves {}
+Moves is tables.Shared { name = "move" }
+
+pub fn OnIssue.moves(self) -> sql.Rows<Moves> { Moves.rows().where("issue_id = {@id}").read_only() }
+
+pub fn Lead.new_moves(self) -> sql.Writable<Moves, sql.Everyone> {
+  Moves.rows().where("moved_by = {@member.account}")
+}

@@ -135,5 +135,32 @@ pub Migrations is db.Schema {
             = (select kind from status where status.id = old.status_id)
         """,
     ),
+    db.step(
+      "create_move",
+      """
+        create table move (
+          id bigserial primary key,
+          issue_id bigint not null references issue,
+          from_key text not null,
+          to_key text not null,
+          moved_by text not null references account,
+          moved_at timestamptz not null default now(),
+          before jsonb not null,
+          after jsonb not null,
+          unique (issue_id, from_key))
+        """,
+    ),
+    db_rules.on_update("move_never_changes", "move", "false"),
+    db_rules.on_delete("move_is_never_deleted", "move", "false"),
+    db_rules.on_update(
+      "new_key_has_move",
+      "issue",
+      """
+        (new.project = old.project and new.number = old.number)
+          or exists (select 1 from move where move.issue_id = new.id
+            and move.from_key = old.project || '-' || old.number
+            and move.to_key = new.project || '-' || new.number)
+        """,
+    ),
   ]
 }

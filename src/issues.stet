@@ -1,5 +1,6 @@
 // Members file issues, look them up and edit them.
 import error
+import format
 import json { Json }
 import sql { Row }
 import unicode
@@ -12,6 +13,7 @@ import server/verbs { Verbs }
 import ./access { Issues, Member, OnIssue }
 import ./catalog { Kind, entry_named }
 import ./catalogs
+import ./history { Move }
 import ./issue_key { Key }
 import ./names { Name, Username }
 
@@ -70,7 +72,14 @@ fn load(edit tx: Tx, member: Member, id: Int) -> Issue {
   row.required(tx.find<Issue>(shown(member), id))
 }
 
-fn show_issue(on: OnIssue, edit tx: Tx) -> Issue { load(edit tx, on.member, on.id) }
+data WithMoves is Json { issue: format.Flat<Issue>, moves: List<Move> }
+
+fn show_issue(on: OnIssue, edit tx: Tx) -> WithMoves {
+  WithMoves {
+    issue: format.Flat(load(edit tx, on.member, on.id)),
+    moves: history.moves_of(edit tx, on),
+  }
+}
 
 fn list_issues(member: Member, edit tx: Tx, paging: owned.Wanted<100>) -> Page<Issue> {
   tx.page<Issue>(shown(member), "number", paging.page())

@@ -10,6 +10,7 @@ import server/verbs { Verbs }
 import ./access { Issues, Lead, Member }
 import ./catalog { Entries, Entry }
 import ./catalogs
+import ./history
 import ./issue_key { Key }
 import ./mapping { Fields, Target }
 import ./names { Prefix }
@@ -86,6 +87,7 @@ fn save(edit tx: Tx, lead: Lead, target: Member, steps: [Step]) {
 
   _ = tx.insert_all(target.issue_labels(), labels)
   target.record_keys(edit tx, ids)
+  history.record(edit tx, lead, steps)
 }
 
 // ## Reading what would move

@@ -116,10 +116,29 @@ test "former keys keep working, and aren't given out again even when the issue c
     expect column(move(ann, "APP", "WEB", ["WEB-1"]), "issues", "to_key")
       == "WEB-5, WEB-6, WEB-7, WEB-8"
     for key in ["WEB-1", "APP-1", "WEB-5"] {
-      expect ann.get("/issues/{key}").text_at("key") == "WEB-5"
+      found = ann.get("/issues/{key}")
+      expect found.text_at("key") == "WEB-5"
+      expect column(found, "moves", "from_key") == "WEB-1, APP-1"
+      expect column(found, "moves", "to_key") == "APP-1, WEB-5"
     }
 
     expect ann.patch("/issues/APP-1", `{"title":"Back"}`).text_at("key") == "WEB-5"
+  })
+}
+
+test "a move records who made it and what was lost, even once a label is deleted" {
+  with_teams((ann, _) => {
+    _ = move(ann, "WEB", "APP", ["WEB-1"])
+    label_id = ann.get("/projects/WEB").int_at("labels.1.id")
+    expect ann.delete("/projects/WEB/labels/{label_id}").status() == 204
+
+    found = ann.get("/issues/WEB-1")
+    expect found.text_at("moves.0.moved_by") == "ann"
+    expect found.text_at("moves.0.moved_at").starts_with("2027-03-01T09:")
+    expect found.json_at("moves.0.before")
+      == `{"status":"To do","status_kind":"todo","labels":["bug","ui"],"milestone":"1.0","assignee":"bo"}`
+    expect found.json_at("moves.0.after")
+      == `{"status":"Inbox","status_kind":"todo","labels":["Bug"],"milestone":null,"assignee":null}`
   })
 }
 
@@ -164,7 +183,9 @@ test "a preview outlasts other work, is only a lead's to commit, and works once"
 // Moves WEB-3 to APP with one statement, as a faulty route might. APP's statuses are 5 to 8.
 fn move_by_hand(status_id: Int) -> Sql {
   """
-    with labels as (delete from issue_label), key as (insert into issue_key values ('APP', 9, 3))
+    with labels as (delete from issue_label), key as (insert into issue_key values ('APP', 9, 3)),
+      history as (insert into move (issue_id, from_key, to_key, moved_by, before, after)
+        values (3, 'WEB-3', 'APP-9', 'ann', 'null', 'null'))
     update issue set project = 'APP', number = 9, status_id = {status_id} where id = 3
     """
 }
@@ -175,5 +196,15 @@ test "the database refuses a move that strands a subtask or changes a status's k
     _ = ann.delete("/issues/WEB-3/parent")
     expect scene.breaks("move_keeps_kind", move_by_hand(8))
     scene.run_sql(move_by_hand(5))
+  })
+}
+
+test "the database keeps every move in the issue's history" {
+  with_teams((ann, _) => {
+    _ = move(ann, "WEB", "APP", ["WEB-1"])
+    expect scene.breaks("move_never_changes", "update move set moved_by = 'bo'")
+    expect scene.breaks("move_is_never_deleted", "delete from move")
+    scene.run_sql("insert into issue_key values ('APP', 9, 1)")
+    expect scene.breaks("new_key_has_move", "update issue set number = 9 where id = 1")
   })
 }

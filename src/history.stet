@@ -1,0 +1,72 @@
+// Each issue's moves. They keep names and not ids, so that a label or a status can be deleted
+// later.
+import json { Json }
+import sql { Row }
+import server/db { Tx }
+import ./access { Lead, OnIssue }
+import ./catalog { Kind }
+import ./issue_key { Key }
+import ./mapping { Fields }
+import ./plan { Step }
+
+pub data Snapshot {
+  status: Text,
+  status_kind: Kind,
+  labels: List<Text>,
+  milestone: Text?,
+  assignee: Text?,
+}
+
+pub Snapshot is Json {
+  is_saved = true
+  writes_null = true
+}
+
+fn snapshot(fields: Fields) -> json.AsText<Snapshot> {
+  json.AsText(Snapshot {
+    status: fields.status.name,
+    status_kind: fields.status.kind,
+    labels: fields.labels.map(label => copy label.name),
+    milestone: fields.milestone?.name,
+    assignee: fields.assignee,
+  })
+}
+
+data NewMove is Row {
+  issue_id: Int,
+  from_key: Key,
+  to_key: Key,
+  moved_by: Text,
+  before: json.AsText<Snapshot>,
+  after: json.AsText<Snapshot>,
+}
+
+pub fn record(edit tx: Tx, lead: Lead, steps: [Step]) {
+  moves = steps.map(step => NewMove {
+    issue_id: step.issue_id,
+    from_key: step.from_key,
+    to_key: step.to_key,
+    moved_by: lead.member.account,
+    before: snapshot(step.before),
+    after: snapshot(step.after),
+  })
+
+  _ = tx.insert_all(lead.new_moves(), moves)
+}
+
+pub data Move {
+  from_key: Key,
+  to_key: Key,
+  moved_by: Text,
+  moved_at: Moment,
+  before: json.AsText<Snapshot>,
+  after: json.AsText<Snapshot>,
+}
+
+pub Move is Row
+pub Move is Json
+
+// The oldest comes first.
+pub fn moves_of(edit tx: Tx, on: OnIssue) -> List<Move> {
+  tx.all<Move>("select * from {on.moves()} order by id")
+}
