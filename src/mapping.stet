@@ -1,33 +1,41 @@
 // What an issue's status, labels, milestone and assignee become in another project.
 import ./catalog { Catalog, Entry, Status }
+import ./choices { Choices, sought }
 
 // The parts of an issue that belong to its project.
 pub data Fields { status: Status, labels: List<Entry>, milestone: Entry?, assignee: Text? }
 
-// The project that issues are moving to.
-pub data Target { catalog: Catalog, members: Set<Text> }
+// The project that issues are moving to, and what the lead says that names are there.
+pub data Target { catalog: Catalog, members: Set<Text>, choices: Choices = Choices {} }
 
-// Returns the target's status of the same name and kind, or else its first of that kind. A name
-// alone isn't a match, since "Resolved" may be finished in one project and not in another.
+// Returns the target's status of the same kind that has the same name, or the one that the lead
+// chose, or else its first of that kind. A name alone isn't a match, since "Resolved" may be
+// finished in one project and not in another.
 pub fn Target.status_for(self, status: Status) -> Status? {
   claim (result is not none) == @catalog.statuses.any(other => other.kind == status.kind)
   claim if result is some(mapped) { mapped.kind == status.kind and @catalog.statuses.has(mapped) }
-  claim if @catalog.statuses.any(
-    other => other.kind == status.kind and other.folded == status.folded
-  ) {
-    result is some(mapped) and mapped.folded == status.folded
+
+  // The lead's choice is followed. If there's none, a status keeps its name where it can.
+  claim every other in @catalog.statuses {
+    if other.kind == status.kind
+        and other.folded == (@choices.statuses.get(status.folded) else status.folded) {
+      result is some(mapped) and mapped.folded == other.folded
+    }
   }
 
-  @catalog.statuses.first_where(
-    other => other.kind == status.kind and other.folded == status.folded
-  ) else @catalog.first_of_kind(status.kind)
+  name = sought(@choices.statuses, status.folded)
+  @catalog.statuses.first_where(other => other.kind == status.kind and other.folded == name)
+    else @catalog.first_of_kind(status.kind)
 }
 
-// A label or a milestone goes to the one of the same name, and is dropped if there's none.
-pub fn Target.label_for(self, label: Entry) -> Entry? { @catalog.labels.get(label.folded) }
+// A label or a milestone is dropped if the target has none of its name, and the lead chose no
+// other.
+pub fn Target.label_for(self, label: Entry) -> Entry? {
+  @catalog.labels.get(sought(@choices.labels, label.folded))
+}
 
 pub fn Target.milestone_for(self, milestone: Entry) -> Entry? {
-  @catalog.milestones.get(milestone.folded)
+  @catalog.milestones.get(sought(@choices.milestones, milestone.folded))
 }
 
 // Returns none if the target has no status of the same kind.
@@ -50,9 +58,15 @@ pub fn Target.fields_for(self, before: Fields) -> Fields? {
     }
   }
 
+  // Several labels may become the same one.
+  var labels = List<Entry>()
+  for label in before.labels {
+    if @label_for(label) is some(mapped) { labels.push_unique(mapped) }
+  }
+
   Fields {
     status: try @status_for(before.status),
-    labels: before.labels.filter_map(label => @label_for(label)),
+    labels,
     milestone: if before.milestone is some(milestone) { @milestone_for(milestone) } else { none },
     assignee: if before.assignee is some(account) and @members.has(account) {
       account

@@ -8,8 +8,9 @@ import server/http
 import server/row_ids { Id }
 import server/verbs { Verbs }
 import ./access { Issues, Lead, Member }
-import ./catalog { Entries, Entry }
+import ./catalog { Catalog, Entries, Entry }
 import ./catalogs
+import ./choices { Choices, Renames }
 import ./history
 import ./issue_key { Key }
 import ./mapping { Fields, Target }
@@ -26,7 +27,14 @@ pub fn add_routes(edit router: http.Router<Text>) {
 
 type KeyList = List<Key> where 1 <= it.size <= max_issues, "must have 1 to 5000 keys"
 
-data Wanted is Json { to: Prefix, issues: KeyList }
+data Wanted is Json {
+  to: Prefix,
+  issues: KeyList,
+  statuses: Renames = Map(),
+  labels: Renames = Map(),
+  milestones: Renames = Map(),
+}
+
 data Previewed is Json { preview: format.Flat<Preview>, digest: Text }
 
 fn show_preview(lead: Lead, edit tx: Tx, wanted: Wanted) -> Previewed {
@@ -128,12 +136,29 @@ fn load_plan(edit tx: Tx, source: Member, target: Member, wanted: Wanted) -> Pla
     },
   })
 
-  members = Set.of(tx.all<Text>("select account from {target.members()}"))
   Plan {
     from: source.project,
     to: target.project,
     issues,
-    target: Target { catalog: catalogs.load(edit tx, target), members },
+    target: load_target(edit tx, target, offered, wanted),
+  }
+}
+
+fn load_target(edit tx: Tx, target: Member, source: Catalog, wanted: Wanted) -> Target {
+  offered = catalogs.load(edit tx, target)
+  Target {
+    choices: Choices {
+      statuses: choices.of_statuses(wanted.statuses, source, offered),
+      labels: choices.of_entries("labels", wanted.labels, source.labels, offered.labels),
+      milestones: choices.of_entries(
+        "milestones",
+        wanted.milestones,
+        source.milestones,
+        offered.milestones,
+      ),
+    },
+    catalog: offered,
+    members: Set.of(tx.all<Text>("select account from {target.members()}")),
   }
 }
 

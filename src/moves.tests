@@ -180,6 +180,41 @@ test "a preview outlasts other work, is only a lead's to commit, and works once"
   })
 }
 
+fn with_choices(chosen: Str) -> Text { `{"to":"APP","issues":["WEB-1"],` + chosen + "}" }
+
+test "a lead may choose matches, and merge labels" {
+  with_teams((ann, _) => {
+    _ = ann.patch("/issues/WEB-1", `{"status":"In progress"}`)
+    body = with_choices(
+      `"statuses":{"in progress":"Done"},"labels":{"bug":"design","ui":"design"},"milestones":{"1.0":"2.0"}`
+    )
+    shown = ann.post("/projects/WEB/moves/preview", body)
+    expect column(shown, "statuses", "to") == "Done, Shipped, Inbox"
+    expect refusal(commit_move(ann, move_body("APP", ["WEB-1"]), shown)) == "409 stale_preview"
+    expect commit_move(ann, body, shown).status() == 200
+
+    moved = ann.get("/issues/WEB-1")
+    expect moved.text_at("status") == "Done" and moved.text_at("status_kind") == "in_progress"
+    expect moved.json_at("labels") == `["design"]` and moved.text_at("milestone") == "2.0"
+  })
+}
+
+test "a choice can't change a status's kind, or name what isn't there" {
+  with_teams((ann, _) => {
+    for (field, chosen) in [
+      ("statuses", `{"Done":"Done"}`),
+      ("statuses", `{"To do":"Shipped"}`),
+      ("statuses", `{"Inbox":"Inbox"}`),
+      ("statuses", `{"To do":"To do"}`),
+      ("labels", `{"ui":"ui"}`),
+      ("milestones", `{"3.0":"2.0"}`),
+    ] {
+      reply = ann.post("/projects/WEB/moves/preview", with_choices("\"{field}\":{chosen}"))
+      expect reply.status() == 400 and reply.text_at("field") == field
+    }
+  })
+}
+
 // Moves WEB-3 to APP with one statement, as a faulty route might. APP's statuses are 5 to 8.
 fn move_by_hand(status_id: Int) -> Sql {
   """
