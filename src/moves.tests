@@ -1,4 +1,5 @@
 import keys
+import tasks
 import server/scenarios { TestClient }
 import ./scene {
   add_account, add_entries, add_member, column, commit_move, file, move, move_body, preview_move,
@@ -214,6 +215,86 @@ test "a choice can't change a status's kind, or name what isn't there" {
     }
   })
 }
+
+// ## Races and faults
+
+test "of two moves of the same issue at once, one is made" {
+  with_teams((ann, _) => {
+    scene.add_project(ann, "OPS")
+    targets = ["APP", "OPS"]
+    shown = targets.map(to => preview_move(ann, "WEB", to, ["WEB-1"]))
+    statuses = simulate(only: [], () => {
+      tasks.map_index(2, i => commit_move(ann, move_body(targets[i], ["WEB-1"]), shown[i]).status())
+    })
+
+    expect statuses.sorted() == [200, 400]
+    winner = if statuses[0] == 200 { "APP" } else { "OPS" }
+    expect column(ann.get("/issues/WEB-3"), "moves", "to_key") == "{winner}-3"
+  })
+}
+
+test "a subtask that's filed during a move isn't left behind" {
+  with_teams((ann, bo) => {
+    shown = preview_move(ann, "WEB", "APP", ["WEB-1"])
+    statuses = simulate(only: [], () => tasks.map_index(2, i => {
+      if i == 0 {
+        return commit_move(ann, move_body("APP", ["WEB-1"]), shown).status()
+      }
+
+      scene.try_to_file(bo, "WEB", `"parent":"WEB-3"`).status()
+    }))
+
+    expect statuses == [200, 400] or statuses == [409, 201]
+    expect ann.get("/projects/WEB/issues").int_at("items.size")
+      == if statuses[0] == 200 { 0 } else { 4 }
+  })
+}
+
+test "work that's finished during a move stays finished" {
+  with_teams((ann, _) => {
+    shown = preview_move(ann, "WEB", "APP", ["WEB-1"])
+    _ = ann.post("/projects/WEB/statuses", `{"name":"Shipped","kind":"done"}`)
+    statuses = simulate(only: [], () => tasks.map_index(2, i => {
+      if i == 0 {
+        return commit_move(ann, move_body("APP", ["WEB-1"]), shown).status()
+      }
+
+      ann.patch("/issues/WEB-3", `{"status":"Shipped"}`).status()
+    }))
+
+    expect statuses == [200, 200] or statuses == [409, 200]
+    expect ann.get("/issues/WEB-3").text_at("status_kind") == "done"
+  })
+}
+
+test "moves in both directions and new issues, all at once, get different keys" {
+  with_teams((ann, _) => {
+    _ = file(ann, "APP")
+    given = simulate(only: [], () => tasks.map_index(4, i => match i {
+      0 => column(move(ann, "WEB", "APP", ["WEB-1"]), "issues", "to_key")
+      1 => column(move(ann, "APP", "WEB", ["APP-1"]), "issues", "to_key")
+      2 => file(ann, "APP")
+      else => file(ann, "WEB")
+    }))
+
+    expect given.join(", ").split_text(", ").list().sorted()
+      == ["APP-2", "APP-3", "APP-4", "APP-5", "WEB-4", "WEB-5"]
+  })
+}
+
+test "whatever fails during a commit, it moves all or nothing, and a retry moves nothing twice" {
+  set_time_limit(120s)
+  with_teams((ann, _) => {
+    (body, shown) = (move_body("APP", ["WEB-1"]), preview_move(ann, "WEB", "APP", ["WEB-1"]))
+    retrying = ann.with_header("idempotency-key", "k")
+    _ = simulate(() => commit_move(retrying, body, shown))
+    expect ann.get("/projects/APP/issues").int_at("items.size") is 0 | 3
+    expect column(commit_move(retrying, body, shown), "issues", "to_key") == "APP-1, APP-2, APP-3"
+    expect column(ann.get("/issues/WEB-3"), "moves", "to_key") == "APP-3"
+  })
+}
+
+// ## The database's own rules
 
 // Moves WEB-3 to APP with one statement, as a faulty route might. APP's statuses are 5 to 8.
 fn move_by_hand(status_id: Int) -> Sql {
