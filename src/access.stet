@@ -1,5 +1,8 @@
 // Who is calling, and which rows they may reach. A statement takes each table from one of these
 // functions, so a handler can't forget whose rows they are.
+//
+// A project's writes take turns. Only a caller that holds the lock on the project's row can get
+// rows to write, so what it has read stays true until it commits.
 
 import error
 import json { Json }
@@ -65,14 +68,38 @@ pub Role is Row
 // The caller belongs to this project.
 pub check Member { pub project: Prefix, pub account: Text, pub role: Role }
 
-// The caller leads this project.
+// The caller belongs to this project, and has locked it.
+pub check Editor { pub member: Member }
+
+// The caller leads this project, and has locked it.
 pub check Lead { pub member: Member }
+
+pub fn Lead.editor(self) -> Editor { Editor { member: @member } }
 
 pub fn find_member(edit tx: Tx, account: Str, project: Prefix) -> Member? {
   role = try tx.one<Role>(
     "select role from {Members.rows()} where project = {project} and account = {account}"
   )
   Member { project, account, role }
+}
+
+// Locks those of `prefixes` that the account belongs to, always in the same order.
+fn lock_projects(edit tx: Tx, account: Str, prefixes: [Prefix]) -> List<Editor> {
+  locked = tx.all<Prefix>("""
+    select prefix from {joined_by(account)} where prefix = any({prefixes})
+    order by prefix for no key update
+    """)
+
+  // The membership may have changed during the wait, so it's read in a later statement.
+  locked.filter_map(prefix => Editor { member: try find_member(edit tx, account, prefix) })
+}
+
+fn lock_project(edit tx: Tx, account: Str, prefix: Prefix) -> Editor {
+  error.found(lock_projects(edit tx, account, [prefix]).first())
+}
+
+fn check_is_lead(member: Member) {
+  if member.role is not :lead { fail error.forbidden("Only a lead may do that.") }
 }
 
 data InProject { project: Prefix }
@@ -86,12 +113,20 @@ pub Member is verbs.Caller<Text> {
   }
 }
 
+pub Editor is verbs.Caller<Text> {
+  checks = ["member"]
+
+  fn admit(take by: SignedIn<Text>, given: InProject, edit tx: Tx) -> Editor {
+    lock_project(edit tx, by.id, given.project)
+  }
+}
+
 pub Lead is verbs.Caller<Text> {
   checks = ["member", "lead"]
 
   fn admit(take by: SignedIn<Text>, given: InProject, edit tx: Tx) -> Lead {
-    member = error.found(find_member(edit tx, by.id, given.project))
-    if member.role is not :lead { fail error.forbidden("Only a lead may do that.") }
+    member = lock_project(edit tx, by.id, given.project).member
+    check_is_lead(member)
     Lead { member }
   }
 }
@@ -130,10 +165,12 @@ pub fn add_project(edit tx: Tx, user: SignedIn<Text>, prefix: Prefix, name: Str)
   Lead { member: Member { project: prefix, account: user.id, role: :lead } }
 }
 
-pub fn projects_of(user: SignedIn<Text>) -> sql.Rows<Projects> {
-  mine = Members.rows().where("account = {user.id}")
-  Projects.rows().where("prefix in (select member.project from {mine})").read_only()
+fn joined_by(account: Str) -> sql.Writable<Projects, sql.Everyone> {
+  mine = Members.rows().where("account = {account}")
+  Projects.rows().where("prefix in (select member.project from {mine})")
 }
+
+pub fn projects_of(user: SignedIn<Text>) -> sql.Rows<Projects> { joined_by(user.id).read_only() }
 
 pub fn Member.project_row(self) -> sql.Rows<Projects> {
   Projects.rows().where("prefix = {@project}").read_only()
@@ -216,26 +253,34 @@ IssueLabels is tables.Shared { name = "issue_label" }
 type IssueKeys {}
 IssueKeys is tables.Shared { name = "issue_key" }
 
-pub fn Member.issues(self) -> sql.Writable<Issues, sql.Everyone> {
-  Issues.rows().where("project = {@project}")
+pub fn Member.issues(self) -> sql.Rows<Issues> {
+  Issues.rows().where("project = {@project}").read_only()
 }
 
-pub fn Member.issue_labels(self) -> sql.Writable<IssueLabels, sql.Everyone> {
-  IssueLabels.rows().where("project = {@project}")
+pub fn Editor.issues(self) -> sql.Writable<Issues, sql.Everyone> {
+  Issues.rows().where("project = {@member.project}")
+}
+
+pub fn Member.issue_labels(self) -> sql.Rows<IssueLabels> {
+  IssueLabels.rows().where("project = {@project}").read_only()
+}
+
+pub fn Editor.issue_labels(self) -> sql.Writable<IssueLabels, sql.Everyone> {
+  IssueLabels.rows().where("project = {@member.project}")
 }
 
 // ## Keys
 
 // Takes the project's next `count` numbers, and returns the first of them.
-pub fn Member.take_numbers(self, edit tx: Tx, count: Int) -> Int {
+pub fn Editor.take_numbers(self, edit tx: Tx, count: Int) -> Int {
   row.required(tx.execute_one<Int>("""
-    update {Projects.rows()} set last_number = last_number + {count} where prefix = {@project}
-    returning last_number - {count} + 1
+    update {Projects.rows()} set last_number = last_number + {count}
+    where prefix = {@member.project} returning last_number - {count} + 1
     """))
 }
 
 // Records for good the keys that these issues of the project now have.
-pub fn Member.record_keys(self, edit tx: Tx, issue_ids: [Int]) {
+pub fn Editor.record_keys(self, edit tx: Tx, issue_ids: [Int]) {
   tx.execute("""
     insert into {IssueKeys.rows()} (project, number, issue_id)
     select issue.project, issue.number, issue.id from {@issues()} where issue.id = any({issue_ids})
@@ -277,7 +322,48 @@ pub OnIssue is verbs.Caller<Text> {
   }
 }
 
+// The same, with that project locked.
+pub check EditingIssue { pub editor: Editor, pub id: Int }
+
+pub EditingIssue is verbs.Caller<Text> {
+  checks = ["member"]
+
+  fn admit(take by: SignedIn<Text>, given: WithKey, edit tx: Tx) -> EditingIssue {
+    // If the issue moves away while this waits for the lock, follow it.
+    loop {
+      found = error.found(locate(edit tx, [given.key]).first())
+      editor = lock_project(edit tx, by.id, found.project)
+      if editor.member.find_issues(edit tx, [given.key]).has(given.key) {
+        return EditingIssue { editor, id: found.id }
+      }
+    }
+  }
+}
+
 // ## Moves
+
+// The caller leads this project, but hasn't locked it. A preview needs no lock, and a commit has to
+// take two together, so that moves in opposite directions don't deadlock.
+pub check Mover { pub member: Member }
+
+pub Mover is verbs.Caller<Text> {
+  checks = ["member", "lead"]
+
+  fn admit(take by: SignedIn<Text>, given: InProject, edit tx: Tx) -> Mover {
+    member = error.found(find_member(edit tx, by.id, given.project))
+    check_is_lead(member)
+    Mover { member }
+  }
+}
+
+// Locks the mover's project and the target, which is none unless they belong to it.
+pub fn Mover.lock_with(self, edit tx: Tx, target: Prefix) -> (Lead, Editor?) {
+  locked = lock_projects(edit tx, @member.account, [@member.project, target])
+  member =
+    error.found(locked.first_where(editor => editor.member.project == @member.project)).member
+  check_is_lead(member)
+  (Lead { member }, locked.first_where(editor => editor.member.project == target))
+}
 
 pub type Moves {}
 Moves is tables.Shared { name = "move" }

@@ -10,7 +10,7 @@ import server/owned
 import server/row
 import server/row_ids { Id }
 import server/verbs { Verbs }
-import ./access { Issues, Member, OnIssue }
+import ./access { EditingIssue, Editor, Issues, Member, OnIssue }
 import ./catalog { Kind, entry_named }
 import ./catalogs
 import ./history { Move }
@@ -136,20 +136,21 @@ fn look_up(
   }
 }
 
-fn file_issue(member: Member, edit tx: Tx, new: NewIssue) -> Created<Issue> {
+fn file_issue(editor: Editor, edit tx: Tx, new: NewIssue) -> Created<Issue> {
+  member = editor.member
   links = look_up(edit tx, member, new.status, new.labels, new.milestone, new.assignee)
   parent_id = new.parent.map(key => parent_with_room(edit tx, member, key))
 
-  number = member.take_numbers(edit tx, 1)
+  number = editor.take_numbers(edit tx, 1)
   id = row.required(tx.execute_one<Int>("""
-    insert into {member.issues()}
+    insert into {editor.issues()}
       (project, number, parent_id, title, description, status_id, milestone_id, assignee, reporter)
     values ({member.project}, {number}, {parent_id}, {new.title}, {new.description},
       {links.status_id}, {links.milestone_id}, {new.assignee}, {member.account})
     returning id
     """))
-  member.record_keys(edit tx, [id])
-  add_labels(edit tx, member, id, links.label_ids)
+  editor.record_keys(edit tx, [id])
+  add_labels(edit tx, editor, id, links.label_ids)
   Created(load(edit tx, member, id))
 }
 
@@ -167,9 +168,10 @@ fn parent_with_room(edit tx: Tx, member: Member, key: Key) -> Int {
   id
 }
 
-fn add_labels(edit tx: Tx, member: Member, id: Int, label_ids: [Int]) {
+fn add_labels(edit tx: Tx, editor: Editor, id: Int, label_ids: [Int]) {
+  member = editor.member
   tx.execute("""
-    insert into {member.issue_labels()} (project, issue_id, label_id)
+    insert into {editor.issue_labels()} (project, issue_id, label_id)
     select {member.project}, {id}, label.id from {member.labels()} where label.id = any({label_ids})
     """)
 }
@@ -187,23 +189,24 @@ data Editable is Json {
 
 Editable is Row
 
-fn edit_issue(on: OnIssue, edit tx: Tx, patch: http.Patch<Editable>) -> Issue {
-  member = on.member
+fn edit_issue(on: EditingIssue, edit tx: Tx, patch: http.Patch<Editable>) -> Issue {
+  editor = on.editor
+  member = editor.member
   current = row.required(tx.one<Editable>("select * from {shown(member)} issue where id = {on.id}"))
   new = patch.applied_to(current)
   links = look_up(edit tx, member, new.status, new.labels, new.milestone, new.assignee)
   tx.must_change("""
-    update {member.issues()}
+    update {editor.issues()}
     set title = {new.title}, description = {new.description}, status_id = {links.status_id},
       milestone_id = {links.milestone_id}, assignee = {new.assignee}
     where id = {on.id}
     """)
-  tx.execute("delete from {member.issue_labels()} where issue_id = {on.id}")
-  add_labels(edit tx, member, on.id, links.label_ids)
+  tx.execute("delete from {editor.issue_labels()} where issue_id = {on.id}")
+  add_labels(edit tx, editor, on.id, links.label_ids)
   load(edit tx, member, on.id)
 }
 
 // Makes a subtask an issue of its own, which can then be moved without its parent.
-fn detach(on: OnIssue, edit tx: Tx) {
-  tx.must_change("update {on.member.issues()} set parent_id = null where id = {on.id}")
+fn detach(on: EditingIssue, edit tx: Tx) {
+  tx.must_change("update {on.editor.issues()} set parent_id = null where id = {on.id}")
 }

@@ -35,14 +35,14 @@ pub fn main() {
     fail config.invalid("ADMIN_TOKEN", "it's under 16 bytes, so it could be guessed")
   }
 
-  http_config = http.Config { max_body: 262_144, staff_role: Int(Rank.admin) }
+  http_config = http.Config { staff_role: Int(Rank.admin) }
 
   // Check the settings first, since a migration can't be undone.
   http_config.validate(host)
 
-  // Transactions behave as if they ran one at a time, across all copies of the server. So what a
-  // handler has checked is still true when it commits.
-  var opened = db.open_from_settings(db.all_serializable())
+  // Each write locks its project (see access.stet). With serializable transactions instead, a large
+  // move in a busy project would conflict on every try.
+  var opened = db.open_from_settings(db.all_read_committed())
   opened.migrate<database.Migrations>()
 
   // The cores share what's created above, and the database's connections.

@@ -7,7 +7,7 @@ import server/db { Tx }
 import server/http
 import server/row_ids { Id }
 import server/verbs { Verbs }
-import ./access { Issues, Lead, Member }
+import ./access { Editor, Issues, Lead, Member, Mover }
 import ./catalog { Catalog, Entries, Entry }
 import ./catalogs
 import ./choices { Choices, Renames }
@@ -37,8 +37,9 @@ data Wanted is Json {
 
 data Previewed is Json { preview: format.Flat<Preview>, digest: Text }
 
-fn show_preview(lead: Lead, edit tx: Tx, wanted: Wanted) -> Previewed {
-  shown = preview.of(load_plan(edit tx, lead.member, join_target(edit tx, lead, wanted), wanted))
+fn show_preview(mover: Mover, edit tx: Tx, wanted: Wanted) -> Previewed {
+  target = joined(access.find_member(edit tx, mover.member.account, wanted.to))
+  shown = preview.of(load_plan(edit tx, mover.member, target, wanted))
   Previewed { digest: shown.digest(), preview: format.Flat(shown) }
 }
 
@@ -47,10 +48,11 @@ data Moved is Json { id: Id<Issues>, from_key: Key, to_key: Key }
 data Committed is Json { issues: List<Moved> }
 
 // The move is worked out afresh, in the transaction that makes it.
-fn commit(lead: Lead, edit tx: Tx, agreed: Agreed) -> Committed {
+fn commit(mover: Mover, edit tx: Tx, agreed: Agreed) -> Committed {
   wanted = agreed.wanted.value
-  target = join_target(edit tx, lead, wanted)
-  move = load_plan(edit tx, lead.member, target, wanted)
+  (lead, found) = mover.lock_with(edit tx, wanted.to)
+  target = joined(found)
+  move = load_plan(edit tx, lead.member, target.member, wanted)
   if preview.of(move).digest() != agreed.digest {
     fail error.conflict("The move is no longer as it was previewed.", code: "stale_preview")
   }
@@ -69,8 +71,8 @@ fn commit(lead: Lead, edit tx: Tx, agreed: Agreed) -> Committed {
 
 data IssueLabel is Row { project: Text, issue_id: Int, label_id: Int }
 
-fn save(edit tx: Tx, lead: Lead, target: Member, steps: [Step]) {
-  source = lead.member
+fn save(edit tx: Tx, lead: Lead, target: Editor, steps: [Step]) {
+  source = lead.editor()
   ids = steps.map(step => step.issue_id)
   tx.execute("delete from {source.issue_labels()} where issue_id = any({ids})")
 
@@ -86,7 +88,7 @@ fn save(edit tx: Tx, lead: Lead, target: Member, steps: [Step]) {
       """)
     for label in after.labels {
       labels.push(IssueLabel {
-        project: target.project,
+        project: step.to_key.project,
         issue_id: step.issue_id,
         label_id: label.id,
       })
@@ -101,13 +103,8 @@ fn save(edit tx: Tx, lead: Lead, target: Member, steps: [Step]) {
 // ## Reading what would move
 
 // Issues can only be moved to where the lead could have filed them.
-fn join_target(edit tx: Tx, lead: Lead, wanted: Wanted) -> Member {
-  if wanted.to == lead.member.project {
-    fail error.with_field(error.bad_request("is the project that they're in"), "to")
-  }
-
-  found = access.find_member(edit tx, lead.member.account, wanted.to)
-  error.check_field("to", found, "isn't one of your projects")
+fn joined<T>(take target: T?) -> T {
+  error.check_field("to", target, "isn't one of your projects")
 }
 
 data Stored is Row {
@@ -121,6 +118,10 @@ data Stored is Row {
 }
 
 fn load_plan(edit tx: Tx, source: Member, target: Member, wanted: Wanted) -> Plan {
+  if target.project == source.project {
+    fail error.with_field(error.bad_request("is the project that they're in"), "to")
+  }
+
   offered = catalogs.load(edit tx, source)
   statuses = Map.of(offered.statuses, status => (status.id, copy status))
   (labels, milestones) = (by_id(offered.labels), by_id(offered.milestones))

@@ -267,6 +267,23 @@ test "work that's finished during a move stays finished" {
   })
 }
 
+test "a lead who's demoted during a commit moves nothing afterward" {
+  with_teams((ann, bo) => {
+    _ = ann.put("/projects/WEB/members/bo", `{"role":"lead"}`)
+    shown = preview_move(ann, "WEB", "APP", ["WEB-1"])
+    outcomes = simulate(only: [], () => tasks.map_index(2, i => {
+      if i == 0 {
+        return commit_move(ann, move_body("APP", ["WEB-1"]), shown).status()
+      }
+
+      expect bo.put("/projects/WEB/members/ann", `{"role":"member"}`).status() == 204
+      bo.get("/issues/WEB-1").status()
+    }))
+
+    expect outcomes == [200, 404] or outcomes == [403, 200]
+  })
+}
+
 test "moves in both directions and new issues, all at once, get different keys" {
   with_teams((ann, _) => {
     _ = file(ann, "APP")

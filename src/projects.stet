@@ -79,6 +79,6 @@ fn set_member(lead: Lead, edit tx: Tx, account: Username, new: NewRole) {
 }
 
 fn remove_member(lead: Lead, edit tx: Tx, account: Username) {
-  tx.execute("update {lead.member.issues()} set assignee = null where assignee = {account}")
+  tx.execute("update {lead.editor().issues()} set assignee = null where assignee = {account}")
   tx.must_change("delete from {lead.members()} where account = {account}")
 }
