@@ -41,17 +41,20 @@ data NewMove is Row {
   after: json.AsText<Snapshot>,
 }
 
+// It writes in batches, since a large move's snapshots would take too much memory all at once.
 pub fn record(edit tx: Tx, lead: Lead, steps: [Step]) {
-  moves = steps.map(step => NewMove {
-    issue_id: step.issue_id,
-    from_key: step.from_key,
-    to_key: step.to_key,
-    moved_by: lead.member.account,
-    before: snapshot(step.before),
-    after: snapshot(step.after),
-  })
+  for batch in steps.chunks(200) {
+    moves = batch.map(step => NewMove {
+      issue_id: step.issue_id,
+      from_key: step.from_key,
+      to_key: step.to_key,
+      moved_by: lead.member.account,
+      before: snapshot(step.before),
+      after: snapshot(step.after),
+    })
 
-  _ = tx.insert_all(lead.new_moves(), moves)
+    _ = tx.insert_all(lead.new_moves(), moves)
+  }
 }
 
 pub data Move {

@@ -210,5 +210,11 @@ test "each route keeps teams apart, and members from what only leads may do" {
 
 test "no sequence of requests breaks a rule or gets a 500" (seed: request_search.Seed) {
   set_time_limit(5m)
-  request_search.run(with_server, seed, set_up_team, except: ["/accounts/*"], requests: 400)
+  request_search.run(
+    with_server,
+    seed,
+    set_up_team,
+    except: ["POST /accounts", "POST /accounts/:name/token"],
+    requests: 400,
+  )
 }

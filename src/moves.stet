@@ -21,8 +21,11 @@ import ./preview { Preview }
 const max_issues = 5000  // in one move, counting subtasks
 
 pub fn add_routes(edit router: http.Router<Text>) {
-  router.query("POST /projects/:project/moves/preview", show_preview)
-  router.change("POST /projects/:project/moves", commit)
+  // These are for the largest move, which test/largest_move.py makes.
+  router.with(http.Options { cpu: 2s, memory: 512 << 20, time_limit: 2m }, group => {
+    group.query("POST /projects/:project/moves/preview", show_preview)
+    group.change("POST /projects/:project/moves", commit)
+  })
 }
 
 type KeyList = List<Key> where 1 <= it.size <= max_issues, "must have 1 to 5000 keys"
