@@ -21,3 +21,29 @@
 5. A move does just what its preview showed, to all of its issues or to none.
 6. An issue's status, labels, milestone and assignee all belong to the project that it's in.
 7. Only a project's members see or change its issues, and only its leads move them out.
+
+## Other rules
+- A project that you don't belong to, and its issues, get 404. The admin has no special access.
+- An account's name and a project's prefix never change. Accounts, projects and issues can't be
+  deleted.
+- An account's name is 1 to 40 lower-case letters, digits, hyphens or underscores. A prefix is 2 to
+  10 capital letters or digits, and begins with a letter. A key has one spelling, so `web-1` and
+  `WEB-01` find nothing.
+- A project always has a lead, and a status of the kind `todo`. New issues start in the first of
+  those, unless they name another.
+- A project that lists no statuses gets To do, In progress, Done and Canceled.
+- Names of statuses, labels and milestones are compared without regard to case or outer spaces.
+- A status, a label or a milestone can't be renamed, and can't be deleted while an issue uses it.
+- Removing a member unassigns their issues in that project.
+- An issue can only be given a parent when it's filed.
+- A former key works wherever a key does, including in an edit, as a parent and in a move.
+- A move numbers its issues in the order of their old numbers. One that comes back to a project gets
+  a new key there. A preview doesn't reserve or show the new keys.
+- A move adds no status, label, milestone or member to the target.
+- A preview doesn't expire, and any lead who'd be shown the same one may commit it.
+- An issue's moves show its fields before and after to the members of its present project, including
+  names from projects that they aren't in.
+- Other writes to the two projects wait while a move is committed. Reads don't.
+- A project can have 100 statuses, 1,000 labels and 1,000 milestones. An issue can have 20 labels and
+  1,000 direct subtasks, and a move 5,000 issues, counting subtasks.
+- A name can have 100 characters, a title 255 and a description 20,000.

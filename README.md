@@ -1,3 +1,82 @@
 # Moving issues between projects
 
-An issue tracker with an HTTP API, which keeps its data in Postgres. SPEC.md says what it's for.
+An issue tracker with an HTTP API, which keeps its data in Postgres. A lead can move issues to a
+project that has other statuses, labels and members. Each issue gets a new key there, and its old
+keys keep working.
+
+## Running it
+Build it with `stet build`, and start it on an empty database in Postgres 14 or later. It creates
+its own tables, and several copies can share them. HOST and PORT default to 127.0.0.1 and 8080.
+
+    export ADMIN_TOKEN=$(openssl rand -hex 16)
+    DATABASE_URL=postgres://localhost/issues tmp/main &
+
+Then add an account and two projects, file an issue, and move it:
+
+    api() { curl -s "127.0.0.1:8080$1" -H "Authorization: Bearer $TOKEN" ${2:+--json "$2"}; }
+    field() { sed "s/.*\"$1\":\"\([^\"]*\)\".*/\1/"; }
+
+    TOKEN=$ADMIN_TOKEN
+    TOKEN=$(api /accounts '{"name": "ann"}' | field token)
+    api /projects '{"prefix": "WEB", "name": "Website"}'
+    api /projects '{"prefix": "APP", "name": "Apps", "statuses": [{"name": "Inbox", "kind": "todo"}]}'
+    api /projects/WEB/issues '{"title": "Dark mode", "assignee": "ann"}'
+
+    PREVIEW=$(api /projects/WEB/moves/preview '{"to": "APP", "issues": ["WEB-1"]}')
+    echo "$PREVIEW"     # "To do" will become "Inbox".
+    DIGEST=$(echo "$PREVIEW" | field digest)
+    api /projects/WEB/moves '{"to": "APP", "issues": ["WEB-1"], "digest": "'$DIGEST'"}'
+    api /issues/WEB-1   # This is APP-1 now, and has one move.
+
+## Routes
+| Route | Who | Body |
+|-|-|-|
+| `POST /accounts` | Admin | `name`. It returns a `token` |
+| `POST /accounts/:name/token` | Admin | None. It replaces the token |
+| `GET /projects` | Anyone signed in, who sees their own | |
+| `POST /projects` | Anyone signed in, who becomes its lead | `prefix`, `name`, and optionally `statuses` |
+| `GET /projects/:project`, `…/members`, `…/issues` | Member | |
+| `PUT /projects/:project/members/:account` | Lead | `role`: `member` or `lead` |
+| `POST /projects/:project/statuses` | Lead | `name`, and `kind`: `todo`, `in_progress`, `done` or `canceled` |
+| `POST /projects/:project/labels`, `…/milestones` | Lead | `name` |
+| `DELETE /projects/:project/members/:account`, `…/statuses/:id`, `…/labels/:id`, `…/milestones/:id` | Lead | |
+| `POST /projects/:project/issues` | Member | `title`, and optionally `description`, `status`, `labels`, `milestone`, `assignee` and `parent` |
+| `GET /issues/:key` | Member | None. Any former key works, and the reply has the issue's `moves` |
+| `PATCH /issues/:key` | Member | Any of the fields that it's filed with, except `parent` |
+| `DELETE /issues/:key/parent` | Member | None. It detaches a subtask |
+| `POST /projects/:project/moves/preview` | Lead | `to`, `issues`, and optionally `statuses`, `labels` and `milestones` |
+| `POST /projects/:project/moves` | Lead | The same, and the preview's `digest` |
+
+Lists take `limit` and `after`, which is the last page's `next`. To retry a write to a project or
+an issue safely, send it with an `idempotency-key` header. `GET /healthz` needs no token.
+
+## What a move does
+- Subtasks go with their parent, at any depth.
+- A status becomes the target's of the same name and kind, or else its first of that kind.
+- A label or a milestone becomes the target's of the same name, or else is dropped.
+- To choose a match yourself, send a map such as `"labels": {"bug": "defect"}`. A status can only be
+  matched to one of its own kind.
+- Anyone in the preview's `assignees_without_access` is unassigned.
+- A commit gets 409 `blocked` if the preview has `blockers`: a subtask whose parent would stay, or a
+  kind of status that the target lacks. It gets 409 `stale_preview` if the preview would now differ.
+
+## What's proved, checked and tested
+**Proved,** of the code that works out a move from the issues and the target that it's given:
+- Each issue gets one of the target's statuses, of the kind that it had. So finished work isn't
+  reopened, and unfinished work isn't closed.
+- No subtask leaves without its parent. That and a missing kind are all that block a move.
+- The issues get consecutive numbers in the target, so no two of them get the same key.
+- An issue's assignee is kept if they're a member of the target, and otherwise it has none.
+
+Reading those issues, finding their subtasks and saving the result are only tested.
+
+**Checked by the database on every write,** whichever route makes it:
+- A key that has been given out is never changed, deleted or given to a second issue.
+- A subtask is in its parent's project.
+- An issue's status, labels, milestone and assignee belong to its project.
+- A move keeps the kind of the issue's status, and leaves a record that can't be changed or deleted.
+
+**Only tested:** that former keys find their issue, how labels and milestones map, that a commit
+does what its preview showed, and who may use each route. The tests compare the server with a plain
+model, race moves against other writes, and inject faults into a commit. test/largest_move.py moves
+5,000 issues with 20 labels each, which takes about 5 seconds.

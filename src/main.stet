@@ -1,5 +1,6 @@
 // An issue tracker that moves issues between projects. Any number of copies can share the database.
-// database.stet has the tables, and access.stet says who may do what.
+// database.stet has the tables, and access.stet says who may do what. mapping.stet and plan.stet
+// decide what a move does, and moves.stet reads and saves it.
 
 import cores
 import keys
