@@ -67,6 +67,17 @@ pub fn Plan.steps(self, first_number: Number) -> List<Step>? {
     }
   }
 
+  // An assignee is kept if they have access to the target, and otherwise there's none.
+  claim if result is some(steps) {
+    every step in steps {
+      if step.before.assignee is some(account) and @target.members.has(account) {
+        step.after.assignee == step.before.assignee
+      } else {
+        step.after.assignee is none
+      }
+    }
+  }
+
   // No subtask leaves without its parent.
   claim if result is some(steps) {
     every issue in @issues {
