@@ -43,7 +43,9 @@
 - A preview doesn't expire, and any lead who'd be shown the same one may commit it.
 - An issue's moves show its fields before and after to the members of its present project, including
   names from projects that they aren't in.
-- Other writes to the two projects wait while a move is committed. Reads don't.
+- Other writes to the two projects wait while a move is committed. Reads don't. Nor do writes to
+  other projects, unless several moves are running, or the writer has hundreds of writes waiting.
+- A write that's still waiting after 30 seconds gets 503, and a commit after 2 minutes.
 - A project can have 100 statuses, 1,000 labels and 1,000 milestones. An issue can have 20 labels and
   1,000 direct subtasks, and a move 5,000 issues, counting subtasks.
 - A name can have 100 characters, a title 255 and a description 20,000.

@@ -7,6 +7,7 @@ keys keep working.
 ## Running it
 Build it with `stet build`, and start it on an empty database in Postgres 14 or later. It creates
 its own tables, and several copies can share them. HOST and PORT default to 127.0.0.1 and 8080.
+SQL_POOL is each copy's number of connections, 16 by default. It takes 4 to keep one free for reads.
 
     export ADMIN_TOKEN=$(openssl rand -hex 16)
     DATABASE_URL=postgres://localhost/issues tmp/main &

@@ -340,6 +340,24 @@ pub EditingIssue is verbs.Caller<Text> {
   }
 }
 
+// ## Before a write's transaction
+// These only choose where it waits (see turns.stet), so they give no access.
+
+// Returns the project, if the account belongs to it.
+pub fn joined_project(account: Str, project: Prefix) -> Prefix? {
+  db.one<Prefix>("select prefix from {joined_by(account)} where prefix = {project}")
+}
+
+// Returns the project that the issue is in now, if the account belongs to it.
+pub fn joined_project_with(account: Str, key: Key) -> Prefix? {
+  db.one<Prefix>("""
+    select project.prefix
+    from {IssueKeys.rows()} join {Issues.rows()} on issue.id = issue_key.issue_id
+    join {joined_by(account)} on project.prefix = issue.project
+    where issue_key.project = {key.project} and issue_key.number = {key.number}
+    """)
+}
+
 // ## Moves
 
 // The caller leads this project, but hasn't locked it. A preview needs no lock, and a commit has to

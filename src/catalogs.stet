@@ -9,17 +9,20 @@ import server/verbs { Verbs }
 import ./access { Lead, Member }
 import ./catalog { Catalog, Entries, Entry, Kind, Status }
 import ./names { Name }
+import ./turns
 
 const max_statuses = 100
 const max_entries = 1000  // A project may have this many labels, and this many milestones.
 
 pub fn add_routes(edit router: http.Router<Text>) {
-  router.change("POST /projects/:project/statuses", add_status)
-  router.change("POST /projects/:project/labels", add_label)
-  router.change("POST /projects/:project/milestones", add_milestone)
-  router.change("DELETE /projects/:project/statuses/:id", delete_status)
-  router.change("DELETE /projects/:project/labels/:id", delete_label)
-  router.change("DELETE /projects/:project/milestones/:id", delete_milestone)
+  router.with(turns.may_wait, group => {
+    group.change("POST /projects/:project/statuses", add_status)
+    group.change("POST /projects/:project/labels", add_label)
+    group.change("POST /projects/:project/milestones", add_milestone)
+    group.change("DELETE /projects/:project/statuses/:id", delete_status)
+    group.change("DELETE /projects/:project/labels/:id", delete_label)
+    group.change("DELETE /projects/:project/milestones/:id", delete_milestone)
+  })
 }
 
 pub fn load(edit tx: Tx, member: Member) -> Catalog {

@@ -16,15 +16,18 @@ import ./catalogs
 import ./history { Move }
 import ./issue_key { Key }
 import ./names { Name, Username }
+import ./turns
 
 const max_subtasks = 1000
 
 pub fn add_routes(edit router: http.Router<Text>) {
-  router.change("POST /projects/:project/issues", file_issue)
   router.query("GET /projects/:project/issues", list_issues)
   router.query("GET /issues/:key", show_issue)
-  router.change("PATCH /issues/:key", edit_issue)
-  router.change("DELETE /issues/:key/parent", detach)
+  router.with(turns.may_wait, group => {
+    group.change("POST /projects/:project/issues", file_issue)
+    group.change("PATCH /issues/:key", edit_issue)
+    group.change("DELETE /issues/:key/parent", detach)
+  })
 }
 
 // ## Showing issues

@@ -16,6 +16,7 @@ import ./projects
 import ./catalogs
 import ./issues
 import ./moves
+import ./turns
 
 fn add_routes(edit router: http.Router<Text>) {
   accounts.add_routes(edit router)
@@ -31,6 +32,7 @@ pub fn main() {
   system.private_file_modes()  // so that this machine's other users can't read what it saves
   host = settings.host("HOST") else "127.0.0.1"
   port = settings.port("PORT") else 8080
+  connections = settings.int("SQL_POOL", 1, 1024) else 16
   admin_token = Keys.get("ADMIN_TOKEN") else fail config.invalid("ADMIN_TOKEN", "it isn't set")
   if not keys.has_min_size(admin_token, 16) {
     fail config.invalid("ADMIN_TOKEN", "it's under 16 bytes, so it could be guessed")
@@ -44,6 +46,7 @@ pub fn main() {
   // Each write locks its project (see access.stet). With serializable transactions instead, a large
   // move in a busy project would conflict on every try.
   var opened = db.open_from_settings(db.all_read_committed())
+  opened.set_max_connections(connections)
   opened.migrate<database.Migrations>()
 
   // The cores share what's created above, and the database's connections.
@@ -56,6 +59,7 @@ pub fn main() {
         request => access.sign_in(request, admin_token),
         http.json_errors,
         add_routes,
+        order: turns.WritesQueue(connections, http_config.max_body),
       )
     }
   })

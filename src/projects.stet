@@ -12,14 +12,17 @@ import ./access { Lead, Member, Projects, Role }
 import ./catalog { Entry, Status }
 import ./catalogs { NewStatus }
 import ./names { Name, Prefix, Username }
+import ./turns
 
 pub fn add_routes(edit router: http.Router<Text>) {
-  router.change("POST /projects", add_project)
   router.read("GET /projects", list_projects)
   router.query("GET /projects/:project", show_project)
   router.query("GET /projects/:project/members", list_members)
-  router.change("PUT /projects/:project/members/:account", set_member)
-  router.change("DELETE /projects/:project/members/:account", remove_member)
+  router.with(turns.may_wait, group => {
+    group.change("POST /projects", add_project)
+    group.change("PUT /projects/:project/members/:account", set_member)
+    group.change("DELETE /projects/:project/members/:account", remove_member)
+  })
 }
 
 type Paging = owned.Wanted<100>

@@ -12,6 +12,7 @@ from concurrent.futures import ThreadPoolExecutor
 ADMIN = "the-admins-token-for-this-script"
 PORTS = [int(os.environ["PORT"]), int(os.environ["PORT"]) + 1]
 ISSUES, STATUSES, LABELS, LABELS_EACH, SUBTASKS = 5000, 100, 1000, 20, 1000
+WAITING = 600  # More than a server has connections, or slots for requests.
 KINDS = ["todo", "in_progress", "done", "canceled"]
 
 
@@ -89,11 +90,47 @@ def others_filing(ann):
         filer.result()
 
 
+def commit_in_a_crowd(ann, bo, move, in_target):
+    """Commits while many writes wait on the same server, and fails if others have to wait too."""
+
+    def write_late():
+        time.sleep(0.3)
+        call(ann, "DELETE", f"/issues/{in_target}/parent", status=204, copy=1)
+
+    others = [
+        (bo, "GET", "/projects/OPS"),
+        (ann, "GET", f"/issues/{in_target}"),
+        (ann, "GET", "/issues/WEB-2"),
+        (bo, "POST", "/projects/OPS/issues", {"title": "Elsewhere"}, 201),
+    ]
+    start, slowest = time.monotonic(), 0
+    with ThreadPoolExecutor(1 + WAITING) as pool:
+        commit = pool.submit(call, ann, "POST", "/projects/WEB/moves", move, copy=1)
+        writes = [pool.submit(write_late) for _ in range(WAITING)]
+        while not commit.done():
+            for other in others:
+                sent = time.monotonic()
+                call(*other, copy=1)
+                slowest = max(slowest, time.monotonic() - sent)
+            time.sleep(0.02)
+        took = time.monotonic() - start
+    for write in writes:
+        write.result()
+
+    # One that waited for the move would take nearly as long as it, on a machine of any speed.
+    print(f"commit: {took:.2f} s, and the slowest other call meanwhile: {slowest:.2f} s", flush=True)
+    assert slowest < took / 2
+    return commit.result()["issues"]
+
+
 def check():
     ann = call(ADMIN, "POST", "/accounts", {"name": "ann"}, 201)["token"]
     with timed("add two full projects"):
         add_project(ann, "WEB")
         add_project(ann, "APP")
+    bo = call(ADMIN, "POST", "/accounts", {"name": "bo"}, 201)["token"]
+    call(bo, "POST", "/projects", {"prefix": "OPS", "name": "Bystanders"}, 201)
+    in_target = call(ann, "POST", "/projects/APP/issues", {"title": "Already here"}, 201)["key"]
 
     # WEB-1 has all the subtasks that it may, and under the last of those is a long chain.
     with timed(f"file {ISSUES} issues"):
@@ -115,8 +152,7 @@ def check():
     with others_filing(ann):
         with timed("preview"):
             move["digest"] = call(ann, "POST", "/projects/WEB/moves/preview", move)["digest"]
-        with timed("commit"):
-            moved = call(ann, "POST", "/projects/WEB/moves", move, copy=1)["issues"]
+        moved = commit_in_a_crowd(ann, bo, move, in_target)
     new_keys = {issue["from_key"]: issue["to_key"] for issue in moved}
     first = int(new_keys["WEB-1"].removeprefix("APP-"))
     assert new_keys == {f"WEB-{1 + n}": f"APP-{first + n}" for n in range(ISSUES)}

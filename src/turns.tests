@@ -1,0 +1,154 @@
+// In a test a statement takes no time, so these hold a move's locks themselves.
+// test/largest_move.py reads during a real one.
+import keys
+import tasks
+import server/db
+import server/scenarios { Reply, TestClient }
+import server/test_db
+import ./scene { add_account, file, preview_move, try_to_file }
+
+with scenarios
+with Keys, keys.KeyChecks = scene.test_keys()
+
+// Locks the projects as a move that takes `time` does, and runs `meanwhile`.
+fn while_locked<R>(projects: [Text], time: Duration, meanwhile: concurrent fn() -> R) -> R {
+  (_, result) = tasks.all(
+    () => with db.Pool = db.new_pool(), db.Db = test_db.of_scene() {
+      db.transaction_no_retry(tx => {
+        _ = tx.all<Text>(
+          db.unchecked(
+            "select prefix from project where prefix = any({projects}) for no key update"
+          )
+        )
+        for _ in 0..time.seconds() {
+          _ = tasks.sleep(1s)
+          _ = tx.all<Int>(db.unchecked("select 1"))  // The database ends a transaction that's idle.
+        }
+      })
+    },
+    () => {
+      _ = tasks.sleep(1s)
+      meanwhile()
+    },
+  )
+  result
+}
+
+// Runs `meanwhile` once `count` calls of `write` are waiting for locked projects, and returns
+// their statuses.
+fn while_waiting(
+  locked: [Text],
+  count: Int,
+  write: concurrent fn(Int) -> Reply,
+  meanwhile: concurrent fn(),
+) -> List<Int> {
+  while_locked(locked, 15s, () => {
+    tasks.all(
+      () => tasks.map_index(count, i => write(i).status()),
+      () => {
+        _ = tasks.sleep(2s)
+        meanwhile()
+      },
+    ).0
+  })
+}
+
+fn promptly(client: TestClient) -> TestClient { client.with_timeout(1s) }
+
+// Ann leads WEB, APP and OPS. APP-1 used to be OPS-1.
+fn with_projects(steps: fn(TestClient)) {
+  scene.with_server(() => {
+    ann = add_account("ann")
+    for prefix in ["WEB", "APP", "OPS"] { scene.add_project(ann, prefix) }
+    _ = file(ann, "WEB")
+    expect scene.move(ann, "OPS", "APP", [file(ann, "OPS")]).status() == 200
+    steps(ann)
+  })
+}
+
+fn expect_prompt_reads(ann: TestClient) {
+  for path in ["/projects", "/projects/OPS", "/projects/APP/issues", "/issues/WEB-1"] {
+    expect promptly(ann).get(path).status() == 200
+  }
+
+  expect preview_move(promptly(ann), "WEB", "APP", ["WEB-1"]).status() == 200
+}
+
+test "writes that wait for a move delay neither reads nor another project's writes" {
+  (method, path, body, status) = each(
+    ("POST", "/projects/APP/issues", `{"title":"Late"}`, 201),
+    ("PUT", "/projects/WEB/members/ann", `{"role":"lead"}`, 204),
+    ("PATCH", "/issues/OPS-1", `{"title":"By its former key"}`, 200),
+  )
+  with_projects(ann => {
+    statuses = while_waiting(
+      ["WEB", "APP"],
+      30,
+      _ => ann.call(method, path, body),
+      () => {
+        expect_prompt_reads(ann)
+        expect file(promptly(ann), "OPS") == "OPS-2"
+      },
+    )
+
+    expect statuses == List.filled(30, status)
+  })
+}
+
+test "reads don't wait, however many projects are locked" {
+  with_projects(ann => {
+    locked = List.filled_by(20, i => "P{i}")
+    for prefix in locked { scene.add_project(ann, prefix) }
+    statuses = while_waiting(
+      locked,
+      40,
+      i => try_to_file(ann, locked[i % 20]),
+      () => expect_prompt_reads(ann),
+    )
+    expect statuses == List.filled(40, 201)
+  })
+}
+
+test "someone who isn't a member is refused at once, and so can't tell that a project is busy" {
+  with_projects(ann => {
+    bo = promptly(add_account("bo"))
+    _ = while_waiting(
+      ["APP"],
+      5,
+      _ => try_to_file(ann, "APP"),
+      () => {
+        expect try_to_file(bo, "APP").status() == 404
+        expect bo.patch("/issues/OPS-1", `{"title":"Mine"}`).status() == 404
+      },
+    )
+  })
+}
+
+test "a client that's slow to send its write holds nobody up" {
+  with_projects(ann => {
+    slow = ann.with_slow_body(10s)
+    statuses = while_waiting(
+      [],
+      20,
+      _ => try_to_file(slow, "WEB"),
+      () => { expect file(promptly(ann), "WEB") == "WEB-2" },
+    )
+
+    expect statuses == List.filled(20, 201)
+  })
+}
+
+test "a write gives up after 30 seconds and saves nothing, but a commit waits longer" {
+  with_projects(ann => {
+    patient = ann.with_timeout(5m)
+    shown = preview_move(ann, "WEB", "APP", ["WEB-1"])
+    statuses = while_locked(["WEB"], 45s, () => tasks.map_index(6, i => {
+      if i < 5 { return try_to_file(patient, "WEB").status() }
+      _ = tasks.sleep(1s)
+      scene.commit_move(patient, scene.move_body("APP", ["WEB-1"]), shown).status()
+    }))
+
+    expect statuses == [503, 503, 503, 503, 503, 200]
+    expect file(ann, "WEB") == "WEB-2"
+  })
+}
