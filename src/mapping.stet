@@ -23,6 +23,14 @@ pub fn Target.status_for(self, status: Status) -> Status? {
     }
   }
 
+  // With no such match, it's the first of its kind.
+  claim if @catalog.statuses.all(other => {
+    other.kind != status.kind
+      or other.folded != (@choices.statuses.get(status.folded) else status.folded)
+  }) {
+    result == @catalog.statuses.first_where(other => other.kind == status.kind)
+  }
+
   name = sought(@choices.statuses, status.folded)
   @catalog.statuses.first_where(other => other.kind == status.kind and other.folded == name)
     else @catalog.first_of_kind(status.kind)
@@ -31,10 +39,15 @@ pub fn Target.status_for(self, status: Status) -> Status? {
 // A label or a milestone is dropped if the target has none of its name, and the lead chose no
 // other.
 pub fn Target.label_for(self, label: Entry) -> Entry? {
+  claim result == @catalog.labels.get(@choices.labels.get(label.folded) else label.folded)
+
   @catalog.labels.get(sought(@choices.labels, label.folded))
 }
 
 pub fn Target.milestone_for(self, milestone: Entry) -> Entry? {
+  claim result
+    == @catalog.milestones.get(@choices.milestones.get(milestone.folded) else milestone.folded)
+
   @catalog.milestones.get(sought(@choices.milestones, milestone.folded))
 }
 
@@ -48,6 +61,31 @@ pub fn Target.fields_for(self, before: Fields) -> Fields? {
   }
 
   claim if result is some(after) { after.status == @status_for(before.status) }
+
+  // It has each label that one of its own maps to, just once, and no other.
+  claim if result is some(after) {
+    every label in before.labels {
+      if @label_for(label) is some(mapped) { after.labels.has(mapped) }
+    }
+  }
+
+  claim if result is some(after) {
+    every mapped in after.labels {
+      before.labels.any(label => @label_for(label) == mapped)
+        and after.labels.count(other => other == mapped) == 1
+    }
+  }
+
+  claim if result is some(after) {
+    if before.milestone is some(milestone) {
+      after.milestone == @milestone_for(milestone)
+    } else {
+      after.milestone is none
+    }
+  }
+
+  // A move can't take an issue over the limit on labels.
+  claim if result is some(after) { after.labels.size <= before.labels.size }
 
   // An assignee stays just if they have access, and nobody else is assigned.
   claim if result is some(after) {

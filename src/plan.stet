@@ -67,6 +67,21 @@ pub fn Plan.steps(self, first_number: Number) -> List<Step>? {
     }
   }
 
+  // All of its fields are mapped as `fields_for` says, which follows the lead's choices.
+  claim if result is some(steps) {
+    every step in steps { @target.fields_for(step.before) == step.after }
+  }
+
+  // It gets no label or milestone that isn't the target's.
+  claim if result is some(steps) {
+    every step in steps {
+      step.after.labels.all(label => @target.catalog.labels.values().has(label))
+        and if step.after.milestone is some(milestone) {
+          @target.catalog.milestones.values().has(milestone)
+        }
+    }
+  }
+
   // An assignee is kept if they have access to the target, and otherwise there's none.
   claim if result is some(steps) {
     every step in steps {
