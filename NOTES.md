@@ -39,6 +39,7 @@
 - A former key works wherever a key does, including in an edit, as a parent and in a move.
 - A move numbers its issues in the order of their old numbers. One that comes back to a project gets
   a new key there. A preview doesn't reserve or show the new keys.
+- A move that chooses two different matches for one name, as for `bug` and `Bug`, gets 400.
 - A move adds no status, label, milestone or member to the target.
 - A preview doesn't expire, and any lead who'd be shown the same one may commit it.
 - An issue's moves show its fields before and after to the members of its present project, including

@@ -11,8 +11,26 @@ pub data Choices { statuses: Renames = Map(), labels: Renames = Map(), milestone
 // Returns the folded name to look for in the target.
 pub fn sought(renames: Renames, folded: Str) -> Str { renames.get(folded) else folded }
 
-// Fails with 400 if a name is unknown, or if a status would change its kind.
+// Fails with 400 if a name is unknown or is given two matches, or if a status would change its
+// kind.
 pub fn of_statuses(asked: Renames, source: Catalog, target: Catalog) -> Renames {
+  // Every choice is kept, and names two statuses of one kind.
+  claim if succeeds {
+    every from_name, to_name in asked {
+      source.status_named(from_name) is some(from)
+        and target.status_named(to_name) is some(to)
+        and from.kind == to.kind
+        and result.get(from.folded) == to.folded
+    }
+  }
+
+  // None is made up.
+  claim if succeeds {
+    every folded, _ in result {
+      any name, _ in asked { source.status_named(name)?.folded == folded }
+    }
+  }
+
   var renames = Renames()
   for from_name, to_name in asked {
     from = error.check_field(
@@ -29,21 +47,44 @@ pub fn of_statuses(asked: Renames, source: Catalog, target: Catalog) -> Renames 
       fail error.with_field(error.bad_request("can't map {from.kind} to {to.kind}"), "statuses")
     }
 
-    renames[from.folded] = to.folded
+    add_choice("statuses", edit renames, from.folded, to.folded)
   }
 
   renames
 }
 
-// Fails with 400 if a name is unknown.
+// Fails with 400 if a name is unknown or is given two matches.
 pub fn of_entries(field: Str, asked: Renames, source: Entries, target: Entries) -> Renames {
+  claim if succeeds {
+    every from_name, to_name in asked {
+      entry_named(source, from_name) is some(from)
+        and entry_named(target, to_name) is some(to)
+        and result.get(from.folded) == to.folded
+    }
+  }
+
+  claim if succeeds {
+    every folded, _ in result {
+      any name, _ in asked { entry_named(source, name)?.folded == folded }
+    }
+  }
+
   var renames = Renames()
   for from_name, to_name in asked {
     from =
       error.check_field(field, entry_named(source, from_name), "has a name that the source lacks")
     to = error.check_field(field, entry_named(target, to_name), "has a name that the target lacks")
-    renames[from.folded] = to.folded
+    add_choice(field, edit renames, from.folded, to.folded)
   }
 
   renames
+}
+
+// "Bug" and "bug" are different fields in JSON, but the same name here.
+fn add_choice(field: Str, edit renames: Renames, from: Str, to: Str) {
+  if renames.get(from) is some(earlier) and earlier != to {
+    fail error.with_field(error.bad_request("has two matches for one name"), field)
+  }
+
+  renames[from] = to
 }

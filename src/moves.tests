@@ -200,7 +200,7 @@ test "a lead may choose matches, and merge labels" {
   })
 }
 
-test "a choice can't change a status's kind, or name what isn't there" {
+test "a choice can't change a status's kind, name what isn't there, or contradict another" {
   with_teams((ann, _) => {
     for (field, chosen) in [
       ("statuses", `{"Done":"Done"}`),
@@ -209,6 +209,8 @@ test "a choice can't change a status's kind, or name what isn't there" {
       ("statuses", `{"To do":"To do"}`),
       ("labels", `{"ui":"ui"}`),
       ("milestones", `{"3.0":"2.0"}`),
+      ("statuses", `{"In progress":"Done","in progress":"Building"}`),
+      ("labels", `{"bug":"Bug","BUG":"design"}`),
     ] {
       reply = ann.post("/projects/WEB/moves/preview", with_choices("\"{field}\":{chosen}"))
       expect reply.status() == 400 and reply.text_at("field") == field
