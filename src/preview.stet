@@ -2,19 +2,20 @@
 import codec
 import json { Json }
 import sha256
-import ./catalog { Kind }
+import ./catalog { Entry, Kind, Status }
 import ./issue_key { Key }
-import ./plan { Blocker, Plan }
+import ./mapping { Target }
+import ./plan { Blocker, Issue, Plan }
 
 // Each of these says how many of the moving issues it applies to. A `to` of none means that there's
 // no match, which blocks the move for a status, and drops a label or a milestone.
-pub data StatusMapping { from: Text, to: Text?, kind: Kind, issues: Int = 0 }
-pub data EntryMapping { from: Text, to: Text?, issues: Int = 0 }
+pub data StatusMapping { from: Text, to: Text?, kind: Kind, issues: Int }
+pub data EntryMapping { from: Text, to: Text?, issues: Int }
 pub StatusMapping is Json { writes_null = true }
 pub EntryMapping is Json { writes_null = true }
 
 // Someone who isn't a member of the target, and the issues that they'd be unassigned from.
-pub data Unassigned { account: Text, issues: List<Key> = [] }
+pub data Unassigned { account: Text, issues: List<Key> }
 
 pub data Preview {
   from: Text,
@@ -30,42 +31,173 @@ pub data Preview {
 pub Preview is Json
 
 pub fn of(move: Plan) -> Preview {
-  target = move.target
-  var statuses = Map<Int, StatusMapping>(), unassigned = Map<Text, Unassigned>()
-  var labels = Map<Int, EntryMapping>(), milestones = Map<Int, EntryMapping>()
-  for issue in move.issues {
-    status = issue.fields.status
-    statuses.get_or_insert_by(status.id, () => {
-      StatusMapping { from: status.name, to: target.status_for(status)?.name, kind: status.kind }
-    }).issues += 1
-
-    for label in issue.fields.labels {
-      labels.get_or_insert_by(label.id, () => {
-        EntryMapping { from: label.name, to: target.label_for(label)?.name }
-      }).issues += 1
-    }
-
-    if issue.fields.milestone is some(milestone) {
-      milestones.get_or_insert_by(milestone.id, () => {
-        EntryMapping { from: milestone.name, to: target.milestone_for(milestone)?.name }
-      }).issues += 1
-    }
-
-    if issue.fields.assignee is some(account) and not target.members.has(account) {
-      unassigned.get_or_insert(account, Unassigned { account }).issues.push(issue.key)
-    }
-  }
-
   Preview {
     from: move.from,
     to: move.to,
     issues: move.issues.map(issue => copy issue.key),
-    statuses: statuses.values(),
-    labels: labels.values(),
-    milestones: milestones.values(),
-    assignees_without_access: unassigned.values(),
+    statuses: status_rows(move.issues, move.target),
+    labels: label_rows(move.issues, move.target),
+    milestones: milestone_rows(move.issues, move.target),
+    assignees_without_access: without_access(move.issues, move.target),
     blockers: move.blockers(),
   }
+}
+
+// Each of these lists has a row for everything that the issues use, and no other rows.
+
+fn status_rows(issues: [Issue], target: Target) -> List<StatusMapping> {
+  claim every issue in issues {
+    result.any(row => shows_status(row, issue.fields.status, issues, target))
+  }
+
+  claim every row in result {
+    issues.any(issue => shows_status(row, issue.fields.status, issues, target))
+  }
+
+  var uses = Map<Status, Int>()
+  for at, issue in issues {
+    invariant every status: Status {
+      (uses.get(status) else 0) == issues[..at].count(done => done.fields.status == status)
+    }
+
+    invariant every status, _ in uses { issues[..at].any(done => done.fields.status == status) }
+    invariant every done in issues[..at] { uses.has(done.fields.status) }
+
+    uses.get_or_insert(issue.fields.status, 0) += 1
+  }
+
+  uses.map((status, count) => StatusMapping {
+    from: status.name,
+    to: target.status_for(status)?.name,
+    kind: status.kind,
+    issues: count,
+  })
+}
+
+spec fn shows_status(row: StatusMapping, status: Status, issues: [Issue], target: Target) -> Bool {
+  row.from == status.name
+    and row.kind == status.kind
+    and row.to == target.status_for(status)?.name
+    and row.issues == issues.count(issue => issue.fields.status == status)
+}
+
+fn label_rows(issues: [Issue], target: Target) -> List<EntryMapping> {
+  claim every issue in issues {
+    every label in issue.fields.labels {
+      result.any(row => shows_label(row, label, issues, target))
+    }
+  }
+
+  claim every row in result {
+    issues.any(issue => issue.fields.labels.any(label => shows_label(row, label, issues, target)))
+  }
+
+  var uses = Map<Entry, Int>()
+  for at, issue in issues {
+    invariant every label: Entry {
+      (uses.get(label) else 0)
+        == issues[..at].sum(done => done.fields.labels.count(other => other == label))
+    }
+
+    invariant every label, _ in uses { issues[..at].any(done => done.fields.labels.has(label)) }
+    invariant every done in issues[..at] {
+      every label in done.fields.labels { uses.has(label) }
+    }
+
+    count_each(edit uses, issue.fields.labels)
+  }
+
+  uses.map((label, count) => {
+    EntryMapping { from: label.name, to: target.label_for(label)?.name, issues: count }
+  })
+}
+
+fn count_each(edit uses: Map<Entry, Int>, labels: [Entry]) {
+  claim every label: Entry {
+    (uses.get(label) else 0)
+      == ((old uses).get(label) else 0) + labels.count(other => other == label)
+  }
+
+  claim every label: Entry {
+    uses.has(label) == ((old uses).has(label) or labels.has(label))
+  }
+
+  for label in labels { uses.get_or_insert(label, 0) += 1 }
+}
+
+spec fn shows_label(row: EntryMapping, label: Entry, issues: [Issue], target: Target) -> Bool {
+  row.from == label.name
+    and row.to == target.label_for(label)?.name
+    and row.issues == issues.sum(issue => issue.fields.labels.count(other => other == label))
+}
+
+fn milestone_rows(issues: [Issue], target: Target) -> List<EntryMapping> {
+  claim every issue in issues {
+    if issue.fields.milestone is some(milestone) {
+      result.any(row => shows_milestone(row, milestone, issues, target))
+    }
+  }
+
+  claim every row in result {
+    issues.any(issue => {
+      issue.fields.milestone is some(milestone) and shows_milestone(row, milestone, issues, target)
+    })
+  }
+
+  var uses = Map<Entry, Int>()
+  for at, issue in issues {
+    invariant every milestone: Entry {
+      (uses.get(milestone) else 0) == issues[..at].count(done => done.fields.milestone == milestone)
+    }
+
+    invariant every milestone, _ in uses {
+      issues[..at].any(done => done.fields.milestone == milestone)
+    }
+
+    invariant every done in issues[..at] {
+      if done.fields.milestone is some(milestone) { uses.has(milestone) }
+    }
+
+    if issue.fields.milestone is some(milestone) { uses.get_or_insert(milestone, 0) += 1 }
+  }
+
+  uses.map((milestone, count) => {
+    EntryMapping { from: milestone.name, to: target.milestone_for(milestone)?.name, issues: count }
+  })
+}
+
+spec fn shows_milestone(
+  row: EntryMapping,
+  milestone: Entry,
+  issues: [Issue],
+  target: Target,
+) -> Bool {
+  row.from == milestone.name
+    and row.to == target.milestone_for(milestone)?.name
+    and row.issues == issues.count(issue => issue.fields.milestone == milestone)
+}
+
+fn without_access(issues: [Issue], target: Target) -> List<Unassigned> {
+  claim every issue in issues {
+    if issue.fields.assignee is some(account) and not target.members.has(account) {
+      result.any(row => row.account == account and row.issues.has(issue.key))
+    }
+  }
+
+  claim every row in result {
+    not target.members.has(row.account) and not row.issues.is_empty() and every key in row.issues {
+      issues.any(issue => issue.key == key and issue.fields.assignee == row.account)
+    }
+  }
+
+  var keys = Map<Text, List<Key>>()
+  for issue in issues {
+    if issue.fields.assignee is some(account) and not target.members.has(account) {
+      keys.get_or_insert(account, []).push(issue.key)
+    }
+  }
+
+  keys.map((account, unassigned) => Unassigned { account, issues: unassigned })
 }
 
 // A commit quotes this, to show which preview the lead agreed to. Nothing is stored in between.
