@@ -8,6 +8,7 @@ import server/http
 import server/row_ids { Id }
 import server/verbs { Verbs }
 import ./access { Editor, Issues, Lead, Member, Mover }
+import ./as_previewed
 import ./catalog { Catalog, Entries, Entry }
 import ./catalogs
 import ./choices { Choices, Renames }
@@ -52,6 +53,17 @@ data Committed is Json { issues: List<Moved> }
 
 // The move is worked out afresh, in the transaction that makes it.
 fn commit(mover: Mover, edit tx: Tx, agreed: Agreed) -> Committed {
+  // All that's saved is the steps of a plan whose preview has the digest that the lead quoted.
+  claim before save(_, _, _, saved) {
+    any Plan.steps(planned, _) returned made {
+      made == saved and preview.of(planned).digest() == agreed.digest
+    }
+  }
+
+  // It reads the plan only once it holds the locks, and answers only once it has saved.
+  claim before load_plan(_, _, _, _) { Mover.lock_with returned _ }
+  claim if succeeds { save returned _ }
+
   wanted = agreed.wanted.value
   (lead, found) = mover.lock_with(edit tx, wanted.to)
   target = joined(found)
