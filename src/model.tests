@@ -1,0 +1,216 @@
+// A plain model of the tracker, written from README.md and NOTES.md. It calls none of the server's
+// code. against_model.tests takes the same steps in both.
+import json { Json }
+
+pub data Status { name: Text, kind: Text }
+pub Status is Json
+
+pub data Project {
+  prefix: Text,
+  statuses: List<Status>,
+  labels: List<Text>,
+  milestones: List<Text>,
+  members: List<Text>,
+  last_number: Int = 0,
+}
+
+pub data Fields {
+  status: Text,
+  status_kind: Text,
+  labels: List<Text>,
+  milestone: Text?,
+  assignee: Text?,
+}
+
+pub data Move { from_key: Text, to_key: Text, before: Fields, after: Fields }
+pub Move is Json
+pub Fields is Json
+
+// A project or an issue is known by its position in the model.
+pub data Issue {
+  project: Int,
+  number: Int,
+  keys: List<Text>,  // The last is the one that it has now.
+  parent: Int?,
+  fields: Fields,
+  moves: List<Move> = [],
+}
+
+pub fn Issue.key(self) -> Text { copy @keys[@keys.size - 1] }
+
+pub data Model { projects: List<Project>, issues: List<Issue> = [] }
+
+pub fn named(all: [Text], name: Str) -> Text? {
+  all.first_where(other => other.lower_ascii() == name.lower_ascii())
+}
+
+fn Project.new_key(edit self) -> Text {
+  @last_number += 1
+  "{@prefix}-{@last_number}"
+}
+
+pub fn Model.file(edit self, project: Int, parent: Int?, fields: Fields) -> Text {
+  key = @projects[project].new_key()
+  @issues.push(Issue {
+    project,
+    number: @projects[project].last_number,
+    keys: [key],
+    parent,
+    fields,
+  })
+
+  key
+}
+
+// In order of number.
+pub fn Model.issues_in(self, project: Int) -> List<Int> {
+  List
+    .filled_by(@issues.size, at => at)
+    .filter(at => @issues[at].project == project)
+    .sorted_by(at => @issues[at].number)
+}
+
+pub fn Model.root_of(self, at: Int) -> Int { @root_of(@issues[at].parent else return at) }
+
+fn Model.is_under(self, at: Int, roots: [Int]) -> Bool {
+  roots.has(at) or (@issues[at].parent is some(parent) and @is_under(parent, roots))
+}
+
+// ## Moves
+
+pub type Matches = Map<Text, Text>
+
+pub data Request {
+  from: Int,
+  to: Int,
+  named: List<Int>,
+  statuses: Matches = Map(),
+  labels: Matches = Map(),
+  milestones: Matches = Map(),
+}
+
+pub data Row { from: Text, to: Text?, kind: Text? = none, issues: Int = 0 }
+pub data Unassigned { account: Text, issues: List<Text> }
+pub data Blocker { problem: Text, kind: Text? = none, subtask: Text? = none }
+
+pub data Preview {
+  issues: List<Text> = [],
+  statuses: List<Row> = [],
+  labels: List<Row> = [],
+  milestones: List<Row> = [],
+  assignees_without_access: List<Unassigned> = [],
+  blockers: List<Blocker> = [],
+}
+
+pub Preview is Json
+
+fn Model.moving(self, request: Request) -> List<Int> {
+  @issues_in(request.from).filter(at => @is_under(at, request.named))
+}
+
+fn match_in(offered: [Text], chosen: Matches, name: Str) -> Text? {
+  named(offered, chosen.get(name) else name)
+}
+
+fn status_in(target: Project, chosen: Matches, fields: Fields) -> Text? {
+  of_kind = target.statuses
+    .filter(status => status.kind == fields.status_kind)
+    .map(status => copy status.name)
+  match_in(of_kind, chosen, fields.status) else of_kind.first()
+}
+
+fn add_use(edit rows: List<Row>, row: Row) {
+  if rows.all(other => other.from != row.from) { rows.push(row) }
+  for edit other in rows {
+    if other.from == row.from { other.issues += 1 }
+  }
+}
+
+fn are_known(chosen: Matches, source: [Text], target: [Text]) -> Bool {
+  chosen.all((from, to) => source.has(from) and target.has(to))
+}
+
+// Returns none if the request names something that isn't there.
+pub fn Model.preview(self, request: Request) -> Preview? {
+  (source, target) = (@projects[request.from], @projects[request.to])
+  if request.named.any(at => @issues[at].project != request.from)
+      or not are_known(request.labels, source.labels, target.labels)
+      or not are_known(request.milestones, source.milestones, target.milestones) {
+    return none
+  }
+
+  moving = @moving(request)
+  var shown = Preview { issues: moving.map(at => @issues[at].key()) }
+  for at in moving {
+    (issue, fields) = (@issues[at], @issues[at].fields)
+    status = status_in(target, request.statuses, fields)
+    add_use(edit shown.statuses, Row { from: fields.status, to: status, kind: fields.status_kind })
+    for label in source.labels.filter(label => fields.labels.has(label)) {
+      add_use(edit shown.labels, Row {
+        from: label,
+        to: match_in(target.labels, request.labels, label),
+      })
+    }
+
+    if fields.milestone is some(milestone) {
+      to = match_in(target.milestones, request.milestones, milestone)
+      add_use(edit shown.milestones, Row { from: milestone, to })
+    }
+
+    if fields.assignee is some(account) and not target.members.has(account) {
+      issues = moving.filter(other => @issues[other].fields.assignee == account)
+      shown.assignees_without_access.push_unique(Unassigned {
+        account,
+        issues: issues.map(other => @issues[other].key()),
+      })
+    }
+
+    if status is none {
+      shown.blockers.push_unique(Blocker { problem: "no_status_of_kind", kind: fields.status_kind })
+    }
+
+    if issue.parent is some(parent) and not moving.has(parent) {
+      shown.blockers.push(Blocker { problem: "parent_stays", subtask: issue.key() })
+    }
+  }
+
+  shown
+}
+
+fn shown_match(rows: [Row], name: Str) -> Text? {
+  (rows.first_where(row => row.from == name) else panic("the preview lists all that's used")).to
+}
+
+// Does what `shown` says, and looks nothing up in the target. Returns the new keys.
+pub fn Model.commit(edit self, request: Request, shown: Preview) -> List<Text> {
+  var new_keys = List<Text>()
+  for at in @moving(request) {
+    key = @projects[request.to].new_key()
+    number = @projects[request.to].last_number
+    edit issue = @issues[at]
+    (from_key, before) = (issue.key(), copy issue.fields)
+    loses_assignee = shown.assignees_without_access.any(row => row.issues.has(from_key))
+    after = Fields {
+      status: shown_match(shown.statuses, before.status) else panic("that's a blocker"),
+      status_kind: before.status_kind,
+      labels: Set.of(before.labels.filter_map(label => shown_match(shown.labels, label)))
+        .keys()
+        .sorted(),
+      milestone: if before.milestone is some(name) {
+        shown_match(shown.milestones, name)
+      } else {
+        none
+      },
+      assignee: if loses_assignee { none } else { before.assignee },
+    }
+
+    issue.project = request.to
+    issue.number = number
+    issue.keys.push(key)
+    issue.fields = after
+    issue.moves.push(Move { from_key, to_key: key, before, after })
+    new_keys.push(key)
+  }
+
+  new_keys
+}
