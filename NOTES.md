@@ -12,6 +12,9 @@
   access. To keep them, add them to the target first.
 - **Whose lead moves issues?** Here it's a lead of the source, who must also be a member of the
   target, as anyone who files issues there must.
+- **May a member learn how busy other projects are?** The ids of issues, statuses, labels and
+  milestones are each counted across all projects, so the gaps tell how many were added elsewhere,
+  though not where or what. Here that isn't kept secret, and nor is whether a prefix is taken.
 
 ## Rules that must always hold
 1. A key is never given to a second issue.
