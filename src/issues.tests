@@ -134,3 +134,34 @@ test "the database keeps a subtask in its parent's project" {
     expect breaks("parent_is_older", "update issue set parent_id = 3 where id = 1")
   })
 }
+
+test "the database keeps an issue's status, labels, milestone and assignee in its project" {
+  with_team((ann, _) => {
+    // WEB has the statuses 1 to 4, the labels 1 and 2, the milestone 1, and Bo.
+    _ = [file(ann, "WEB"), file(ann, "APP")]
+    scene.run_sql("update issue set status_id = 2, milestone_id = 1, assignee = 'bo' where id = 1")
+    scene.run_sql("insert into issue_label values ('WEB', 1, 1)")
+    expect breaks("issue_project_status_id_fkey", "update issue set status_id = 2 where id = 2")
+    expect breaks(
+      "issue_project_milestone_id_fkey",
+      "update issue set milestone_id = 1 where id = 2",
+    )
+    expect breaks("issue_project_assignee_fkey", "update issue set assignee = 'bo' where id = 2")
+    expect breaks("issue_project_assignee_fkey", "delete from member where account = 'bo'")
+    expect breaks(
+      "issue_label_project_label_id_fkey",
+      "insert into issue_label values ('APP', 2, 1)",
+    )
+    expect breaks(
+      "issue_label_project_issue_id_fkey",
+      "insert into issue_label values ('WEB', 2, 1)",
+    )
+  })
+}
+
+test "the database keeps the issue that a key finds" {
+  with_team((ann, _) => {
+    _ = file(ann, "WEB")
+    expect breaks("issue_key_issue_id_fkey", "delete from issue")
+  })
+}
