@@ -286,6 +286,37 @@ test "a lead who's demoted during a commit moves nothing afterward" {
   })
 }
 
+test "what a move would use can't be taken from the target partway through it" {
+  list = each("statuses", "labels", "milestones", "members")
+  with_teams((ann, _) => {
+    _ = ann.put("/projects/APP/members/bo", `{"role":"member"}`)
+    apps_now = ann.get("/projects/APP")
+    id = match list {
+      "statuses" => apps_now.json_at("statuses.3.id")
+      "members" => "bo"
+      else => apps_now.json_at("{list}.0.id")
+    }
+
+    shown = preview_move(ann, "WEB", "APP", ["WEB-1"])
+    (committed, deleted) = simulate(
+      only: [],
+      () => tasks.all(
+        () => commit_move(ann, move_body("APP", ["WEB-1"]), shown),
+        () => ann.delete("/projects/APP/{list}/{id}").status(),
+      ),
+    )
+
+    parent = ann.get("/issues/WEB-1")
+    if committed.status() == 200 {
+      expect deleted == if list == "members" { 204 } else { 409 }
+      expect parent.json_at("assignee") == if list == "members" { "null" } else { `"bo"` }
+    } else {
+      expect refusal(committed) == "409 stale_preview" and deleted == 204
+      expect parent.text_at("key") == "WEB-1"
+    }
+  })
+}
+
 test "moves in both directions and new issues, all at once, get different keys" {
   with_teams((ann, _) => {
     _ = file(ann, "APP")

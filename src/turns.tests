@@ -152,3 +152,68 @@ test "a write gives up after 30 seconds and saves nothing, but a commit waits lo
     expect file(ann, "WEB") == "WEB-2"
   })
 }
+
+// ## What changes during a write's wait
+
+// Has both writes begin, and wait for the project's lock in this order.
+fn in_line(
+  project: Str,
+  first: concurrent fn() -> Reply,
+  second: concurrent fn() -> Reply,
+) -> (Reply, Reply) {
+  while_locked([project], 3s, () => tasks.all(first, () => {
+    _ = tasks.sleep(1s)
+    second()
+  }))
+}
+
+fn add_lead(ann: TestClient, projects: [Str]) -> TestClient {
+  bo = add_account("bo")
+  for project in projects {
+    expect ann.put("/projects/{project}/members/bo", `{"role":"lead"}`).status() == 204
+  }
+
+  bo
+}
+
+test "a commit is refused if its lead lost access while it waited" {
+  (project, method, body, status) = each(
+    ("WEB", "PUT", `{"role":"member"}`, 403),
+    ("WEB", "DELETE", "", 404),
+    ("APP", "DELETE", "", 400),
+  )
+  with_projects(ann => {
+    bo = add_lead(ann, ["WEB", "APP"])
+    shown = preview_move(bo, "WEB", "APP", ["WEB-1"])
+    (changed, committed) = in_line(
+      project,
+      () => ann.call(method, "/projects/{project}/members/bo", body),
+      () => scene.commit_move(bo, scene.move_body("APP", ["WEB-1"]), shown),
+    )
+    expect changed.status() == 204 and committed.status() == status
+    expect ann.get("/issues/WEB-1").text_at("key") == "WEB-1"
+  })
+}
+
+test "a write is refused if its member was removed while it waited" {
+  with_projects(ann => {
+    bo = add_lead(ann, ["WEB"])
+    (removed, filed) =
+      in_line("WEB", () => ann.delete("/projects/WEB/members/bo"), () => try_to_file(bo, "WEB"))
+    expect removed.status() == 204 and filed.status() == 404
+  })
+}
+
+test "an edit that waits for a move follows the issue, but only for the target's members" {
+  is_in_target = each(true, false)
+  with_projects(ann => {
+    bo = add_lead(ann, if is_in_target { ["WEB", "APP"][..] } else { ["WEB"][..] })
+    (moved, edited) = in_line(
+      "WEB",
+      () => scene.move(ann, "WEB", "APP", ["WEB-1"]),
+      () => bo.patch("/issues/WEB-1", `{"title":"Edited"}`),
+    )
+    expect moved.status() == 200 and edited.status() == if is_in_target { 200 } else { 404 }
+    expect (ann.get("/issues/APP-2").text_at("title") == "Edited") == is_in_target
+  })
+}
