@@ -65,11 +65,24 @@ an issue safely, send it with an `idempotency-key` header. `GET /healthz` needs 
 **Proved,** of the code that works out a move from the issues and the target that it's given:
 - Each issue gets one of the target's statuses, of the kind that it had. So finished work isn't
   reopened, and unfinished work isn't closed.
+- That status is the one that the lead chose, or else the one of the same name, or else the first.
+- An issue gets the target's match for each of its labels, once, and for its milestone, and nothing
+  else. The match is the lead's choice, or else has the same name.
+- If a request's choices are accepted, none is dropped or made up, and none changes a status's kind.
 - No subtask leaves without its parent. That and a missing kind are all that block a move.
 - The issues get consecutive numbers in the target, so no two of them get the same key.
 - An issue's assignee is kept if they're a member of the target, and otherwise it has none.
+- A preview lists just the statuses, labels and milestones that the issues use, each with its match
+  and its count, and just the issues that would be unassigned.
+- A move does what its preview showed, to the issues that it listed (src/as_previewed.stet). This
+  assumes that a project's keys and names are unique, which the database checks.
 
-Reading those issues, finding their subtasks and saving the result are only tested.
+It's also proved that a commit reads the issues after the call that takes its locks, and hands over
+for saving only a move whose preview has the digest that the lead quoted.
+
+The proofs stop there, and don't rule out a panic, which would undo the request. These are only
+tested: reading the issues and the target, finding subtasks, looking up a name without regard to
+case, accepting valid choices, that a changed preview has another digest, and saving the result.
 
 **Checked by the database on every write,** whichever route makes it:
 - A key that has been given out is never changed, deleted or given to a second issue.
@@ -77,7 +90,15 @@ Reading those issues, finding their subtasks and saving the result are only test
 - An issue's status, labels, milestone and assignee belong to its project.
 - A move keeps the kind of the issue's status, and leaves a record that can't be changed or deleted.
 
-**Only tested:** that former keys find their issue, how labels and milestones map, that a commit
-does what its preview showed, and who may use each route. The tests compare the server with a plain
-model, race moves against other writes, and inject faults into a commit. test/largest_move.py moves
-5,000 issues with 20 labels each, which takes about 5 seconds.
+**Only tested:**
+| Rule | Where |
+|-|-|
+| Former keys find their issue and its moves, and what's saved is what was previewed | src/against_model.tests compares the server with a plain model |
+| A move is all or nothing, whatever fails or races with it | src/moves.tests, in some of the possible faults and orders |
+| Who may use each route, even if their access ends while they wait | src/main.tests and src/turns.tests |
+| Replies tell an outsider nothing about an issue, apart from the gaps in ids (see NOTES.md) | src/hidden.tests |
+| Reads don't wait for a move, or behind the writes that do | src/turns.tests and test/largest_move.py |
+| The limits on sizes and counts | src/limits.tests and test/largest_move.py |
+
+test/largest_move.py moves 5,000 issues with 20 labels each, which takes about 5 seconds, while 600
+writes wait.
