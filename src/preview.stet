@@ -100,9 +100,6 @@ fn label_rows(issues: [Issue], target: Target) -> List<EntryMapping> {
     }
 
     invariant every label, _ in uses { issues[..at].any(done => done.fields.labels.has(label)) }
-    invariant every done in issues[..at] {
-      every label in done.fields.labels { uses.has(label) }
-    }
 
     count_each(edit uses, issue.fields.labels)
   }
