@@ -23,9 +23,13 @@ const max_issues = 5000  // in one move, counting subtasks
 
 pub fn add_routes(edit router: http.Router<Text>) {
   // These are for the largest move, which test/largest_move.py makes.
-  router.with(http.Options { cpu: 2s, memory: 512 << 20, time_limit: 2m }, group => {
+  router.with(http.Options { cpu: 2s, memory: 512 << 20 }, group => {
     group.query("POST /projects/:project/moves/preview", show_preview)
-    group.change("POST /projects/:project/moves", commit)
+
+    // A preview has no time limit of its own, or it would be counted with writes (turns.may_wait).
+    group.with(http.Options { time_limit: 2m }, writes => {
+      writes.change("POST /projects/:project/moves", commit)
+    })
   })
 }
 

@@ -101,6 +101,7 @@ def commit_in_a_crowd(ann, bo, move, in_target):
         (bo, "GET", "/projects/OPS"),
         (ann, "GET", f"/issues/{in_target}"),
         (ann, "GET", "/issues/WEB-2"),
+        (ann, "POST", "/projects/APP/moves/preview", {"to": "WEB", "issues": [in_target]}),
         (bo, "POST", "/projects/OPS/issues", {"title": "Elsewhere"}, 201),
     ]
     start, slowest = time.monotonic(), 0
