@@ -217,3 +217,20 @@ test "an edit that waits for a move follows the issue, but only for the target's
     expect (ann.get("/issues/APP-2").text_at("title") == "Edited") == is_in_target
   })
 }
+
+fn replace_token(name: Str) -> TestClient {
+  scene.with_token(name, scene.admin().post("/accounts/{name}/token", "").text_at("token"))
+}
+
+test "a stolen token can't make its thief a lead once it has been replaced" {
+  with_projects(stolen => {
+    eve = add_account("eve")
+    (reply, _) = in_line(
+      "WEB",
+      () => stolen.put("/projects/WEB/members/eve", `{"role":"lead"}`),
+      () => replace_token("ann").get("/projects"),
+    )
+    expect reply.status() == 401
+    expect eve.get("/issues/WEB-1").status() == 404
+  })
+}
