@@ -234,3 +234,38 @@ test "a stolen token can't make its thief a lead once it has been replaced" {
     expect eve.get("/issues/WEB-1").status() == 404
   })
 }
+
+test "no write to a project is saved if its token was replaced while it waited" {
+  with_projects(ann => {
+    var bo = add_lead(ann, ["WEB", "APP"])
+    for list in ["labels", "milestones"] { scene.add_entries(ann, "WEB", list, ["old"]) }
+    digest = preview_move(ann, "WEB", "APP", ["WEB-1"]).json_at("digest")
+    paths = ["/projects/WEB", "/projects/WEB/members", "/projects/WEB/issues"]
+    before = paths.map(path => copy ann.get(path).body)
+    writes: List<(Text, Text, Text)> = [
+      ("PUT", "/projects/WEB/members/ann", `{"role":"member"}`),
+      ("DELETE", "/projects/WEB/members/ann", ""),
+      ("POST", "/projects/WEB/statuses", `{"name":"new","kind":"done"}`),
+      ("POST", "/projects/WEB/labels", `{"name":"new"}`),
+      ("POST", "/projects/WEB/milestones", `{"name":"new"}`),
+      ("DELETE", "/projects/WEB/statuses/2", ""),
+      ("DELETE", "/projects/WEB/labels/1", ""),
+      ("DELETE", "/projects/WEB/milestones/1", ""),
+      ("POST", "/projects/WEB/issues", `{"title":"Late"}`),
+      ("PATCH", "/issues/WEB-1", `{"title":"Late"}`),
+      ("DELETE", "/issues/WEB-1/parent", ""),
+      ("POST", "/projects/WEB/moves", `{"to":"APP","issues":["WEB-1"],"digest":` + digest + "}"),
+    ]
+    for (method, path, body) in writes {
+      (reply, replaced) = in_line(
+        "WEB",
+        () => bo.call(method, path, body),
+        () => scene.admin().post("/accounts/bo/token", ""),
+      )
+      expect reply.status() == 401
+      bo = scene.with_token("bo", replaced.text_at("token"))
+    }
+
+    expect paths.map(path => copy ann.get(path).body) == before
+  })
+}
