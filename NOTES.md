@@ -27,6 +27,8 @@
 
 ## Other rules
 - A project that you don't belong to, and its issues, get 404. The admin has no special access.
+- Once a token is replaced, a write of its that's still waiting gets 401 or 503, and saves nothing.
+  One that already has its turn finishes.
 - An account's name and a project's prefix never change. Accounts, projects and issues can't be
   deleted.
 - An account's name is 1 to 40 lower-case letters, digits, hyphens or underscores. A prefix is 2 to

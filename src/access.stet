@@ -24,22 +24,40 @@ import ./names { Prefix }
 // access to projects.
 pub type Rank = user | admin
 
+// An account, and the hash of the token that it signed in with. The admin's isn't stored.
+pub type User { pub readonly account: Text, token_hash: [u8; 32]? }
+
 data TokenOwner is Row { name: Text }
 
 // The admin's token is a setting. Every other is stored, as its hash.
-pub fn sign_in(request: http.SignInRequest, admin_token: keys.Key) -> auth.SignIn<Text> {
+pub fn sign_in(request: http.SignInRequest, admin_token: keys.Key) -> auth.SignIn<User> {
   proof = auth.verify_key("ADMIN_TOKEN", request.bearer(), admin_token) catch e {
     return auth.key_unavailable(e)
   }
 
   if proof is not none {
-    return auth.by_proof_lookup(proof, _ => :found("admin", Int(Rank.admin)))
+    return auth.by_proof_lookup_with_id<User>(
+      proof,
+      _ => :found(User { account: "admin", token_hash: none }, Int(Rank.admin)),
+      user => copy user.account,
+    )
   }
 
-  auth.by_hash(request.bearer(), hash => {
-    owner = Accounts.whole().find_by_token<TokenOwner>("token_hash", hash) else return :unknown
-    :found(owner.name, Int(Rank.user))
-  })
+  auth.by_hash_with_id<User>(
+    request.bearer(),
+    hash => {
+      owner = Accounts.whole().find_by_token<TokenOwner>("token_hash", hash) else return :unknown
+      :found(User { account: owner.name, token_hash: hash }, Int(Rank.user))
+    },
+    user => copy user.account,
+  )
+}
+
+fn check_still_signed_in(edit tx: Tx, user: User) {
+  hash = user.token_hash else return
+  if tx.one<Text>("select name from {Accounts.rows()} where token_hash = {hash}") is none {
+    fail error.new(401, code: "token_replaced")
+  }
 }
 
 // ## Accounts
@@ -51,7 +69,7 @@ Accounts is tables.Shared {
   fixed = ["name"]
 }
 
-pub fn accounts(admin: Staff<Text>) -> sql.Writable<Accounts, sql.Everyone> {
+pub fn accounts(admin: Staff<User>) -> sql.Writable<Accounts, sql.Everyone> {
   Accounts.whole().for_staff(admin)
 }
 
@@ -83,19 +101,20 @@ pub fn find_member(edit tx: Tx, account: Str, project: Prefix) -> Member? {
   Member { project, account, role }
 }
 
-// Locks those of `prefixes` that the account belongs to, always in the same order.
-fn lock_projects(edit tx: Tx, account: Str, prefixes: [Prefix]) -> List<Editor> {
+// Locks those of `prefixes` that the user belongs to, always in the same order.
+fn lock_projects(edit tx: Tx, user: User, prefixes: [Prefix]) -> List<Editor> {
   locked = tx.all<Prefix>("""
-    select prefix from {joined_by(account)} where prefix = any({prefixes})
+    select prefix from {joined_by(user.account)} where prefix = any({prefixes})
     order by prefix for no key update
     """)
 
-  // The membership may have changed during the wait, so it's read in a later statement.
-  locked.filter_map(prefix => Editor { member: try find_member(edit tx, account, prefix) })
+  // The token or the membership may have changed during the wait, so later statements read them.
+  check_still_signed_in(edit tx, user)
+  locked.filter_map(prefix => Editor { member: try find_member(edit tx, user.account, prefix) })
 }
 
-fn lock_project(edit tx: Tx, account: Str, prefix: Prefix) -> Editor {
-  error.found(lock_projects(edit tx, account, [prefix]).first())
+fn lock_project(edit tx: Tx, user: User, prefix: Prefix) -> Editor {
+  error.found(lock_projects(edit tx, user, [prefix]).first())
 }
 
 fn check_is_lead(member: Member) {
@@ -105,26 +124,26 @@ fn check_is_lead(member: Member) {
 data InProject { project: Prefix }
 
 // To anyone else, a project looks as if it didn't exist.
-pub Member is verbs.Caller<Text> {
+pub Member is verbs.Caller<User> {
   checks = ["member"]
 
-  fn admit(take by: SignedIn<Text>, given: InProject, edit tx: Tx) -> Member {
-    error.found(find_member(edit tx, by.id, given.project))
+  fn admit(take by: SignedIn<User>, given: InProject, edit tx: Tx) -> Member {
+    error.found(find_member(edit tx, by.id.account, given.project))
   }
 }
 
-pub Editor is verbs.Caller<Text> {
+pub Editor is verbs.Caller<User> {
   checks = ["member"]
 
-  fn admit(take by: SignedIn<Text>, given: InProject, edit tx: Tx) -> Editor {
+  fn admit(take by: SignedIn<User>, given: InProject, edit tx: Tx) -> Editor {
     lock_project(edit tx, by.id, given.project)
   }
 }
 
-pub Lead is verbs.Caller<Text> {
+pub Lead is verbs.Caller<User> {
   checks = ["member", "lead"]
 
-  fn admit(take by: SignedIn<Text>, given: InProject, edit tx: Tx) -> Lead {
+  fn admit(take by: SignedIn<User>, given: InProject, edit tx: Tx) -> Lead {
     member = lock_project(edit tx, by.id, given.project).member
     check_is_lead(member)
     Lead { member }
@@ -152,17 +171,18 @@ Members is tables.Shared {
 }
 
 // Adds a project with the caller as its lead, or returns none if the prefix is taken.
-pub fn add_project(edit tx: Tx, user: SignedIn<Text>, prefix: Prefix, name: Str) -> Lead? {
+pub fn add_project(edit tx: Tx, user: SignedIn<User>, prefix: Prefix, name: Str) -> Lead? {
   added = tx.execute_and_count("""
     insert into {Projects.rows()} (prefix, name) values ({prefix}, {name})
     on conflict (prefix) do nothing
     """)
   if added == 0 { return none }
 
+  account = user.id.account
   tx.execute(
-    "insert into {Members.rows()} (project, account, role) values ({prefix}, {user.id}, 'lead')"
+    "insert into {Members.rows()} (project, account, role) values ({prefix}, {account}, 'lead')"
   )
-  Lead { member: Member { project: prefix, account: user.id, role: :lead } }
+  Lead { member: Member { project: prefix, account, role: :lead } }
 }
 
 fn joined_by(account: Str) -> sql.Writable<Projects, sql.Everyone> {
@@ -170,7 +190,9 @@ fn joined_by(account: Str) -> sql.Writable<Projects, sql.Everyone> {
   Projects.rows().where("prefix in (select member.project from {mine})")
 }
 
-pub fn projects_of(user: SignedIn<Text>) -> sql.Rows<Projects> { joined_by(user.id).read_only() }
+pub fn projects_of(user: SignedIn<User>) -> sql.Rows<Projects> {
+  joined_by(user.id.account).read_only()
+}
 
 pub fn Member.project_row(self) -> sql.Rows<Projects> {
   Projects.rows().where("prefix = {@project}").read_only()
@@ -313,22 +335,25 @@ pub check OnIssue { pub member: Member, pub id: Int }
 
 data WithKey { key: Key }
 
-pub OnIssue is verbs.Caller<Text> {
+pub OnIssue is verbs.Caller<User> {
   checks = ["member"]
 
-  fn admit(take by: SignedIn<Text>, given: WithKey, edit tx: Tx) -> OnIssue {
+  fn admit(take by: SignedIn<User>, given: WithKey, edit tx: Tx) -> OnIssue {
     found = error.found(locate(edit tx, [given.key]).first())
-    OnIssue { member: error.found(find_member(edit tx, by.id, found.project)), id: found.id }
+    OnIssue {
+      member: error.found(find_member(edit tx, by.id.account, found.project)),
+      id: found.id,
+    }
   }
 }
 
 // The same, with that project locked.
 pub check EditingIssue { pub editor: Editor, pub id: Int }
 
-pub EditingIssue is verbs.Caller<Text> {
+pub EditingIssue is verbs.Caller<User> {
   checks = ["member"]
 
-  fn admit(take by: SignedIn<Text>, given: WithKey, edit tx: Tx) -> EditingIssue {
+  fn admit(take by: SignedIn<User>, given: WithKey, edit tx: Tx) -> EditingIssue {
     // If the issue moves away while this waits for the lock, follow it.
     loop {
       found = error.found(locate(edit tx, [given.key]).first())
@@ -362,21 +387,21 @@ pub fn joined_project_with(account: Str, key: Key) -> Prefix? {
 
 // The caller leads this project, but hasn't locked it. A preview needs no lock, and a commit has to
 // take two together, so that moves in opposite directions don't deadlock.
-pub check Mover { pub member: Member }
+pub check Mover { pub member: Member, user: User }
 
-pub Mover is verbs.Caller<Text> {
+pub Mover is verbs.Caller<User> {
   checks = ["member", "lead"]
 
-  fn admit(take by: SignedIn<Text>, given: InProject, edit tx: Tx) -> Mover {
-    member = error.found(find_member(edit tx, by.id, given.project))
+  fn admit(take by: SignedIn<User>, given: InProject, edit tx: Tx) -> Mover {
+    member = error.found(find_member(edit tx, by.id.account, given.project))
     check_is_lead(member)
-    Mover { member }
+    Mover { member, user: by.id }
   }
 }
 
 // Locks the mover's project and the target, which is none unless they belong to it.
 pub fn Mover.lock_with(self, edit tx: Tx, target: Prefix) -> (Lead, Editor?) {
-  locked = lock_projects(edit tx, @member.account, [@member.project, target])
+  locked = lock_projects(edit tx, @user, [@member.project, target])
   member =
     error.found(locked.first_where(editor => editor.member.project == @member.project)).member
   check_is_lead(member)

@@ -5,10 +5,10 @@ import server/auth
 import server/db { Tx }
 import server/http { Staff }
 import server/verbs { Verbs }
-import ./access
+import ./access { User }
 import ./names { Username }
 
-pub fn add_routes(edit router: http.Router<Text>) {
+pub fn add_routes(edit router: http.Router<User>) {
   // A token is never stored, so a retry can't be sent the same one.
   router.change("POST /accounts", add_account, key: :ignored)
   router.change("POST /accounts/:name/token", replace_token, key: :ignored)
@@ -16,7 +16,7 @@ pub fn add_routes(edit router: http.Router<Text>) {
 
 data NewAccount is Json { name: Username }
 
-fn add_account(admin: Staff<Text>, edit tx: Tx, new: NewAccount) -> http.Response {
+fn add_account(admin: Staff<User>, edit tx: Tx, new: NewAccount) -> http.Response {
   token = auth.new_token()
   added = tx.execute_and_count("""
     insert into {access.accounts(admin)} (name, token_hash) values ({new.name}, {token.hash})
@@ -30,7 +30,7 @@ fn add_account(admin: Staff<Text>, edit tx: Tx, new: NewAccount) -> http.Respons
 }
 
 // The account's last token stops working.
-fn replace_token(admin: Staff<Text>, edit tx: Tx, name: Username) -> http.Response {
+fn replace_token(admin: Staff<User>, edit tx: Tx, name: Username) -> http.Response {
   token = auth.new_token()
   tx.must_change(
     "update {access.accounts(admin)} set token_hash = {token.hash} where name = {name}"

@@ -6,7 +6,7 @@ import server/db { Tx }
 import server/http { Created }
 import server/row
 import server/verbs { Verbs }
-import ./access { Lead, Member }
+import ./access { Lead, Member, User }
 import ./catalog { Catalog, Entries, Entry, Kind, Status }
 import ./names { Name }
 import ./turns
@@ -14,7 +14,7 @@ import ./turns
 const max_statuses = 100
 const max_entries = 1000  // A project may have this many labels, and this many milestones.
 
-pub fn add_routes(edit router: http.Router<Text>) {
+pub fn add_routes(edit router: http.Router<User>) {
   router.with(turns.may_wait, group => {
     group.change("POST /projects/:project/statuses", add_status)
     group.change("POST /projects/:project/labels", add_label)

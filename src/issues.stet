@@ -10,7 +10,7 @@ import server/owned
 import server/row
 import server/row_ids { Id }
 import server/verbs { Verbs }
-import ./access { EditingIssue, Editor, Issues, Member, OnIssue }
+import ./access { EditingIssue, Editor, Issues, Member, OnIssue, User }
 import ./catalog { Kind, entry_named }
 import ./catalogs
 import ./history { Move }
@@ -20,7 +20,7 @@ import ./turns
 
 const max_subtasks = 1000
 
-pub fn add_routes(edit router: http.Router<Text>) {
+pub fn add_routes(edit router: http.Router<User>) {
   router.query("GET /projects/:project/issues", list_issues)
   router.query("GET /issues/:key", show_issue)
   router.with(turns.may_wait, group => {

@@ -9,7 +9,7 @@ import system
 import server/config
 import server/db { Db }
 import server/http
-import ./access { Rank }
+import ./access { Rank, User }
 import ./accounts
 import ./database
 import ./projects
@@ -18,7 +18,7 @@ import ./issues
 import ./moves
 import ./turns
 
-fn add_routes(edit router: http.Router<Text>) {
+fn add_routes(edit router: http.Router<User>) {
   accounts.add_routes(edit router)
   projects.add_routes(edit router)
   catalogs.add_routes(edit router)

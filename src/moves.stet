@@ -7,7 +7,7 @@ import server/db { Tx }
 import server/http
 import server/row_ids { Id }
 import server/verbs { Verbs }
-import ./access { Editor, Issues, Lead, Member, Mover }
+import ./access { Editor, Issues, Lead, Member, Mover, User }
 import ./as_previewed
 import ./catalog { Catalog, Entries, Entry }
 import ./catalogs
@@ -21,7 +21,7 @@ import ./preview { Preview }
 
 const max_issues = 5000  // in one move, counting subtasks
 
-pub fn add_routes(edit router: http.Router<Text>) {
+pub fn add_routes(edit router: http.Router<User>) {
   // These are for the largest move, which test/largest_move.py makes.
   router.with(http.Options { cpu: 2s, memory: 512 << 20 }, group => {
     group.query("POST /projects/:project/moves/preview", show_preview)

@@ -8,13 +8,13 @@ import server/owned
 import server/row
 import server/row_ids { Id }
 import server/verbs { Verbs }
-import ./access { Lead, Member, Projects, Role }
+import ./access { Lead, Member, Projects, Role, User }
 import ./catalog { Entry, Status }
 import ./catalogs { NewStatus }
 import ./names { Name, Prefix, Username }
 import ./turns
 
-pub fn add_routes(edit router: http.Router<Text>) {
+pub fn add_routes(edit router: http.Router<User>) {
   router.read("GET /projects", list_projects)
   router.query("GET /projects/:project", show_project)
   router.query("GET /projects/:project/members", list_members)
@@ -30,7 +30,7 @@ type Paging = owned.Wanted<100>
 data NewProject is Json { prefix: Prefix, name: Name, statuses: List<NewStatus>? = none }
 data Project is Json, Row { prefix: Id<Projects>, name: Text }
 
-fn add_project(user: SignedIn<Text>, edit tx: Tx, new: NewProject) -> Created<Project> {
+fn add_project(user: SignedIn<User>, edit tx: Tx, new: NewProject) -> Created<Project> {
   lead = access.add_project(edit tx, user, new.prefix, new.name)
     else fail error.conflict("That prefix is taken.", code: "prefix_taken")
   for status in new.statuses else catalogs.usual_statuses {
@@ -40,7 +40,7 @@ fn add_project(user: SignedIn<Text>, edit tx: Tx, new: NewProject) -> Created<Pr
   Created(Project { prefix: Id<Projects>(new.prefix), name: new.name })
 }
 
-fn list_projects(user: SignedIn<Text>, paging: Paging) -> Page<Project> {
+fn list_projects(user: SignedIn<User>, paging: Paging) -> Page<Project> {
   db.page<Project>(access.projects_of(user), "prefix", paging.page())
 }
 

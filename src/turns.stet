@@ -6,7 +6,7 @@
 import error
 import server/http
 import server/slots
-import ./access
+import ./access { User }
 import ./issue_key { Key }
 import ./names { Prefix }
 
@@ -32,18 +32,18 @@ fn share_for_writes(connections: Int) -> Int {
   max((connections - 2) * 2 / 3, 1)
 }
 
-pub WritesQueue is http.Order<Text> {
-  fn answer(self, edit arrived: http.Arrived<Text>, steps: http.OrderSteps<Text>) -> http.Response {
+pub WritesQueue is http.Order<User> {
+  fn answer(self, edit arrived: http.Arrived<User>, steps: http.OrderSteps<User>) -> http.Response {
     arrived.require_path()
     route = arrived.require_route()
     if not route.writes { return arrived.run(steps, route) }
-    account = arrived.caller() else return arrived.run(steps, route)
+    user = arrived.caller() else return arrived.run(steps, route)
 
     // A client that's slow to send its body mustn't hold a turn meanwhile.
     arrived.read_body(steps, @max_body)
 
     // The project's turn comes first, so that one project's writes don't take all of the share.
-    project = project_to_lock(account, arrived.values(route))
+    project = project_to_lock(user.account, arrived.values(route))
       else return in_turn("writes", @max_writes, () => arrived.run(steps, route))
     in_turn("writes to {project}", writes_per_project, () => {
       in_turn("writes", @max_writes, () => arrived.run(steps, route))
