@@ -24,3 +24,9 @@ test "a new token ends the last one" {
     expect admin().post("/accounts/nobody/token", "").status() == 404
   })
 }
+
+test "the admin's token is a setting, so no route replaces it" {
+  with_server(() => {
+    expect admin().post("/accounts/admin/token", "").status() == 409
+  })
+}
