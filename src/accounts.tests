@@ -30,3 +30,9 @@ test "the admin's token is a setting, so no route replaces it" {
     expect admin().post("/accounts/admin/token", "").status() == 409
   })
 }
+
+test "the database stores no token for the admin" {
+  with_server(() => {
+    expect scene.breaks("admin_has_no_stored_token", "update account set token_hash = 'x'")
+  })
+}

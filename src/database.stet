@@ -162,5 +162,15 @@ pub Migrations is db.Schema {
             and move.to_key = new.project || '-' || new.number)
         """,
     ),
+
+    // The admin's token is a setting. A stored one would go on working after that was changed.
+    db.step(
+      "admin_has_no_stored_token",
+      """
+        update account set token_hash = null where name = 'admin';
+        alter table account add constraint admin_has_no_stored_token
+          check (name <> 'admin' or token_hash is null)
+        """,
+    ).ignorable(),
   ]
 }
