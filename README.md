@@ -33,7 +33,7 @@ Then add an account and two projects, file an issue, and move it:
 | Route | Who | Body |
 |-|-|-|
 | `POST /accounts` | Admin | `name`. It returns a `token` |
-| `POST /accounts/:name/token` | Admin | None. It replaces the token |
+| `POST /accounts/:name/token` | Admin | None. It replaces the token. For the admin's own, change ADMIN_TOKEN |
 | `GET /projects` | Anyone signed in, who sees their own | |
 | `POST /projects` | Anyone signed in, who becomes its lead | `prefix`, `name`, and optionally `statuses` |
 | `GET /projects/:project`, `…/members`, `…/issues` | Member | |

@@ -24,6 +24,8 @@ import ./names { Prefix }
 // access to projects.
 pub type Rank = user | admin
 
+pub const admin_name: Str = "admin"
+
 // An account, and the hash of the token that it signed in with. The admin's isn't stored.
 pub type User { pub readonly account: Text, token_hash: [u8; 32]? }
 
@@ -38,7 +40,7 @@ pub fn sign_in(request: http.SignInRequest, admin_token: keys.Key) -> auth.SignI
   if proof is not none {
     return auth.by_proof_lookup_with_id<User>(
       proof,
-      _ => :found(User { account: "admin", token_hash: none }, Int(Rank.admin)),
+      _ => :found(User { account: admin_name, token_hash: none }, Int(Rank.admin)),
       user => copy user.account,
     )
   }

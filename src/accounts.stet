@@ -31,6 +31,10 @@ fn add_account(admin: Staff<User>, edit tx: Tx, new: NewAccount) -> http.Respons
 
 // The account's last token stops working.
 fn replace_token(admin: Staff<User>, edit tx: Tx, name: Username) -> http.Response {
+  if name == access.admin_name {
+    fail error.conflict("To replace that token, change ADMIN_TOKEN.", code: "token_is_setting")
+  }
+
   token = auth.new_token()
   tx.must_change(
     "update {access.accounts(admin)} set token_hash = {token.hash} where name = {name}"
