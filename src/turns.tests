@@ -10,16 +10,17 @@ import ./scene { add_account, file, preview_move, try_to_file }
 with scenarios
 with Keys, keys.KeyChecks = scene.test_keys()
 
-// Locks the projects as a move that takes `time` does, and runs `meanwhile`.
+// Locks and updates the projects as a move that takes `time` does, and runs `meanwhile`.
 fn while_locked<R>(projects: [Text], time: Duration, meanwhile: concurrent fn() -> R) -> R {
   (_, result) = tasks.all(
     () => with db.Pool = db.new_pool(), db.Db = test_db.of_scene() {
       db.transaction_no_retry(tx => {
-        _ = tx.all<Text>(
+        tx.execute(
           db.unchecked(
-            "select prefix from project where prefix = any({projects}) for no key update"
+            "update project set last_number = last_number where prefix = any({projects})"
           )
         )
+        _ = tx.all<Int>(db.unchecked("select 1"))  // A write is only sent with the next read.
         for _ in 0..time.seconds() {
           _ = tasks.sleep(1s)
           _ = tx.all<Int>(db.unchecked("select 1"))  // The database ends a transaction that's idle.
@@ -121,6 +122,14 @@ test "someone who isn't a member is refused at once, and so can't tell that a pr
         expect bo.patch("/issues/OPS-1", `{"title":"Mine"}`).status() == 404
       },
     )
+  })
+}
+
+test "a busy project's prefix is refused at once" {
+  with_projects(_ => {
+    bo = promptly(add_account("bo"))
+    reply = while_locked(["APP"], 5s, () => bo.post("/projects", `{"prefix":"APP","name":"Mine"}`))
+    expect scene.refusal(reply) == "409 prefix_taken"
   })
 }
 
