@@ -67,6 +67,26 @@ fn with_projects(steps: fn(TestClient)) {
   })
 }
 
+// Returns the method, path and body of each kind of write that a lead can make to WEB.
+fn writes_to_web(ann: TestClient) -> List<(Text, Text, Text)> {
+  for list in ["labels", "milestones"] { scene.add_entries(ann, "WEB", list, ["old"]) }
+  digest = preview_move(ann, "WEB", "APP", ["WEB-1"]).json_at("digest")
+  [
+    ("PUT", "/projects/WEB/members/ann", `{"role":"member"}`),
+    ("DELETE", "/projects/WEB/members/ann", ""),
+    ("POST", "/projects/WEB/statuses", `{"name":"new","kind":"done"}`),
+    ("POST", "/projects/WEB/labels", `{"name":"new"}`),
+    ("POST", "/projects/WEB/milestones", `{"name":"new"}`),
+    ("DELETE", "/projects/WEB/statuses/2", ""),
+    ("DELETE", "/projects/WEB/labels/1", ""),
+    ("DELETE", "/projects/WEB/milestones/1", ""),
+    ("POST", "/projects/WEB/issues", `{"title":"Late"}`),
+    ("PATCH", "/issues/WEB-1", `{"title":"Late"}`),
+    ("DELETE", "/issues/WEB-1/parent", ""),
+    ("POST", "/projects/WEB/moves", `{"to":"APP","issues":["WEB-1"],"digest":` + digest + "}"),
+  ]
+}
+
 fn expect_prompt_reads(ann: TestClient) {
   for path in ["/projects", "/projects/OPS", "/projects/APP/issues", "/issues/WEB-1"] {
     expect promptly(ann).get(path).status() == 200
@@ -130,6 +150,24 @@ test "a busy project's prefix is refused at once" {
     bo = promptly(add_account("bo"))
     reply = while_locked(["APP"], 5s, () => bo.post("/projects", `{"prefix":"APP","name":"Mine"}`))
     expect scene.refusal(reply) == "409 prefix_taken"
+  })
+}
+
+test "none of an outsider's writes waits for a busy project" {
+  with_projects(ann => {
+    bo = promptly(add_account("bo"))
+    scene.add_project(bo, "OWN")
+    _ = file(bo, "OWN")
+    writes = writes_to_web(ann)
+    while_locked(["WEB", "APP"], 30s, () => {
+      for (method, path, body) in writes { expect bo.call(method, path, body).status() == 404 }
+
+      // These name the project in their bodies.
+      move = `{"to":"WEB","issues":["OWN-1"],"digest":""}`
+      expect bo.post("/projects/OWN/moves", move).status() == 400
+      expect try_to_file(bo, "OWN", `"parent":"WEB-1"`).status() == 400
+      expect bo.post("/projects", `{"prefix":"WEB","name":"Mine"}`).status() == 409
+    })
   })
 }
 
@@ -247,24 +285,9 @@ test "a stolen token can't make its thief a lead once it has been replaced" {
 test "no write to a project is saved if its token was replaced while it waited" {
   with_projects(ann => {
     var bo = add_lead(ann, ["WEB", "APP"])
-    for list in ["labels", "milestones"] { scene.add_entries(ann, "WEB", list, ["old"]) }
-    digest = preview_move(ann, "WEB", "APP", ["WEB-1"]).json_at("digest")
+    writes = writes_to_web(ann)
     paths = ["/projects/WEB", "/projects/WEB/members", "/projects/WEB/issues"]
     before = paths.map(path => copy ann.get(path).body)
-    writes: List<(Text, Text, Text)> = [
-      ("PUT", "/projects/WEB/members/ann", `{"role":"member"}`),
-      ("DELETE", "/projects/WEB/members/ann", ""),
-      ("POST", "/projects/WEB/statuses", `{"name":"new","kind":"done"}`),
-      ("POST", "/projects/WEB/labels", `{"name":"new"}`),
-      ("POST", "/projects/WEB/milestones", `{"name":"new"}`),
-      ("DELETE", "/projects/WEB/statuses/2", ""),
-      ("DELETE", "/projects/WEB/labels/1", ""),
-      ("DELETE", "/projects/WEB/milestones/1", ""),
-      ("POST", "/projects/WEB/issues", `{"title":"Late"}`),
-      ("PATCH", "/issues/WEB-1", `{"title":"Late"}`),
-      ("DELETE", "/issues/WEB-1/parent", ""),
-      ("POST", "/projects/WEB/moves", `{"to":"APP","issues":["WEB-1"],"digest":` + digest + "}"),
-    ]
     for (method, path, body) in writes {
       (reply, replaced) = in_line(
         "WEB",
