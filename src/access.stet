@@ -174,6 +174,11 @@ Members is tables.Shared {
 
 // Adds a project with the caller as its lead, or returns none if the prefix is taken.
 pub fn add_project(edit tx: Tx, user: SignedIn<User>, prefix: Prefix, name: Str) -> Lead? {
+  // Look first, since the insert would wait for a move into the project that has the prefix.
+  if tx.one<Prefix>("select prefix from {Projects.rows()} where prefix = {prefix}") is not none {
+    return none
+  }
+
   added = tx.execute_and_count("""
     insert into {Projects.rows()} (prefix, name) values ({prefix}, {name})
     on conflict (prefix) do nothing
