@@ -130,6 +130,22 @@ test "reads don't wait, however many projects are locked" {
   })
 }
 
+test "one account's writes can't take every turn, however many of its projects are busy" {
+  with_projects(ann => {
+    bo = promptly(add_account("bo"))
+    scene.add_project(bo, "OWN")
+    locked = List.filled_by(12, i => "P{i}")
+    for prefix in locked { scene.add_project(ann, prefix) }
+    statuses = while_waiting(
+      locked,
+      24,
+      i => try_to_file(ann, locked[i % 12]),
+      () => { expect file(bo, "OWN") == "OWN-1" },
+    )
+    expect statuses == List.filled(24, 201)
+  })
+}
+
 test "someone who isn't a member is refused at once, and so can't tell that a project is busy" {
   with_projects(ann => {
     bo = promptly(add_account("bo"))
