@@ -50,7 +50,8 @@
 - An issue's moves show its fields before and after to the members of its present project, including
   names from projects that they aren't in.
 - Other writes to the two projects wait while a move is committed. Reads don't. Nor do writes to
-  other projects, unless several moves are running, or the writer has hundreds of writes waiting.
+  other projects, unless several accounts' writes are waiting for several moves, or the writer has
+  many writes of their own waiting.
 - A write that's still waiting after 30 seconds gets 503, and a commit after 2 minutes.
 - A project can have 100 statuses, 1,000 labels and 1,000 milestones. An issue can have 20 labels and
   1,000 direct subtasks, and a move 5,000 issues, counting subtasks.

@@ -7,7 +7,8 @@ keys keep working.
 ## Running it
 Build it with `stet build`, and start it on an empty database in Postgres 14 or later. It creates
 its own tables, and several copies can share them. HOST and PORT default to 127.0.0.1 and 8080.
-SQL_POOL is each copy's number of connections, 16 by default. It takes 4 to keep one free for reads.
+SQL_POOL is each copy's number of connections, 16 by default. During a move, reads may wait if it's
+under 4, and other projects' writes if it's under 10.
 
     export ADMIN_TOKEN=$(openssl rand -hex 16)
     DATABASE_URL=postgres://localhost/issues tmp/main &

@@ -29,6 +29,9 @@ fn share_for_writes(connections: Int) -> Int {
   claim result >= 1
   claim if connections >= 4 { result < connections - 2 }
 
+  // The two projects of a move leave a turn for the others.
+  claim if connections >= 10 { result > 2 * writes_per_project }
+
   max((connections - 2) * 2 / 3, 1)
 }
 
@@ -44,11 +47,16 @@ pub WritesQueue is http.Order<User> {
 
     // The project's turn comes first, so that one project's writes don't take all of the share.
     project = project_to_lock(user.account, arrived.values(route))
-      else return in_turn("writes", @max_writes, () => arrived.run(steps, route))
-    in_turn("writes to {project}", writes_per_project, () => {
-      in_turn("writes", @max_writes, () => arrived.run(steps, route))
+      else return @in_share(() => arrived.run(steps, route))
+    in_turn("writes to {project}", writes_per_project, writes_per_project, () => {
+      @in_share(() => arrived.run(steps, route))
     })
   }
+}
+
+// No account may have the whole share, or its long moves would hold up everyone's writes.
+fn WritesQueue.in_share(self, write: fn() -> http.Response fails error.Error) -> http.Response {
+  in_turn("writes", @max_writes, max(@max_writes - 1, 1), write)
 }
 
 // Returns none if the caller isn't a member, so that they can't tell that a project is busy.
@@ -64,8 +72,9 @@ fn project_to_lock(account: Str, path_values: [(Str, Str)]) -> Prefix? {
 fn in_turn(
   queue: Str,
   at_once: Int,
+  per_account: Int,
   write: fn() -> http.Response fails error.Error,
 ) -> http.Response {
-  slots.run_when_free(queue, () => at_once, forever, write)
+  slots.run_when_free(queue, () => at_once, forever, max_per_tenant: per_account, write)
     else fail error.unavailable("a write waited too long for its turn", code: "busy")
 }
