@@ -43,7 +43,7 @@ Then add an account and two projects, file an issue, and move it:
 | `POST /projects/:project/labels`, `…/milestones` | Lead | `name` |
 | `DELETE /projects/:project/members/:account`, `…/statuses/:id`, `…/labels/:id`, `…/milestones/:id` | Lead | |
 | `POST /projects/:project/issues` | Member | `title`, and optionally `description`, `status`, `labels`, `milestone`, `assignee` and `parent` |
-| `GET /issues/:key` | Member | None. Any former key works, and the reply has the issue's `moves` |
+| `GET /issues/:key` | Member | None. Any former key works, and the reply has the issue's first 100 `moves`. For more, pass its `next` as `after` |
 | `PATCH /issues/:key` | Member | Any of the fields that it's filed with, except `parent` |
 | `DELETE /issues/:key/parent` | Member | None. It detaches a subtask |
 | `POST /projects/:project/moves/preview` | Lead | `to`, `issues`, and optionally `statuses`, `labels` and `milestones` |

@@ -172,5 +172,9 @@ pub Migrations is db.Schema {
           check (name <> 'admin' or token_hash is null)
         """,
     ).ignorable(),
+    db.step(
+      "index_move_by_issue",
+      "create index concurrently if not exists move_by_issue on move (issue_id, id)",
+    ),
   ]
 }

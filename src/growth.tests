@@ -67,3 +67,25 @@ test "no reply keeps growing with what's stored" {
     }
   })
 }
+
+test "an issue's moves come 100 at a time, and none is left out" {
+  with_issue(ann => {
+    scene.add_project(ann, "APP")
+    for _ in 0..50 {
+      expect scene.move(ann, "WEB", "APP", ["WEB-1"]).status() == 200
+      expect scene.move(ann, "APP", "WEB", ["WEB-1"]).status() == 200
+    }
+
+    full = ann.get("/issues/WEB-1")
+    expect scene.column(full, "moves", "from_key")
+      == List.filled_by(50, i => "WEB-{i + 1}, APP-{i + 1}").join(", ")
+    expect not full.contains(`"next"`)
+
+    _ = scene.move(ann, "WEB", "APP", ["WEB-1"])
+    first = ann.get("/issues/WEB-1")
+    expect first.json_at("moves") == full.json_at("moves")
+    rest = ann.get("/issues/WEB-1?after={first.text_at("next")}")
+    expect scene.column(rest, "moves", "from_key") == "WEB-51" and not rest.contains(`"next"`)
+    expect ann.get("/issues/WEB-1?after=APP-51").text_at("field") == "after"
+  })
+}

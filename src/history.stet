@@ -1,5 +1,6 @@
 // Each issue's moves. They keep names and not ids, so that a label or a status can be deleted
 // later.
+import error
 import json { Json }
 import sql { Row }
 import server/db { Tx }
@@ -69,7 +70,25 @@ pub data Move {
 pub Move is Row
 pub Move is Json
 
-// The oldest comes first.
-pub fn moves_of(edit tx: Tx, on: OnIssue) -> List<Move> {
-  tx.all<Move>("select * from {on.moves()} order by id")
+// `next` is only there if more moves follow. It's the last one's `from_key`, since a cursor with its
+// id would tell how many moves other projects have made.
+pub data MovesPage { moves: List<Move>, next: Key? }
+pub MovesPage is Json
+
+const page_size = 100
+
+// Returns the oldest moves, or those that follow the one from the key `after`.
+pub fn moves_of(edit tx: Tx, on: OnIssue, after: Key?) -> MovesPage {
+  after_id = after.map(key => {
+    id = tx.one<Int>("select id from {on.moves()} where from_key = {key}")
+    error.check_field("after", id, "isn't a former key of this issue")
+  })
+
+  var moves = tx.all<Move>(
+    "select * from {on.moves()} where id > {after_id else 0} order by id limit {page_size + 1}"
+  )
+  if moves.size <= page_size { return MovesPage { moves, next: none } }
+
+  moves.truncate(page_size)
+  MovesPage { next: moves[page_size - 1].from_key, moves }
 }

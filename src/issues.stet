@@ -13,7 +13,7 @@ import server/verbs { Verbs }
 import ./access { EditingIssue, Editor, Issues, Member, OnIssue, User }
 import ./catalog { Kind, entry_named }
 import ./catalogs
-import ./history { Move }
+import ./history { MovesPage }
 import ./issue_key { Key }
 import ./names { Name, Username }
 import ./turns
@@ -75,12 +75,13 @@ fn load(edit tx: Tx, member: Member, id: Int) -> Issue {
   row.required(tx.find<Issue>(shown(member), id))
 }
 
-data WithMoves is Json { issue: format.Flat<Issue>, moves: List<Move> }
+data WithMoves is Json { issue: format.Flat<Issue>, moves: format.Flat<MovesPage> }
+data WantedMoves is http.Query { after: Key? = none }
 
-fn show_issue(on: OnIssue, edit tx: Tx) -> WithMoves {
+fn show_issue(on: OnIssue, edit tx: Tx, wanted: WantedMoves) -> WithMoves {
   WithMoves {
     issue: format.Flat(load(edit tx, on.member, on.id)),
-    moves: history.moves_of(edit tx, on),
+    moves: format.Flat(history.moves_of(edit tx, on, wanted.after)),
   }
 }
 
