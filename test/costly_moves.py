@@ -1,0 +1,93 @@
+#!/usr/bin/env python3
+"""Makes the moves that cost the most for their size. It adds their issues by psql, to be quick."""
+import contextlib
+import http.client
+import json
+import os
+import subprocess
+import time
+from concurrent.futures import ThreadPoolExecutor
+
+ADMIN = "the-admins-token-for-this-script"
+ISSUES = 5000
+
+
+def call(method, path, body=None):
+    connection = http.client.HTTPConnection("127.0.0.1", int(os.environ["PORT"]), timeout=180)
+    with contextlib.closing(connection):
+        headers = {"authorization": f"Bearer {ADMIN}", "content-type": "application/json"}
+        connection.request(method, path, body and json.dumps(body), headers)
+        reply = connection.getresponse()
+        text = reply.read()
+    assert reply.status < 300, (method, path, reply.status, text[:300])
+    return json.loads(text) if text.startswith(b"{") else None
+
+
+def sql(statement):
+    command = ["psql", os.environ["DATABASE_URL"], "-XqAtc", statement]
+    return subprocess.check_output(command, text=True)
+
+
+@contextlib.contextmanager
+def server(**settings):
+    env = {**os.environ, "ADMIN_TOKEN": ADMIN, **settings}
+    with open("server.log", "w") as log:
+        process = subprocess.Popen([os.environ["PROGRAM"]], env=env, stdout=log, stderr=log)
+    try:
+        for _ in range(300):
+            with contextlib.suppress(OSError):
+                call("GET", "/healthz")
+                break
+            time.sleep(0.1)
+        yield
+    finally:
+        process.terminate()
+        process.wait()
+
+
+def add_project(prefix, labels):
+    statuses = [{"name": labels[0], "kind": "todo"}]
+    call("POST", "/projects", {"prefix": prefix, "name": prefix, "statuses": statuses})
+    for name in labels:
+        call("POST", f"/projects/{prefix}/labels", {"name": name})
+
+
+def add_issues(prefix, count, parent="null"):
+    """Each gets all of the project's labels. `parent` says which of them the nth is under."""
+    sql(f"""
+      with counted as (
+          update project set last_number = last_number + {count} where prefix = '{prefix}'
+          returning prefix, last_number - {count} as last_number,
+            (select coalesce(max(id), 0) from issue) as last_id,
+            (select min(id) from status where project = prefix) as status_id),
+        filed as (
+          insert into issue (id, project, number, parent_id, title, description, status_id, reporter)
+          select last_id + n, prefix, last_number + n, last_id + {parent}, 'Work', '', status_id, 'admin'
+          from counted, generate_series(1, {count}) n returning project, number, id),
+        keys as (insert into issue_key select * from filed)
+      insert into issue_label select project, filed.id, label.id from filed join label using (project)
+    """)
+
+
+def preview(source, target, numbers):
+    """Returns the body that commits the move."""
+    move = {"to": target, "issues": [f"{source}-{number}" for number in numbers]}
+    return {**move, "digest": call("POST", f"/projects/{source}/moves/preview", move)["digest"]}
+
+
+def commit(source, move):
+    assert len(call("POST", f"/projects/{source}/moves", move)["issues"]) == ISSUES
+
+
+def longest_names():
+    # This note takes 4 bytes, and 12 once it's folded.
+    labels = [chr(ord("a") + n) + "\N{MUSICAL SYMBOL EIGHTH NOTE}" * 99 for n in range(20)]
+    numbers = range(1, ISSUES + 1)
+    with server():
+        add_project("WEB", labels)
+        add_project("APP", labels)
+        add_issues("WEB", ISSUES)
+        commit("WEB", preview("WEB", "APP", numbers))
+
+
+longest_names()
