@@ -83,11 +83,15 @@ def longest_names():
     # This note takes 4 bytes, and 12 once it's folded.
     labels = [chr(ord("a") + n) + "\N{MUSICAL SYMBOL EIGHTH NOTE}" * 99 for n in range(20)]
     numbers = range(1, ISSUES + 1)
-    with server():
+
+    # One copy of each issue's names would take 160 MB.
+    with server(STET_MEMORY="128M"):
         add_project("WEB", labels)
         add_project("APP", labels)
         add_issues("WEB", ISSUES)
-        commit("WEB", preview("WEB", "APP", numbers))
+        with ThreadPoolExecutor(8) as pool:
+            moves = list(pool.map(lambda _: preview("WEB", "APP", numbers), range(8)))
+        commit("WEB", moves[0])
 
 
 longest_names()
