@@ -13,10 +13,12 @@ pub data Status { id: Int, name: Text, kind: Kind, folded: Text = "" }
 pub Status is Row
 pub Status is Json { skip folded }
 
-// A label or a milestone.
-pub data Entry { id: Int, name: Text, folded: Text = "" }
-pub Entry is Row
-pub Entry is Json { skip folded }
+pub data EntryRow { id: Int, name: Text, folded: Text = "" }
+pub EntryRow is Row
+pub EntryRow is Json { skip folded }
+
+// A label or a milestone. A move's issues share each one, or they'd hold 300,000 copies of names.
+pub type Entry = Frozen<EntryRow>
 
 // A project's labels or milestones, by their folded names.
 pub type Entries = Map<Text, Entry>

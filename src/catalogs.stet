@@ -7,7 +7,7 @@ import server/http { Created }
 import server/row
 import server/verbs { Verbs }
 import ./access { Lead, Member, User }
-import ./catalog { Catalog, Entries, Entry, Kind, Status }
+import ./catalog { Catalog, Entries, EntryRow, Kind, Status }
 import ./names { Name }
 import ./turns
 
@@ -28,13 +28,13 @@ pub fn add_routes(edit router: http.Router<User>) {
 pub fn load(edit tx: Tx, member: Member) -> Catalog {
   Catalog {
     statuses: tx.all<Status>("select * from {member.statuses()} order by id"),
-    labels: by_name(tx.all<Entry>("select * from {member.labels()} order by id")),
-    milestones: by_name(tx.all<Entry>("select * from {member.milestones()} order by id")),
+    labels: by_name(tx.all<EntryRow>("select * from {member.labels()} order by id")),
+    milestones: by_name(tx.all<EntryRow>("select * from {member.milestones()} order by id")),
   }
 }
 
-fn by_name(entries: [Entry]) -> Entries {
-  Map.of(entries, entry => (copy entry.folded, copy entry))
+fn by_name(entries: [EntryRow]) -> Entries {
+  Map.of(entries, entry => (copy entry.folded, Frozen.of(copy entry)))
 }
 
 pub data NewStatus { name: Name, kind: Kind }

@@ -70,8 +70,8 @@ pub data Move {
 pub Move is Row
 pub Move is Json
 
-// `next` is only there if more moves follow. It's the last one's `from_key`, since a cursor with its
-// id would tell how many moves other projects have made.
+// `next` is only there if more moves follow. It's the last one's `from_key`, since a cursor with
+// its id would tell how many moves other projects have made.
 pub data MovesPage { moves: List<Move>, next: Key? }
 pub MovesPage is Json
 

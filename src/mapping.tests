@@ -5,7 +5,9 @@ fn status(name: Str, kind: Kind) -> Status {
   Status { id: 0, name, kind, folded: names.fold(name) }
 }
 
-fn entry(name: Str) -> Entry { Entry { id: 0, name, folded: names.fold(name) } }
+fn entry(name: Str) -> Entry {
+  Frozen.of(catalog.EntryRow { id: 0, name, folded: names.fold(name) })
+}
 
 fn entries(all: [Str]) -> Entries { Map.of(all, name => (names.fold(name), entry(name))) }
 

@@ -22,8 +22,8 @@ import ./preview { Preview }
 const max_issues = 5000  // in one move, counting subtasks
 
 pub fn add_routes(edit router: http.Router<User>) {
-  // These are for the largest move, which test/largest_move.py makes.
-  router.with(http.Options { cpu: 2s, memory: 512 << 20 }, group => {
+  // This is for the largest move, which test/largest_move.py makes.
+  router.with(http.Options { cpu: 2s }, group => {
     group.query("POST /projects/:project/moves/preview", show_preview)
 
     // A preview has no time limit of its own, or it would be counted with writes (turns.may_wait).

@@ -1,4 +1,4 @@
-import ./catalog { Catalog, Entry, Status }
+import ./catalog { Catalog, Entry, EntryRow, Status }
 import ./choices { Choices }
 import ./mapping { Fields, Target }
 
@@ -6,7 +6,9 @@ import ./mapping { Fields, Target }
 type Word = red | green | blue
 data Drawn { status: Word, labels: Set<Word>, milestone: Word?, assignee: Word? }
 
-fn entry(word: Word) -> Entry { Entry { id: Int(word), name: word.name, folded: word.name } }
+fn entry(word: Word) -> Entry {
+  Frozen.of(EntryRow { id: Int(word), name: word.name, folded: word.name })
+}
 
 fn status(word: Word, kind: Kind) -> Status {
   Status { id: Int(word), name: word.name, kind, folded: word.name }
