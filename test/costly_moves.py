@@ -94,4 +94,21 @@ def longest_names():
         commit("WEB", moves[0])
 
 
+def deepest_chain(source, target):
+    """Moves a chain of subtasks from a project where each other parent has 1,000 of them."""
+    with server():
+        add_project(source, ["bug"])
+        add_project(target, ["bug"])
+        add_issues(source, 10_000, parent="case when n > 10 then 1 + n % 10 end")
+        sql("analyze issue")
+        add_issues(source, ISSUES, parent="nullif(n - 1, 0)")
+
+    with server():
+        start = time.monotonic()
+        move = preview(source, target, [10_001])
+        assert time.monotonic() - start < 5, "the preview is slow"
+        commit(source, move)
+
+
+deepest_chain("AA", "AB")
 longest_names()
