@@ -94,21 +94,32 @@ def longest_names():
         commit("WEB", moves[0])
 
 
-def deepest_chain(source, target):
+def rows_read():
+    time.sleep(1)  # Postgres adds a connection's counts as it closes.
+    return int(sql("select sum(seq_tup_read + idx_tup_fetch) from pg_stat_user_tables"))
+
+
+def deepest_chain(source, target, is_analyzed):
     """Moves a chain of subtasks from a project where each other parent has 1,000 of them."""
     with server():
+        sql("alter table issue set (autovacuum_enabled = false)")
         add_project(source, ["bug"])
         add_project(target, ["bug"])
         add_issues(source, 10_000, parent="case when n > 10 then 1 + n % 10 end")
-        sql("analyze issue")
+        if is_analyzed:
+            sql("analyze issue")
         add_issues(source, ISSUES, parent="nullif(n - 1, 0)")
 
+    before = rows_read()
     with server():
-        start = time.monotonic()
-        move = preview(source, target, [10_001])
-        assert time.monotonic() - start < 5, "the preview is slow"
-        commit(source, move)
+        commit(source, preview(source, target, [10_001]))
+    each = (rows_read() - before) // ISSUES
+    print(f"{source}: {each} rows read for each issue", flush=True)
+    assert 1 <= each <= 200
 
 
-deepest_chain("AA", "AB")
+# Postgres plans by its statistics. It has none, then this project's, and then only other projects'.
+deepest_chain("AA", "AB", is_analyzed=False)
+deepest_chain("BA", "BB", is_analyzed=True)
+deepest_chain("CA", "CB", is_analyzed=False)
 longest_names()
