@@ -290,6 +290,21 @@ pub fn Editor.issues(self) -> sql.Writable<Issues, sql.Everyone> {
   Issues.rows().where("project = {@member.project}")
 }
 
+// Returns those of `ids` that are in the project, and their subtasks at any depth, up to `most`.
+//
+// Each issue's subtasks are looked up by their parent alone, since they're always in its project.
+// With a join, or a test of the project, Postgres may read all of the project for each level.
+pub fn Member.with_subtasks(self, edit tx: Tx, ids: [Int], most: Int) -> List<Int> {
+  tx.all<Int>("""
+    with recursive found (id) as (
+      select issue.id from {@issues()} where issue.id = any({ids})
+      union
+      select unnest(array(select issue.id from {Issues.rows()} where issue.parent_id = found.id))
+      from found)
+    select found.id from found limit {most}
+    """)
+}
+
 pub fn Member.issue_labels(self) -> sql.Rows<IssueLabels> {
   IssueLabels.rows().where("project = {@project}").read_only()
 }

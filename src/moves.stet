@@ -199,22 +199,18 @@ fn load_with_subtasks(edit tx: Tx, source: Member, keys: [Key]) -> List<Stored> 
     )
   })
 
-  found = tx.all<Stored>("""
-    with recursive moving (id) as (
-      select unnest({ids}::bigint[])
-      union
-      select issue.id from {source.issues()} join moving on issue.parent_id = moving.id)
+  moving = source.with_subtasks(edit tx, ids, max_issues + 1)
+  if moving.size > max_issues {
+    fail error.conflict("A move can have {max_issues} issues, counting subtasks.", code: "too_many")
+  }
+
+  tx.all<Stored>("""
     select issue.id, issue.number, issue.parent_id, issue.status_id, issue.milestone_id,
       issue.assignee,
       array(select issue_label.label_id from {source.issue_labels()}
         where issue_label.issue_id = issue.id order by issue_label.label_id) as label_ids
     from {source.issues()}
-    where issue.id = any(array(select moving.id from moving limit {max_issues + 1}))
+    where issue.id = any({moving})
     order by issue.number
     """)
-  if found.size > max_issues {
-    fail error.conflict("A move can have {max_issues} issues, counting subtasks.", code: "too_many")
-  }
-
-  found
 }
