@@ -176,5 +176,11 @@ pub Migrations is db.Schema {
       "index_move_by_issue",
       "create index concurrently if not exists move_by_issue on move (issue_id, id)",
     ),
+
+    // If its statistics list every project, Postgres takes a newer one to be empty, and may read
+    // all of that one's issues to find each of them. With a short list, it assumes the average
+    // size.
+    db.step("expect_average_projects", "alter table issue alter column project set statistics 1")
+      .ignorable(),
   ]
 }
