@@ -64,6 +64,14 @@ fn commit(mover: Mover, edit tx: Tx, agreed: Agreed) -> Committed {
     }
   }
 
+  // That plan is the one that it read, and it's numbered from as many numbers as it took for it.
+  claim before Plan.steps(planned, first) {
+    (any load_plan(_, _, _, _) returned loaded { loaded == planned })
+      and any Editor.take_numbers(_, _, count) returned taken {
+        count == planned.issues.size and taken == first
+      }
+  }
+
   // It reads the plan only once it holds the locks, and answers only once it has saved.
   claim before load_plan(_, _, _, _) { Mover.lock_with returned _ }
   claim if succeeds { save returned _ }

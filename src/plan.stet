@@ -21,6 +21,9 @@ pub fn Plan.blockers(self) -> List<Blocker> {
       and if issue.parent_id is some(parent) { @issues.any(other => other.id == parent) }
   }
 
+  // Each one that's listed is real.
+  claim every blocker in result { @issues.any(issue => @is_blocked_by(issue, blocker)) }
+
   moving = Set.of(@issues.map(issue => issue.id))
   var found = List<Blocker>()
   for issue in @issues {
@@ -35,6 +38,16 @@ pub fn Plan.blockers(self) -> List<Blocker> {
   }
 
   found
+}
+
+spec fn Plan.is_blocked_by(self, issue: Issue, blocker: Blocker) -> Bool {
+  match blocker {
+    :no_status_of_kind(missing) => missing.kind == issue.fields.status.kind
+      and @target.catalog.statuses.all(status => status.kind != missing.kind)
+    :parent_stays(stranded) => stranded.subtask == issue.key
+      and issue.parent_id is some(parent)
+      and @issues.all(other => other.id != parent)
+  }
 }
 
 pub data Step { issue_id: Int, from_key: Key, to_key: Key, before: Fields, after: Fields }

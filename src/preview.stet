@@ -31,6 +31,13 @@ pub data Preview {
 pub Preview is Json
 
 pub fn of(move: Plan) -> Preview {
+  // So what's claimed of each list below is true of the whole move.
+  claim result.statuses == status_rows(move.issues, move.target)
+    and result.labels == label_rows(move.issues, move.target)
+    and result.milestones == milestone_rows(move.issues, move.target)
+    and result.assignees_without_access == without_access(move.issues, move.target)
+    and result.blockers == move.blockers()
+
   Preview {
     from: move.from,
     to: move.to,
