@@ -126,13 +126,13 @@ fn look_up(
 
   offered = catalogs.load(edit tx, member)
   chosen = if status is some(name) {
-    offered.status_named(name)
+    known("status", offered.status_named(name))
   } else {
-    offered.first_of_kind(:todo)
+    offered.first_of_kind(:todo) else panic("the database keeps a to-do status in each project")
   }
 
   Links {
-    status_id: known("status", chosen).id,
+    status_id: chosen.id,
     label_ids: labels.map(name => known("labels", entry_named(offered.labels, name)).id),
     milestone_id: milestone.map(
       name => known("milestone", entry_named(offered.milestones, name)).id
