@@ -15,6 +15,13 @@
 - **May a member learn how busy other projects are?** The ids of issues, statuses, labels and
   milestones are each counted across all projects, so the gaps tell how many were added elsewhere,
   though not where or what. Here that isn't kept secret, and nor is whether a prefix is taken.
+  Random ids would hide the counts, but clients' ids would change.
+- **Is every account trusted not to abuse the service?** Here it is. Any account may take any number
+  of prefixes for good, add any account to its projects without asking, and file and move without
+  limit. The largest move adds up to 80 MB of history, before compression. The alternative is quotas,
+  or letting only the admin add projects.
+- **Should the server refuse to start with fewer than 10 connections?** Here it starts, and then a
+  move can hold up other projects (see SQL_POOL in README.md).
 
 ## Rules that must always hold
 1. A key is never given to a second issue.
@@ -26,7 +33,8 @@
 7. Only a project's members see or change its issues, and only its leads move them out.
 
 ## Other rules
-- A project that you don't belong to, and its issues, get 404. The admin has no special access.
+- A project that you don't belong to, and its issues, get 404. The admin has no special access,
+  but can take over any account by replacing its token.
 - Once a token is replaced, a write of its that's still waiting gets 401 or 503, and saves nothing.
   One that already has its turn finishes.
 - An account's name and a project's prefix never change. Accounts, projects and issues can't be
@@ -55,4 +63,4 @@
 - A write that's still waiting after 30 seconds gets 503, and a commit after 2 minutes.
 - A project can have 100 statuses, 1,000 labels and 1,000 milestones. An issue can have 20 labels and
   1,000 direct subtasks, and a move 5,000 issues, counting subtasks.
-- A name can have 100 characters, a title 255 and a description 20,000.
+- A name can have 100 characters, a title 255 and a description 20,000. None can have U+0000.

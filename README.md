@@ -70,7 +70,8 @@ an issue safely, send it with an `idempotency-key` header. `GET /healthz` needs 
 - An issue gets the target's match for each of its labels, once, and for its milestone, and nothing
   else. The match is the lead's choice, or else has the same name.
 - If a request's choices are accepted, none is dropped or made up, and none changes a status's kind.
-- No subtask leaves without its parent. That and a missing kind are all that block a move.
+- No subtask leaves without its parent. That and a missing kind are all that block a move, and
+  each blocker that a preview lists is real.
 - The issues get consecutive numbers in the target, so no two of them get the same key.
 - An issue's assignee is kept if they're a member of the target, and otherwise it has none.
 - A preview lists just the statuses, labels and milestones that the issues use, each with its match
@@ -79,27 +80,32 @@ an issue safely, send it with an `idempotency-key` header. `GET /healthz` needs 
   assumes that a project's keys and names are unique, which the database checks.
 
 It's also proved that a commit reads the issues after the call that takes its locks, and hands over
-for saving only a move whose preview has the digest that the lead quoted.
+for saving only a move whose preview has the digest that the lead quoted. That move is the one that
+it read, and has the numbers that it took, one for each issue.
 
 The proofs stop there, and don't rule out a panic, which would undo the request. These are only
 tested: reading the issues and the target, finding subtasks, looking up a name without regard to
-case, accepting valid choices, that a changed preview has another digest, and saving the result.
+case, accepting valid choices, that a changed preview has another digest, taking the locks and the
+numbers in the right projects, and saving the result.
 
 **Checked by the database on every write,** whichever route makes it:
 - A key that has been given out is never changed, deleted or given to a second issue.
 - A subtask is in its parent's project.
 - An issue's status, labels, milestone and assignee belong to its project.
 - A move keeps the kind of the issue's status, and leaves a record that can't be changed or deleted.
+- The admin has no token but ADMIN_TOKEN.
 
 **Only tested:**
 | Rule | Where |
 |-|-|
 | Former keys find their issue and its moves, and what's saved is what was previewed | src/against_model.tests compares the server with a plain model |
 | A move is all or nothing, whatever fails or races with it | src/moves.tests, in some of the possible faults and orders |
-| Who may use each route, even if their access ends while they wait | src/main.tests and src/turns.tests |
+| Who may use each route, even if their access or their token ends while they wait | src/main.tests and src/turns.tests |
 | Replies tell an outsider nothing about an issue, apart from the gaps in ids (see NOTES.md) | src/hidden.tests |
 | Reads don't wait for a move, or behind the writes that do | src/turns.tests and test/largest_move.py |
 | The limits on sizes and counts | src/limits.tests and test/largest_move.py |
+| A lookup or a list works however many moves, issues, members or projects there are | src/growth.tests |
+| Long names or deep subtasks don't multiply a move's memory or the rows that it reads | test/costly_moves.py, which needs psql |
 
 test/largest_move.py moves 5,000 issues with 20 labels each, which takes about 5 seconds, while 600
 writes wait.

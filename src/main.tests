@@ -1,4 +1,4 @@
-// Tests of the whole server. model.tests compares it with a plain model.
+// Tests of the whole server. against_model.tests compares it with a plain model.
 import keys
 import server/access_test { Customer }
 import server/request_search
