@@ -102,10 +102,14 @@ numbers in the right projects, and saving the result.
 | A move is all or nothing, whatever fails or races with it | src/moves.tests, in some of the possible faults and orders |
 | Who may use each route, even if their access or their token ends while they wait | src/main.tests and src/turns.tests |
 | Replies tell an outsider nothing about an issue, apart from the gaps in ids (see NOTES.md) | src/hidden.tests |
-| Reads don't wait for a move, or behind the writes that do | src/turns.tests and test/largest_move.py |
-| The limits on sizes and counts | src/limits.tests and test/largest_move.py |
+| Reads don't wait for a move, or behind the writes that do | src/turns.tests and slow/largest_move.py |
+| The limits on sizes and counts | src/limits.tests and slow/largest_move.py |
 | A lookup or a list works however many moves, issues, members or projects there are | src/growth.tests |
 | Long names or deep subtasks don't multiply a move's memory or the rows that it reads | test/costly_moves.py, which needs psql |
 
-test/largest_move.py moves 5,000 issues with 20 labels each, which takes about 5 seconds, while 600
+slow/largest_move.py moves 5,000 issues with 20 labels each, which takes 5 to 10 seconds, while 600
 writes wait.
+
+Filing those takes about a minute, so `stet test --scripts` leaves it out. After `stet build`, run:
+
+    DATA=$(mktemp -d) PORT=8090 PROGRAM=tmp/main kit/bin/with-database slow/largest_move.py

@@ -1,4 +1,4 @@
-// Each limit in NOTES.md, at its edge and one past it. test/largest_move.py has the largest move.
+// Each limit in NOTES.md, at its edge and one past it. slow/largest_move.py has the largest move.
 import json
 import keys
 import server/scenarios { TestClient }

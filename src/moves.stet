@@ -22,7 +22,7 @@ import ./preview { Preview }
 const max_issues = 5000  // in one move, counting subtasks
 
 pub fn add_routes(edit router: http.Router<User>) {
-  // This is for the largest move, which test/largest_move.py makes.
+  // This is for the largest move, which slow/largest_move.py makes.
   router.with(http.Options { cpu: 2s }, group => {
     group.query("POST /projects/:project/moves/preview", show_preview)
 

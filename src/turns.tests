@@ -1,5 +1,5 @@
 // In a test a statement takes no time, so these hold a move's locks themselves.
-// test/largest_move.py reads during a real one.
+// slow/largest_move.py reads during a real one.
 import keys
 import tasks
 import server/db
