@@ -84,13 +84,13 @@ def longest_names():
     labels = [chr(ord("a") + n) + "\N{MUSICAL SYMBOL EIGHTH NOTE}" * 99 for n in range(20)]
     numbers = range(1, ISSUES + 1)
 
-    # One copy of each issue's names would take 160 MB.
+    # A preview takes up to 25 MB. With a copy of each issue's names, it would take over 160.
     with server(STET_MEMORY="128M"):
         add_project("WEB", labels)
         add_project("APP", labels)
         add_issues("WEB", ISSUES)
-        with ThreadPoolExecutor(8) as pool:
-            moves = list(pool.map(lambda _: preview("WEB", "APP", numbers), range(8)))
+        with ThreadPoolExecutor(2) as pool:
+            moves = list(pool.map(lambda _: preview("WEB", "APP", numbers), range(2)))
         commit("WEB", moves[0])
 
 
