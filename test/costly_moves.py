@@ -12,14 +12,15 @@ ADMIN = "the-admins-token-for-this-script"
 ISSUES = 5000
 
 
-def call(method, path, body=None):
+def call(method, path, body=None, status=None):
     connection = http.client.HTTPConnection("127.0.0.1", int(os.environ["PORT"]), timeout=180)
     with contextlib.closing(connection):
         headers = {"authorization": f"Bearer {ADMIN}", "content-type": "application/json"}
         connection.request(method, path, body and json.dumps(body), headers)
         reply = connection.getresponse()
         text = reply.read()
-    assert reply.status < 300, (method, path, reply.status, text[:300])
+    is_expected = reply.status == status if status else reply.status < 300
+    assert is_expected, (method, path, reply.status, text[:300])
     return json.loads(text) if text.startswith(b"{") else None
 
 
@@ -109,6 +110,8 @@ def deepest_chain(source, target, is_analyzed):
         if is_analyzed:
             sql("analyze issue")
         add_issues(source, ISSUES, parent="nullif(n - 1, 0)")
+        one_more = {"to": target, "issues": [f"{source}-10000", f"{source}-10001"]}
+        assert call("POST", f"/projects/{source}/moves/preview", one_more, 409)["code"] == "too_many"
 
     before = rows_read()
     with server():
