@@ -355,21 +355,31 @@ pub fn Member.find_issues(self, edit tx: Tx, wanted: [Key]) -> Map<Key, Int> {
 // The caller belongs to the project that this issue is in now, whichever of its keys they used.
 pub check OnIssue { pub member: Member, pub id: Int }
 
+// The caller can't see this issue, but belongs to the project where it had this key.
+pub check OnFormerKey { id: Int, key: Key }
+
+pub type Sight = whole(OnIssue) | only_move(OnFormerKey)
+
+// What the caller may see of the issue that has or had a key.
+pub check LookingUp { pub sight: Sight }
+
 data WithKey { key: Key }
 
-pub OnIssue is verbs.Caller<User> {
+pub LookingUp is verbs.Caller<User> {
   checks = ["member"]
 
-  fn admit(take by: SignedIn<User>, given: WithKey, edit tx: Tx) -> OnIssue {
+  fn admit(take by: SignedIn<User>, given: WithKey, edit tx: Tx) -> LookingUp {
     found = error.found(locate(edit tx, [given.key]).first())
-    OnIssue {
-      member: error.found(find_member(edit tx, by.id.account, found.project)),
-      id: found.id,
+    if find_member(edit tx, by.id.account, found.project) is some(member) {
+      return LookingUp { sight: :whole(OnIssue { member, id: found.id }) }
     }
+
+    _ = error.found(find_member(edit tx, by.id.account, given.key.project))
+    LookingUp { sight: :only_move(OnFormerKey { id: found.id, key: given.key }) }
   }
 }
 
-// The same, with that project locked.
+// The caller belongs to the project that this issue is in now, and has locked it.
 pub check EditingIssue { pub editor: Editor, pub id: Int }
 
 pub EditingIssue is verbs.Caller<User> {
@@ -434,6 +444,10 @@ pub type Moves {}
 Moves is tables.Shared { name = "move" }
 
 pub fn OnIssue.moves(self) -> sql.Rows<Moves> { Moves.rows().where("issue_id = {@id}").read_only() }
+
+pub fn OnFormerKey.move(self) -> sql.Rows<Moves> {
+  Moves.rows().where("issue_id = {@id} and from_key = {@key}").read_only()
+}
 
 pub fn Lead.new_moves(self) -> sql.Writable<Moves, sql.Everyone> {
   Moves.rows().where("moved_by = {@member.account}")

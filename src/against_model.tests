@@ -342,9 +342,20 @@ fn Both.expect_same_access(self) {
   for at, project in @model.projects {
     listed = @model.issues_in(at).map(issue => @model.issues[issue].key())
     expect column(@ann.get("{@path(at)}/issues"), "items", "key") == listed.join(", ")
-    for issue in @model.issues_in(at) {
-      expect @bo.get("/issues/{@first_key(issue)}").status()
-        == if project.members.has("bo") { 200 } else { 404 }
+    for issue in @model.issues_in(at) { @expect_bo_finds(@model.issues[issue]) }
+  }
+}
+
+fn Both.expect_bo_finds(self, issue: model.Issue) {
+  joined = @model.projects.filter(project => project.members.has("bo"))
+  for at, key in issue.keys {
+    reply = @bo.get("/issues/{key}")
+    if @model.projects[issue.project].members.has("bo") {
+      expect reply.text_at("key") == issue.key()
+    } else if joined.any(project => key.starts_with("{project.prefix}-")) {
+      expect scene.moved_to(reply) == issue.keys[at + 1]
+    } else {
+      expect reply.status() == 404
     }
   }
 }

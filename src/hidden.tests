@@ -1,4 +1,5 @@
-// Someone outside a project learns nothing of its issues, even from a refusal.
+// Someone outside a project learns nothing of its issues, even from a refusal, except for the key
+// that one got when it left a project of theirs.
 import keys
 import server/scenarios { Reply, TestClient }
 import server/two_worlds
@@ -59,8 +60,12 @@ test "an outsider is refused just as if the issue and its project didn't exist" 
     scene.add_project(bo, "OWN")
     missing = pry(bo, "NONE-1", "NONE", "Nothing")
     expect missing.map(((status, _)) => status) == [404, 404, 404, 404, 400, 400, 404, 400, 400]
-    for (key, status) in [("WEB-1", "To do"), ("APP-1", "Done"), ("APP-9", "Nothing")] {
+    for (key, status) in [("APP-1", "Done"), ("APP-9", "Nothing")] {
       expect pry(bo, key, "APP", status) == missing
     }
+
+    // He may look up the key that it had in WEB, and do nothing else with it.
+    expect scene.moved_to(bo.get("/issues/WEB-1")) == "APP-1"
+    expect pry(bo, "WEB-1", "APP", "To do")[1..] == missing[1..]
   })
 }

@@ -4,7 +4,8 @@ import error
 import json { Json }
 import sql { Row }
 import server/db { Tx }
-import ./access { Lead, OnIssue }
+import server/row
+import ./access { Lead, OnFormerKey, OnIssue }
 import ./catalog { Kind }
 import ./issue_key { Key }
 import ./mapping { Fields }
@@ -91,4 +92,13 @@ pub fn moves_of(edit tx: Tx, on: OnIssue, after: Key?) -> MovesPage {
 
   moves.truncate(page_size)
   MovesPage { next: moves[page_size - 1].from_key, moves }
+}
+
+// All that the project an issue has left is told about it.
+pub data Departure { to_key: Key, moved_by: Text, moved_at: Moment }
+pub Departure is Row
+pub Departure is Json
+
+pub fn departure(edit tx: Tx, on: OnFormerKey) -> Departure {
+  row.required(tx.one<Departure>("select to_key, moved_by, moved_at from {on.move()}"))
 }

@@ -10,10 +10,10 @@ import server/owned
 import server/row
 import server/row_ids { Id }
 import server/verbs { Verbs }
-import ./access { EditingIssue, Editor, Issues, Member, OnIssue, User }
+import ./access { EditingIssue, Editor, Issues, LookingUp, Member, User }
 import ./catalog { Kind, entry_named }
 import ./catalogs
-import ./history { MovesPage }
+import ./history { Departure, MovesPage }
 import ./issue_key { Key }
 import ./names { Name, Username }
 import ./turns
@@ -78,10 +78,25 @@ fn load(edit tx: Tx, member: Member, id: Int) -> Issue {
 data WithMoves is Json { issue: format.Flat<Issue>, moves: format.Flat<MovesPage> }
 data WantedMoves is http.Query { after: Key? = none }
 
-fn show_issue(on: OnIssue, edit tx: Tx, wanted: WantedMoves) -> WithMoves {
-  WithMoves {
-    issue: format.Flat(load(edit tx, on.member, on.id)),
-    moves: format.Flat(history.moves_of(edit tx, on, wanted.after)),
+data Gone is Json { moved: Departure }
+type LookedUp = whole(WithMoves) | gone(Gone)
+
+LookedUp is http.Reply {
+  fn respond(take self) -> http.Response {
+    match take self {
+      :whole(issue) => http.Reply.respond(issue)
+      :gone(gone) => http.Reply.respond(gone)
+    }
+  }
+}
+
+fn show_issue(caller: LookingUp, edit tx: Tx, wanted: WantedMoves) -> LookedUp {
+  match caller.sight {
+    :whole(on) => :whole(WithMoves {
+      issue: format.Flat(load(edit tx, on.member, on.id)),
+      moves: format.Flat(history.moves_of(edit tx, on, wanted.after)),
+    })
+    :only_move(on) => :gone(Gone { moved: history.departure(edit tx, on) })
   }
 }
 

@@ -1,5 +1,5 @@
 // Helpers for tests that run the real server beside an empty database, on a simulated network.
-import json
+import json { Json }
 import keys { FakeKeys }
 import sql
 import server/db { Schema }
@@ -102,4 +102,13 @@ pub fn commit_move(lead: TestClient, body: Str, shown: Reply) -> Reply {
 
 pub fn move(lead: TestClient, from: Str, to: Str, issues: [Str]) -> Reply {
   commit_move(lead, move_body(to, issues), preview_move(lead, from, to, issues))
+}
+
+data Departure { to_key: Text, moved_by: Text, moved_at: Moment }
+data Gone is Json { moved: Departure }
+
+// Returns where a lookup says that the issue went, and fails if the reply has more than `moved`.
+pub fn moved_to(reply: Reply) -> Text {
+  expect reply.status() == 200
+  json.decode_strict<Gone>(reply.body).moved.to_key
 }

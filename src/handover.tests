@@ -1,0 +1,73 @@
+// Handing over a whole area of work in one move.
+import keys
+import server/scenarios { TestClient }
+import ./scene { add_account, add_entries, add_member, file }
+
+with scenarios
+with Keys, keys.KeyChecks = scene.test_keys()
+
+const website: Str = """
+  \{"prefix":"WEB","name":"Website","statuses":[
+    \{"name":"Backlog","kind":"todo"},
+    \{"name":"Doing","kind":"in_progress"},
+    \{"name":"Review","kind":"in_progress"},
+    \{"name":"Resolved","kind":"done"},
+    \{"name":"Shipped","kind":"done"}]}
+  """
+
+const apps: Str = """
+  \{"prefix":"APP","name":"Apps","statuses":[
+    \{"name":"Inbox","kind":"todo"},
+    \{"name":"Resolved","kind":"in_progress"}]}
+  """
+
+// Ann leads WEB and APP. Bo and Cy are members of WEB alone, and Dee of APP alone. `steps` gets
+// Ann, Bo and Dee.
+fn with_teams(steps: fn(TestClient, TestClient, TestClient)) {
+  scene.with_server(() => {
+    ann = add_account("ann")
+    for project in [website, apps] { expect ann.post("/projects", project).status() == 201 }
+    add_entries(ann, "WEB", "labels", ["Checkout", "bug", "flaky"])
+    add_entries(ann, "WEB", "milestones", ["Q1"])
+    add_entries(ann, "APP", "labels", ["BUG"])
+    _ = add_member(ann, "cy", ["WEB"])
+    (bo, dee) = (add_member(ann, "bo", ["WEB"]), add_member(ann, "dee", ["APP"]))
+    for fields in [
+      `"status":"Review","labels":["Checkout","bug"],"milestone":"Q1","assignee":"bo"`,
+      `"parent":"WEB-1","labels":["flaky"],"assignee":"cy"`,
+      `"status":"Resolved","labels":["bug"],"assignee":"ann"`,
+      `"parent":"WEB-3","labels":["Checkout"]`,
+      `"status":"Shipped"`,
+    ] {
+      _ = file(ann, "WEB", fields)
+    }
+
+    steps(ann, bo, dee)
+  })
+}
+
+// ## Former keys
+
+test "the project that an issue has left is told where it went, and no more" {
+  with_teams((ann, bo, dee) => {
+    expect scene.move(ann, "WEB", "APP", ["WEB-1"]).status() == 200
+    whole = dee.get("/issues/WEB-1")
+    expect whole.text_at("key") == "APP-1" and not whole.contains(`"moved":`)
+    moved_at = whole.json_at("moves.0.moved_at")
+    told = `{"moved":{"to_key":"APP-1","moved_by":"ann","moved_at":` + moved_at + "}}"
+    expect bo.get("/issues/WEB-1").body == told
+
+    scene.add_project(ann, "OPS")
+    expect scene.move(ann, "APP", "OPS", ["APP-1"]).status() == 200
+    for query in ["", "?after=WEB-1", "?after=APP-1", "?after=OPS-1"] {
+      expect bo.get("/issues/WEB-1{query}").body == told
+      expect bo.get("/issues/APP-1{query}").status() == 404
+      expect dee.get("/issues/WEB-1{query}").status() == 404
+      expect scene.moved_to(dee.get("/issues/APP-1{query}")) == "OPS-1"
+    }
+
+    expect bo.patch("/issues/WEB-1", `{"title":"Mine"}`).status() == 404
+    expect ann.delete("/projects/WEB/members/bo").status() == 204
+    expect bo.get("/issues/WEB-1").body == bo.get("/issues/WEB-99").body
+  })
+}
