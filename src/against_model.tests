@@ -113,8 +113,8 @@ data DrawnMove {
   may_strand: Bool = false,
   goes_back: Bool = false,
   statuses: Few<(Pick, Pick)> = [],
-  labels: Few<(Pick, Pick)> = [],
-  milestones: Few<(Pick, Pick)> = [],
+  labels: Few<(Pick, Pick?)> = [],
+  milestones: Few<(Pick, Pick?)> = [],
 }
 
 type Step = change(Change) | move(DrawnMove) | move_after(DrawnMove, Change)
@@ -246,8 +246,8 @@ fn Both.change(edit self, change: Change) {
   }
 }
 
-fn matches(picks: [(Pick, Pick)], source: [Text], target: [Text]) -> Matches {
-  Map.of_pairs(picks.filter_map(((from, to)) => (try pick(source, from), try pick(target, to))))
+fn matches(picks: [(Pick, Pick?)], source: [Text], target: [Text]) -> Matches {
+  Map.of_pairs(picks.filter_map(((from, to)) => (try pick(source, from), pick(target, to))))
 }
 
 fn Both.request(self, drawn: DrawnMove) -> Request {
@@ -263,7 +263,7 @@ fn Both.request(self, drawn: DrawnMove) -> Request {
     statuses: Map.of_pairs(drawn.statuses.filter_map(((from_at, to_at)) => {
       status = try pick(source.statuses, from_at)
       chosen = try pick(target.statuses.filter(other => other.kind == status.kind), to_at)
-      (copy status.name, copy chosen.name)
+      (copy status.name, some(copy chosen.name))
     })),
     labels: matches(drawn.labels, source.labels, target.labels),
     milestones: matches(drawn.milestones, source.milestones, target.milestones),

@@ -5,11 +5,11 @@ import ./catalog { Catalog, Entries, entry_named }
 // From a name in the source to one in the target.
 pub type Renames = Map<Text, Text>
 
-// The names here are folded.
-pub data Choices { statuses: Renames = Map(), labels: Renames = Map(), milestones: Renames = Map() }
+// The same, where none means that the name is dropped.
+pub type Matches = Map<Text, Text?>
 
-// Returns the folded name to look for in the target.
-pub fn sought(renames: Renames, folded: Str) -> Str { renames.get(folded) else folded }
+// The names here are folded.
+pub data Choices { statuses: Renames = Map(), labels: Matches = Map(), milestones: Matches = Map() }
 
 // Fails with 400 if a name is unknown or is given two matches, or if a status would change its
 // kind.
@@ -54,12 +54,16 @@ pub fn of_statuses(asked: Renames, source: Catalog, target: Catalog) -> Renames 
 }
 
 // Fails with 400 if a name is unknown or is given two matches.
-pub fn of_entries(field: Str, asked: Renames, source: Entries, target: Entries) -> Renames {
+pub fn of_entries(field: Str, asked: Matches, source: Entries, target: Entries) -> Matches {
   claim if succeeds {
     every from_name, to_name in asked {
       entry_named(source, from_name) is some(from)
-        and entry_named(target, to_name) is some(to)
-        and result.get(from.folded) == to.folded
+        and result.get(from.folded) is some(chosen)
+        and if to_name is some(name) {
+          entry_named(target, name) is some(to) and chosen == to.folded
+        } else {
+          chosen is none
+        }
     }
   }
 
@@ -69,22 +73,25 @@ pub fn of_entries(field: Str, asked: Renames, source: Entries, target: Entries) 
     }
   }
 
-  var renames = Renames()
+  var matches = Matches()
   for from_name, to_name in asked {
     from =
       error.check_field(field, entry_named(source, from_name), "has a name that the source lacks")
-    to = error.check_field(field, entry_named(target, to_name), "has a name that the target lacks")
-    add_choice(field, edit renames, from.folded, to.folded)
+    to = to_name.map(name => {
+      error.check_field(field, entry_named(target, name), "has a name that the target lacks")
+    })
+
+    add_choice(field, edit matches, from.folded, to?.folded)
   }
 
-  renames
+  matches
 }
 
 // "Bug" and "bug" are different fields in JSON, but the same name here.
-fn add_choice(field: Str, edit renames: Renames, from: Str, to: Str) {
-  if renames.get(from) is some(earlier) and earlier != to {
+fn add_choice<T: Equal>(field: Str, edit chosen: Map<Text, T>, from: Str, take to: T) {
+  if chosen.get(from) is some(earlier) and earlier != to {
     fail error.with_field(error.bad_request("has two matches for one name"), field)
   }
 
-  renames[from] = to
+  chosen[from] = to
 }

@@ -1,7 +1,7 @@
 // Handing over a whole area of work in one move.
 import keys
-import server/scenarios { TestClient }
-import ./scene { add_account, add_entries, add_member, file }
+import server/scenarios { Reply, TestClient }
+import ./scene { add_account, add_entries, add_member, file, refusal }
 
 with scenarios
 with Keys, keys.KeyChecks = scene.test_keys()
@@ -43,6 +43,59 @@ fn with_teams(steps: fn(TestClient, TestClient, TestClient)) {
     }
 
     steps(ann, bo, dee)
+  })
+}
+
+// Each of these takes the fields of a move from WEB to APP, besides `to`.
+fn body(options: Str) -> Text { `{"to":"APP",` + options + "}" }
+
+fn preview(lead: TestClient, options: Str) -> Reply {
+  lead.post("/projects/WEB/moves/preview", body(options))
+}
+
+fn commit(lead: TestClient, options: Str, shown: Reply) -> Reply {
+  scene.commit_move(lead, body(options), shown)
+}
+
+fn expect_invalid(lead: TestClient, options: Str, field: Str) {
+  for reply in [
+    preview(lead, options),
+    lead.post("/projects/WEB/moves", body(options + `,"digest":""`)),
+  ] {
+    expect reply.status() == 400 and reply.text_at("field") == field
+  }
+}
+
+// ## Choosing
+
+test "null drops a label or a milestone, even if the target has it" {
+  with_teams((ann, _, _) => {
+    add_entries(ann, "APP", "labels", ["checkout"])
+    add_entries(ann, "APP", "milestones", ["Q1"])
+    options = `"issues":["WEB-1"],"labels":{"Bug":null},"milestones":{"q1":null}`
+    shown = preview(ann, options)
+    expect shown.json_at("labels.1") == `{"from":"bug","to":null,"issues":1}`
+    expect shown.json_at("milestones") == `[{"from":"Q1","to":null,"issues":1}]`
+    expect refusal(commit(ann, `"issues":["WEB-1"]`, shown)) == "409 stale_preview"
+    expect commit(ann, options, shown).status() == 200
+
+    moved = ann.get("/issues/APP-1")
+    expect moved.json_at("labels") == `["checkout"]` and moved.json_at("milestone") == "null"
+  })
+}
+
+test "null can't drop a status, a name that the source lacks, or one that has another match" {
+  with_teams((ann, _, _) => {
+    for (field, chosen) in [
+      ("labels", `{"design":null}`),
+      ("milestones", `{"Q2":null}`),
+      ("labels", `{"bug":null,"Bug":"BUG"}`),
+      ("labels", `{"bug":"BUG","Bug":null}`),
+    ] {
+      expect_invalid(ann, `"issues":["WEB-1"],` + "\"{field}\":{chosen}", field)
+    }
+
+    expect preview(ann, `"issues":["WEB-1"],"statuses":{"Review":null}`).status() == 400
   })
 }
 

@@ -1,6 +1,6 @@
 // What an issue's status, labels, milestone and assignee become in another project.
-import ./catalog { Catalog, Entry, Status }
-import ./choices { Choices, sought }
+import ./catalog { Catalog, Entries, Entry, Status }
+import ./choices { Choices, Matches }
 
 // The parts of an issue that belong to its project.
 pub data Fields { status: Status, labels: List<Entry>, milestone: Entry?, assignee: Text? }
@@ -31,24 +31,36 @@ pub fn Target.status_for(self, status: Status) -> Status? {
     result == @catalog.statuses.first_where(other => other.kind == status.kind)
   }
 
-  name = sought(@choices.statuses, status.folded)
+  name = @choices.statuses.get(status.folded) else status.folded
   @catalog.statuses.first_where(other => other.kind == status.kind and other.folded == name)
     else @catalog.first_of_kind(status.kind)
 }
 
-// A label or a milestone is dropped if the target has none of its name, and the lead chose no
-// other.
+// A label or a milestone is dropped if the lead chose that, or made no choice and the target has
+// none of its name.
 pub fn Target.label_for(self, label: Entry) -> Entry? {
-  claim result == @catalog.labels.get(@choices.labels.get(label.folded) else label.folded)
+  claim is_match(result, label, @choices.labels, @catalog.labels)
 
-  @catalog.labels.get(sought(@choices.labels, label.folded))
+  match_in(@catalog.labels, @choices.labels, label)
 }
 
 pub fn Target.milestone_for(self, milestone: Entry) -> Entry? {
-  claim result
-    == @catalog.milestones.get(@choices.milestones.get(milestone.folded) else milestone.folded)
+  claim is_match(result, milestone, @choices.milestones, @catalog.milestones)
 
-  @catalog.milestones.get(sought(@choices.milestones, milestone.folded))
+  match_in(@catalog.milestones, @choices.milestones, milestone)
+}
+
+fn match_in(offered: Entries, chosen: Matches, entry: Entry) -> Entry? {
+  choice = chosen.get(entry.folded) else return offered.get(entry.folded)
+  offered.get(try choice)
+}
+
+spec fn is_match(mapped: Entry?, entry: Entry, chosen: Matches, offered: Entries) -> Bool {
+  match chosen.get(entry.folded) {
+    none => mapped == offered.get(entry.folded)
+    some(none) => mapped is none
+    some(some(name)) => mapped == offered.get(name)
+  }
 }
 
 // Returns none if the target has no status of the same kind.

@@ -78,7 +78,7 @@ fn Model.is_under(self, at: Int, roots: [Int]) -> Bool {
 
 // ## Moves
 
-pub type Matches = Map<Text, Text>
+pub type Matches = Map<Text, Text?>
 
 pub data Request {
   from: Int,
@@ -109,7 +109,7 @@ fn Model.moving(self, request: Request) -> List<Int> {
 }
 
 fn match_in(offered: [Text], chosen: Matches, name: Str) -> Text? {
-  named(offered, chosen.get(name) else name)
+  named(offered, if chosen.has(name) { try chosen[name] } else { name })
 }
 
 fn status_in(target: Project, chosen: Matches, fields: Fields) -> Text? {
@@ -127,7 +127,7 @@ fn add_use(edit rows: List<Row>, row: Row) {
 }
 
 fn are_known(chosen: Matches, source: [Text], target: [Text]) -> Bool {
-  chosen.all((from, to) => source.has(from) and target.has(to))
+  chosen.all((from, to) => source.has(from) and (to is none or target.any(name => name == to)))
 }
 
 // Returns none if the request names something that isn't there.

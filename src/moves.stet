@@ -11,7 +11,7 @@ import ./access { Editor, Issues, Lead, Member, Mover, User }
 import ./as_previewed
 import ./catalog { Catalog, Entries, Entry }
 import ./catalogs
-import ./choices { Choices, Renames }
+import ./choices { Choices, Matches, Renames }
 import ./history
 import ./issue_key { Key }
 import ./mapping { Fields, Target }
@@ -39,8 +39,8 @@ data Wanted is Json {
   to: Prefix,
   issues: KeyList,
   statuses: Renames = Map(),
-  labels: Renames = Map(),
-  milestones: Renames = Map(),
+  labels: Matches = Map(),
+  milestones: Matches = Map(),
 }
 
 data Previewed is Json { preview: format.Flat<Preview>, digest: Text }

@@ -37,9 +37,13 @@ test "each step does what the preview showed" (
   drawn: List<Drawn>,
   in_target: Set<Word>,
   chosen: Word,
+  dropped: Word?,
 ) {
   entries = Map.of(in_target.keys(), word => (copy word.name, entry(word)))
   renames: Map<Text, Text> = Map.of_pairs([(copy "green", copy chosen.name)])
+  var matches = choices.Matches()
+  matches["green"] = chosen.name
+  if dropped is some(word) { matches[word.name] = none }
   move = Plan {
     from: "WEB",
     to: "APP",
@@ -51,7 +55,7 @@ test "each step does what the preview showed" (
         milestones: entries,
       },
       members: Set.of(entries.keys()),
-      choices: Choices { statuses: renames, labels: renames },
+      choices: Choices { statuses: renames, labels: matches },
     },
   }
 
