@@ -209,6 +209,12 @@ pub fn Member.members(self) -> sql.Rows<Members> {
   Members.rows().where("project = {@project}").read_only()
 }
 
+// Returns those of `wanted` who belong to the project.
+pub fn Member.members_among(self, edit tx: Tx, wanted: [Text]) -> Set<Text> {
+  if wanted.is_empty() { return Set() }
+  Set.of(tx.all<Text>("select account from {@members()} where account = any({wanted})"))
+}
+
 pub fn Lead.members(self) -> sql.Writable<Members, sql.Everyone> {
   Members.rows().restrict_to("project = {@member.project}")
 }

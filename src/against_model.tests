@@ -115,6 +115,7 @@ data DrawnMove {
   statuses: Few<(Pick, Pick)> = [],
   labels: Few<(Pick, Pick?)> = [],
   milestones: Few<(Pick, Pick?)> = [],
+  assignees: Few<(Pick, Pick?)> = [],
 }
 
 type Step = change(Change) | move(DrawnMove) | move_after(DrawnMove, Change)
@@ -267,6 +268,7 @@ fn Both.request(self, drawn: DrawnMove) -> Request {
     })),
     labels: matches(drawn.labels, source.labels, target.labels),
     milestones: matches(drawn.milestones, source.milestones, target.milestones),
+    assignees: matches(drawn.assignees, source.members, target.members),
   }
 }
 
@@ -281,6 +283,7 @@ fn Both.move(edit self, drawn: DrawnMove, between: Change?) -> Outcome {
     .put("statuses", request.statuses)
     .put("labels", request.labels)
     .put("milestones", request.milestones)
+    .put("assignees", request.assignees)
     .finish()
   previewed = @ann.post("{@path(request.from)}/moves/preview", body)
   shown = json.decode<Preview>(previewed.body)

@@ -46,7 +46,15 @@ spec fn milestone_is_as_shown(step: Step, shown: Preview) -> Bool {
 
 spec fn assignee_is_as_shown(step: Step, shown: Preview) -> Bool {
   if shown.assignees_without_access.any(row => row.issues.has(step.from_key)) {
-    step.before.assignee is not none and step.after.assignee is none
+    step.before.assignee is not none
+      and step.after.assignee is none
+      and not shown.reassigned.any(row => row.issues.has(step.from_key))
+  } else if shown.reassigned.any(row => row.issues.has(step.from_key)) {
+    every row in shown.reassigned {
+      if row.issues.has(step.from_key) {
+        step.before.assignee == row.from and step.after.assignee == row.to
+      }
+    }
   } else {
     step.after.assignee == step.before.assignee
   }

@@ -8,8 +8,13 @@ pub type Renames = Map<Text, Text>
 // The same, where none means that the name is dropped.
 pub type Matches = Map<Text, Text?>
 
-// The names here are folded.
-pub data Choices { statuses: Renames = Map(), labels: Matches = Map(), milestones: Matches = Map() }
+// The names here are folded, except for accounts', which have only one spelling.
+pub data Choices {
+  statuses: Renames = Map(),
+  labels: Matches = Map(),
+  milestones: Matches = Map(),
+  assignees: Matches = Map(),
+}
 
 // Fails with 400 if a name is unknown or is given two matches, or if a status would change its
 // kind.
@@ -85,6 +90,27 @@ pub fn of_entries(field: Str, asked: Matches, source: Entries, target: Entries) 
   }
 
   matches
+}
+
+// Fails with 400 unless each choice is from a member of the source, to one of the target or nobody.
+pub fn of_assignees(asked: Matches, source: Set<Text>, target: Set<Text>) -> Matches {
+  claim succeeds == every from, to in asked {
+    source.has(from) and if to is some(account) { target.has(account) }
+  }
+
+  claim if succeeds { result == asked }
+
+  for from, to in asked {
+    if not source.has(from) {
+      fail error.with_field(error.bad_request("has a member that the source lacks"), "assignees")
+    }
+
+    if to is some(account) and not target.has(account) {
+      fail error.with_field(error.bad_request("has a member that the target lacks"), "assignees")
+    }
+  }
+
+  asked
 }
 
 // "Bug" and "bug" are different fields in JSON, but the same name here.

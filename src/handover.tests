@@ -1,7 +1,7 @@
 // Handing over a whole area of work in one move.
 import keys
 import server/scenarios { Reply, TestClient }
-import ./scene { add_account, add_entries, add_member, file, refusal }
+import ./scene { add_account, add_entries, add_member, column, file, refusal }
 
 with scenarios
 with Keys, keys.KeyChecks = scene.test_keys()
@@ -66,6 +66,16 @@ fn expect_invalid(lead: TestClient, options: Str, field: Str) {
   }
 }
 
+test "a move with none of the options can be committed with the digest of an earlier build" {
+  with_teams((ann, _, _) => {
+    shown = preview(ann, `"issues":["WEB-1"]`)
+    expect shown.json_at("reassigned") == "[]"
+    expect shown.text_at("digest")
+      == "655e680e352f4404a9837fb3aa47c5acb72cc35f9c04af646c9b7256a5e8a1fc"
+    expect commit(ann, `"issues":["WEB-1"]`, shown).status() == 200
+  })
+}
+
 // ## Choosing
 
 test "null drops a label or a milestone, even if the target has it" {
@@ -96,6 +106,44 @@ test "null can't drop a status, a name that the source lacks, or one that has an
     }
 
     expect preview(ann, `"issues":["WEB-1"],"statuses":{"Review":null}`).status() == 400
+  })
+}
+
+test "two people can swap their issues, and a choice that no issue needs has no row" {
+  with_teams((ann, _, _) => {
+    expect ann.put("/projects/APP/members/bo", `{"role":"member"}`).status() == 204
+    expect ann.put("/projects/APP/members/cy", `{"role":"member"}`).status() == 204
+    _ = file(ann, "WEB", `"parent":"WEB-1","assignee":"bo"`)
+    options = `"issues":["WEB-1"],"assignees":{"ann":"dee","cy":"bo","bo":"cy"}`
+    shown = preview(ann, options)
+    expect shown.json_at("reassigned")
+      == `[{"from":"bo","to":"cy","issues":["WEB-1","WEB-6"]},{"from":"cy","to":"bo","issues":["WEB-2"]}]`
+    expect refusal(commit(ann, `"issues":["WEB-1"]`, shown)) == "409 stale_preview"
+    expect commit(ann, options, shown).status() == 200
+    expect column(ann.get("/projects/APP/issues"), "items", "assignee") == "cy, bo, cy"
+  })
+}
+
+test "someone whose issues are handed to nobody isn't listed as lacking access" {
+  with_teams((ann, _, _) => {
+    _ = file(ann, "WEB", `"parent":"WEB-1","assignee":"ann"`)
+    options = `"issues":["WEB-1"],"assignees":{"ann":null,"bo":null}`
+    shown = preview(ann, options)
+    expect shown.json_at("reassigned")
+      == `[{"from":"bo","to":null,"issues":["WEB-1"]},{"from":"ann","to":null,"issues":["WEB-6"]}]`
+    expect column(shown, "assignees_without_access", "account") == "cy"
+    expect commit(ann, options, shown).status() == 200
+    expect ann.get("/issues/WEB-6").json_at("assignee") == "null"
+  })
+}
+
+test "issues are handed only from a member of the source, and only to one of the target" {
+  with_teams((ann, _, _) => {
+    for chosen in [`{"dee":"ann"}`, `{"dee":null}`, `{"Bo":"dee"}`, `{"bo":"cy"}`, `{"bo":"eve"}`] {
+      expect_invalid(ann, `"issues":["WEB-1"],"assignees":` + chosen, "assignees")
+    }
+
+    expect preview(ann, `"issues":["WEB-1"],"assignees":{"\u0000":null}`).status() == 400
   })
 }
 

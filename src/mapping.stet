@@ -63,6 +63,27 @@ spec fn is_match(mapped: Entry?, entry: Entry, chosen: Matches, offered: Entries
   }
 }
 
+// Returns who gets this account's issues.
+pub fn Target.assignee_for(self, account: Str) -> Text? {
+  // Nobody is given work that they can't see.
+  claim if result is some(assignee) { @members.has(assignee) }
+
+  // The lead's choice is followed, once. If there's none, they stay just if they have access.
+  claim match @choices.assignees.get(account) {
+    none => if @members.has(account) { result == account } else { result is none }
+    some(none) => result is none
+    some(some(chosen)) => if @members.has(chosen) { result == chosen } else { result is none }
+  }
+
+  assignee = if @choices.assignees.get(account) is some(chosen) {
+    (try chosen)[..]
+  } else {
+    account
+  }
+
+  if @members.has(assignee) { assignee } else { none }
+}
+
 // Returns none if the target has no status of the same kind.
 pub fn Target.fields_for(self, before: Fields) -> Fields? {
   claim (result is not none) == @catalog.statuses.any(status => status.kind == before.status.kind)
@@ -99,10 +120,9 @@ pub fn Target.fields_for(self, before: Fields) -> Fields? {
   // A move can't take an issue over the limit on labels.
   claim if result is some(after) { after.labels.size <= before.labels.size }
 
-  // An assignee stays just if they have access, and nobody else is assigned.
   claim if result is some(after) {
-    if before.assignee is some(account) and @members.has(account) {
-      after.assignee == before.assignee
+    if before.assignee is some(account) {
+      after.assignee == @assignee_for(account)
     } else {
       after.assignee is none
     }
@@ -118,10 +138,6 @@ pub fn Target.fields_for(self, before: Fields) -> Fields? {
     status: try @status_for(before.status),
     labels,
     milestone: if before.milestone is some(milestone) { @milestone_for(milestone) } else { none },
-    assignee: if before.assignee is some(account) and @members.has(account) {
-      account
-    } else {
-      none
-    },
+    assignee: if before.assignee is some(account) { @assignee_for(account) } else { none },
   }
 }

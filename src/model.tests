@@ -87,10 +87,12 @@ pub data Request {
   statuses: Matches = Map(),
   labels: Matches = Map(),
   milestones: Matches = Map(),
+  assignees: Matches = Map(),
 }
 
 pub data Row { from: Text, to: Text?, kind: Text? = none, issues: Int = 0 }
 pub data Unassigned { account: Text, issues: List<Text> }
+pub data Reassigned { from: Text, to: Text?, issues: List<Text> }
 pub data Blocker { problem: Text, kind: Text? = none, subtask: Text? = none }
 
 pub data Preview {
@@ -100,6 +102,7 @@ pub data Preview {
   milestones: List<Row> = [],
   assignees_without_access: List<Unassigned> = [],
   blockers: List<Blocker> = [],
+  reassigned: List<Reassigned> = [],
 }
 
 pub Preview is Json
@@ -135,7 +138,8 @@ pub fn Model.preview(self, request: Request) -> Preview? {
   (source, target) = (@projects[request.from], @projects[request.to])
   if request.named.any(at => @issues[at].project != request.from)
       or not are_known(request.labels, source.labels, target.labels)
-      or not are_known(request.milestones, source.milestones, target.milestones) {
+      or not are_known(request.milestones, source.milestones, target.milestones)
+      or not are_known(request.assignees, source.members, target.members) {
     return none
   }
 
@@ -157,12 +161,14 @@ pub fn Model.preview(self, request: Request) -> Preview? {
       add_use(edit shown.milestones, Row { from: milestone, to })
     }
 
-    if fields.assignee is some(account) and not target.members.has(account) {
-      issues = moving.filter(other => @issues[other].fields.assignee == account)
-      shown.assignees_without_access.push_unique(Unassigned {
-        account,
-        issues: issues.map(other => @issues[other].key()),
-      })
+    if fields.assignee is some(account) {
+      theirs = moving.filter(other => @issues[other].fields.assignee == account)
+      issues = theirs.map(other => @issues[other].key())
+      if request.assignees.get(account) is some(to) {
+        shown.reassigned.push_unique(Reassigned { from: account, to, issues })
+      } else if not target.members.has(account) {
+        shown.assignees_without_access.push_unique(Unassigned { account, issues })
+      }
     }
 
     if status is none {
@@ -190,6 +196,8 @@ pub fn Model.commit(edit self, request: Request, shown: Preview) -> List<Text> {
     edit issue = @issues[at]
     (from_key, before) = (issue.key(), copy issue.fields)
     loses_assignee = shown.assignees_without_access.any(row => row.issues.has(from_key))
+    handed = shown.reassigned.first_where(row => row.issues.has(from_key))
+    kept = if loses_assignee { none } else { before.assignee }
     after = Fields {
       status: shown_match(shown.statuses, before.status) else panic("that's a blocker"),
       status_kind: before.status_kind,
@@ -201,7 +209,7 @@ pub fn Model.commit(edit self, request: Request, shown: Preview) -> List<Text> {
       } else {
         none
       },
-      assignee: if loses_assignee { none } else { before.assignee },
+      assignee: if handed is some(row) { row.to } else { kept },
     }
 
     issue.project = request.to

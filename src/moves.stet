@@ -41,6 +41,7 @@ data Wanted is Json {
   statuses: Renames = Map(),
   labels: Matches = Map(),
   milestones: Matches = Map(),
+  assignees: Matches = Map(),
 }
 
 data Previewed is Json { preview: format.Flat<Preview>, digest: Text }
@@ -168,25 +169,35 @@ fn load_plan(edit tx: Tx, source: Member, target: Member, wanted: Wanted) -> Pla
     from: source.project,
     to: target.project,
     issues,
-    target: load_target(edit tx, target, offered, wanted),
+    target: load_target(edit tx, source, target, offered, wanted),
   }
 }
 
-fn load_target(edit tx: Tx, target: Member, source: Catalog, wanted: Wanted) -> Target {
-  offered = catalogs.load(edit tx, target)
+// `from` is the source's catalog.
+fn load_target(
+  edit tx: Tx,
+  source: Member,
+  target: Member,
+  from: Catalog,
+  wanted: Wanted,
+) -> Target {
+  to = catalogs.load(edit tx, target)
+  members = Set.of(tx.all<Text>("select account from {target.members()}"))
+  named = source.members_among(edit tx, wanted.assignees.keys())
   Target {
     choices: Choices {
-      statuses: choices.of_statuses(wanted.statuses, source, offered),
-      labels: choices.of_entries("labels", wanted.labels, source.labels, offered.labels),
+      statuses: choices.of_statuses(wanted.statuses, from, to),
+      labels: choices.of_entries("labels", wanted.labels, from.labels, to.labels),
       milestones: choices.of_entries(
         "milestones",
         wanted.milestones,
-        source.milestones,
-        offered.milestones,
+        from.milestones,
+        to.milestones,
       ),
+      assignees: choices.of_assignees(wanted.assignees, named, members),
     },
-    catalog: offered,
-    members: Set.of(tx.all<Text>("select account from {target.members()}")),
+    catalog: to,
+    members,
   }
 }
 

@@ -95,10 +95,13 @@ pub fn Plan.steps(self, first_number: Number) -> List<Step>? {
     }
   }
 
-  // An assignee is kept if they have access to the target, and otherwise there's none.
+  // Unless the lead chose for them, an assignee is kept if they have access to the target, and
+  // otherwise there's none.
   claim if result is some(steps) {
     every step in steps {
-      if step.before.assignee is some(account) and @target.members.has(account) {
+      if step.before.assignee is some(account) and @target.choices.assignees.has(account) {
+        step.after.assignee == @target.assignee_for(account)
+      } else if step.before.assignee is some(account) and @target.members.has(account) {
         step.after.assignee == step.before.assignee
       } else {
         step.after.assignee is none

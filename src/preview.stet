@@ -17,6 +17,10 @@ pub EntryMapping is Json { writes_null = true }
 // Someone who isn't a member of the target, and the issues that they'd be unassigned from.
 pub data Unassigned { account: Text, issues: List<Key> }
 
+// Someone whose issues the lead hands to another, or to nobody.
+pub data Reassigned { from: Text, to: Text?, issues: List<Key> }
+pub Reassigned is Json { writes_null = true }
+
 pub data Preview {
   from: Text,
   to: Text,
@@ -26,6 +30,7 @@ pub data Preview {
   milestones: List<EntryMapping>,
   assignees_without_access: List<Unassigned>,
   blockers: List<Blocker>,
+  reassigned: List<Reassigned>,
 }
 
 pub Preview is Json
@@ -37,6 +42,7 @@ pub fn of(move: Plan) -> Preview {
     and result.milestones == milestone_rows(move.issues, move.target)
     and result.assignees_without_access == without_access(move.issues, move.target)
     and result.blockers == move.blockers()
+    and result.reassigned == reassigned_rows(move.issues, move.target)
 
   Preview {
     from: move.from,
@@ -47,6 +53,7 @@ pub fn of(move: Plan) -> Preview {
     milestones: milestone_rows(move.issues, move.target),
     assignees_without_access: without_access(move.issues, move.target),
     blockers: move.blockers(),
+    reassigned: reassigned_rows(move.issues, move.target),
   }
 }
 
@@ -183,26 +190,73 @@ spec fn shows_milestone(
 
 fn without_access(issues: [Issue], target: Target) -> List<Unassigned> {
   claim every issue in issues {
-    if issue.fields.assignee is some(account) and not target.members.has(account) {
+    if issue.fields.assignee is some(account)
+        and not target.members.has(account)
+        and not target.choices.assignees.has(account) {
       result.any(row => row.account == account and row.issues.has(issue.key))
     }
   }
 
   claim every row in result {
-    not target.members.has(row.account) and not row.issues.is_empty() and every key in row.issues {
-      issues.any(issue => issue.key == key and issue.fields.assignee == row.account)
-    }
+    not target.members.has(row.account)
+      and not target.choices.assignees.has(row.account)
+      and are_assigned(row.issues, row.account, issues)
   }
 
-  var keys = Map<Text, List<Key>>()
-  for issue in issues {
-    if issue.fields.assignee is some(account) and not target.members.has(account) {
-      keys.get_or_insert(account, []).push(issue.key)
-    }
-  }
-
-  keys.map((account, unassigned) => Unassigned { account, issues: unassigned })
+  by_assignee(issues).filter_map((account, keys) => {
+    if target.members.has(account) or target.choices.assignees.has(account) { return none }
+    Unassigned { account, issues: keys }
+  })
 }
 
+fn reassigned_rows(issues: [Issue], target: Target) -> List<Reassigned> {
+  claim every issue in issues {
+    if issue.fields.assignee is some(account) and target.choices.assignees.has(account) {
+      result.any(row => row.from == account and row.issues.has(issue.key))
+    }
+  }
+
+  claim every row in result {
+    target.choices.assignees.has(row.from)
+      and row.to == target.assignee_for(row.from)
+      and are_assigned(row.issues, row.from, issues)
+  }
+
+  by_assignee(issues).filter_map((account, keys) => {
+    if not target.choices.assignees.has(account) { return none }
+    Reassigned { from: account, to: target.assignee_for(account), issues: keys }
+  })
+}
+
+// The accounts are in the order of their first issues.
+fn by_assignee(issues: [Issue]) -> Map<Text, List<Key>> {
+  claim every issue in issues {
+    if issue.fields.assignee is some(account) {
+      result.get(account) is some(keys) and keys.has(issue.key)
+    }
+  }
+
+  claim every account, keys in result { are_assigned(keys, account, issues) }
+
+  var found = Map<Text, List<Key>>()
+  for issue in issues {
+    if issue.fields.assignee is some(account) { found.get_or_insert(account, []).push(issue.key) }
+  }
+
+  found
+}
+
+spec fn are_assigned(keys: [Key], account: Str, issues: [Issue]) -> Bool {
+  not keys.is_empty() and every key in keys {
+    issues.any(issue => issue.key == key and issue.fields.assignee == account)
+  }
+}
+
+// Earlier builds had none of these lists. A digest leaves them out while they're all empty, since a
+// preview doesn't expire, and an earlier build may have shown it.
+const empty_later_lists: Str = `,"reassigned":[]`
+
 // A commit quotes this, to show which preview the lead agreed to. Nothing is stored in between.
-pub fn Preview.digest(self) -> Text { codec.hex(sha256.sha256(json.encode(self))) }
+pub fn Preview.digest(self) -> Text {
+  codec.hex(sha256.sha256(json.encode(self).replace(empty_later_lists, "")))
+}

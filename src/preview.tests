@@ -55,7 +55,7 @@ test "each step does what the preview showed" (
         milestones: entries,
       },
       members: Set.of(entries.keys()),
-      choices: Choices { statuses: renames, labels: matches },
+      choices: Choices { statuses: renames, labels: matches, assignees: matches },
     },
   }
 
@@ -74,7 +74,11 @@ test "each step does what the preview showed" (
         none
       }
 
-    expect (after.assignee != before.assignee)
-      == shown.assignees_without_access.any(row => row.issues.has(step.from_key))
+    lacks_access = shown.assignees_without_access.any(row => row.issues.has(step.from_key))
+    if shown.reassigned.first_where(row => row.issues.has(step.from_key)) is some(handed) {
+      expect before.assignee == handed.from and after.assignee == handed.to and not lacks_access
+    } else {
+      expect (after.assignee != before.assignee) == lacks_access
+    }
   }
 }
