@@ -93,6 +93,8 @@ type Team = aa | bb | cc
 type Word = bug | ui | alpha | beta | ready
 type Kind = todo | in_progress | done | canceled
 
+type Selector = statuses | kinds | labels | milestones | assignees
+
 type Change =
   | file(Team, Drawn)
   | file_subtask(Pick, Drawn)
@@ -106,9 +108,10 @@ type Change =
   | restart
 
 // The move is from the project that `issue` is in. It names that issue's root and those of
-// `others`, or if it `may_strand`, the issues themselves.
+// `others`, or if it `may_strand`, the issues themselves. With `select`, it names none.
 data DrawnMove {
   issue: Pick,
+  select: Few<(Selector, Pick)>? = none,
   others: Few<Pick> = [],
   may_strand: Bool = false,
   goes_back: Bool = false,
@@ -251,16 +254,28 @@ fn matches(picks: [(Pick, Pick?)], source: [Text], target: [Text]) -> Matches {
   Map.of_pairs(picks.filter_map(((from, to)) => (try pick(source, from), pick(target, to))))
 }
 
+fn selection(picks: [(Selector, Pick)], source: Project) -> model.Selection {
+  var lists = model.Selection()
+  for (list, at) in picks {
+    value = pick(source.offers(list.name), at) else continue
+    lists.get_or_insert(list.name, []).push(value)
+  }
+
+  lists
+}
+
 fn Both.request(self, drawn: DrawnMove) -> Request {
   first = @issue_at(drawn.issue)
   from = @model.issues[first].project
   to = (from + if drawn.goes_back { 2 } else { 1 }) % 3
   (source, target) = (@model.projects[from], @model.projects[to])
   picked = drawn.others.filter_map(at => pick(@model.issues_in(from), at)) + [first]
+  named = picked.map(at => if drawn.may_strand { at } else { @model.root_of(at) })
   Request {
     from,
     to,
-    named: picked.map(at => if drawn.may_strand { at } else { @model.root_of(at) }),
+    named: if drawn.select is none { named } else { [] },
+    select: drawn.select.map(picks => selection(picks, source)),
     statuses: Map.of_pairs(drawn.statuses.filter_map(((from_at, to_at)) => {
       status = try pick(source.statuses, from_at)
       chosen = try pick(target.statuses.filter(other => other.kind == status.kind), to_at)
@@ -277,9 +292,11 @@ type Outcome = moved | blocked | stale | invalid
 // Previews a move, makes the change, and commits what was previewed.
 fn Both.move(edit self, drawn: DrawnMove, between: Change?) -> Outcome {
   request = @request(drawn)
+  named = if request.select is none { some(request.named.map(at => @first_key(at))) } else { none }
   body = json.object()
     .put("to", @model.projects[request.to].prefix)
-    .put("issues", request.named.map(at => @first_key(at)))
+    .put("issues", named)
+    .put("select", request.select)
     .put("statuses", request.statuses)
     .put("labels", request.labels)
     .put("milestones", request.milestones)
@@ -421,5 +438,24 @@ test "they agree on two trees with chosen matches, whatever changes before the c
       == if between is :rewrite(_, Drawn { status: 5, .. }) { :blocked } else { :moved }
     both.expect_same()
     both.expect_same_access()
+  })
+}
+
+test "they agree on every selection of one or two values" {
+  scene.with_server(() => {
+    var both = set_up()
+    both.file(0, 2, Drawn { status: 0, labels: [2], milestone: none, assignee: none })
+    values = Selector.all.flat_map(list => {
+      List.filled_by(both.model.projects[0].offers(list.name).size, at => (list, u8(at)))
+    })
+
+    for at, first in values {
+      for second in values[at..] {
+        request = both.request(DrawnMove { issue: 0, select: [first, second] })
+        body = json.object().put("to", "BB").put("select", request.select).finish()
+        expect json.decode<Preview>(both.ann.post("/projects/AA/moves/preview", body).body)
+          == both.model.preview(request)
+      }
+    }
   })
 }

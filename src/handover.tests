@@ -57,6 +57,10 @@ fn commit(lead: TestClient, options: Str, shown: Reply) -> Reply {
   scene.commit_move(lead, body(options), shown)
 }
 
+fn move(lead: TestClient, options: Str) -> Reply { commit(lead, options, preview(lead, options)) }
+
+const checkout: Str = `"select":{"labels":["checkout"]}`
+
 fn expect_invalid(lead: TestClient, options: Str, field: Str) {
   for reply in [
     preview(lead, options),
@@ -69,10 +73,83 @@ fn expect_invalid(lead: TestClient, options: Str, field: Str) {
 test "a move with none of the options can be committed with the digest of an earlier build" {
   with_teams((ann, _, _) => {
     shown = preview(ann, `"issues":["WEB-1"]`)
-    expect shown.json_at("reassigned") == "[]"
+    expect shown.json_at("left_behind") == "[]" and shown.json_at("reassigned") == "[]"
     expect shown.text_at("digest")
       == "655e680e352f4404a9837fb3aa47c5acb72cc35f9c04af646c9b7256a5e8a1fc"
     expect commit(ann, `"issues":["WEB-1"]`, shown).status() == 200
+  })
+}
+
+// ## Selecting
+
+test "a selection takes all of a matching issue's subtasks, and leaves other subtasks behind" {
+  with_teams((ann, _, _) => {
+    shown = preview(ann, checkout)
+    expect shown.json_at("issues") == `["WEB-1","WEB-2"]`
+    expect shown.json_at("left_behind") == `["WEB-4"]` and shown.json_at("blockers") == "[]"
+    expect column(shown, "assignees_without_access", "account") == "bo, cy"
+    expect column(commit(ann, checkout, shown), "issues", "to_key") == "APP-1, APP-2"
+    expect column(ann.get("/projects/WEB/issues"), "items", "key") == "WEB-3, WEB-4, WEB-5"
+  })
+}
+
+test "an issue matches if it fits some value in every list" {
+  with_teams((ann, _, _) => {
+    _ = file(ann, "APP", `"labels":["bug"],"assignee":"ann"`)
+    for (select, issues, left_behind) in [
+      (`{"labels":["checkout","bug"],"kinds":["done"]}`, `["WEB-3","WEB-4"]`, "[]"),
+      (`{}`, `["WEB-1","WEB-2","WEB-3","WEB-4","WEB-5"]`, "[]"),
+      (`{"statuses":[" backlog","Shipped","SHIPPED"]}`, `["WEB-5"]`, `["WEB-2","WEB-4"]`),
+      (`{"statuses":["Review"],"kinds":["done"]}`, "[]", "[]"),
+      (`{"kinds":["canceled"]}`, "[]", "[]"),
+      (`{"milestones":["q1"]}`, `["WEB-1","WEB-2"]`, "[]"),
+      (`{"assignees":["ann","cy"]}`, `["WEB-3","WEB-4"]`, `["WEB-2"]`),
+    ] {
+      shown = preview(ann, `"select":` + select)
+      expect shown.json_at("issues") == issues and shown.json_at("left_behind") == left_behind
+    }
+  })
+}
+
+test "a selection that would move nothing is blocked" {
+  with_teams((ann, _, _) => {
+    flaky = `"select":{"labels":["flaky"]}`
+    shown = preview(ann, flaky)
+    expect shown.json_at("issues") == "[]" and shown.json_at("left_behind") == `["WEB-2"]`
+    expect shown.json_at("blockers") == `[{"problem":"nothing_to_move"}]`
+    expect refusal(commit(ann, flaky, shown)) == "409 blocked"
+  })
+}
+
+test "a commit selects afresh, and is stale if it would move or leave behind other issues" {
+  (key, labels) = each(("WEB-5", `["Checkout"]`), ("WEB-4", "[]"), ("WEB-1", `["bug"]`))
+  with_teams((ann, _, _) => {
+    shown = preview(ann, checkout)
+    expect ann.patch("/issues/{key}", `{"labels":` + labels + "}").status() == 200
+    expect refusal(commit(ann, checkout, shown)) == "409 stale_preview"
+  })
+}
+
+test "a move has either keys or a selection, whose lists name only what the source has" {
+  with_teams((ann, _, _) => {
+    expect_invalid(ann, `"labels":{}`, "issues")
+    expect_invalid(ann, `"select":null`, "issues")
+    expect_invalid(ann, `"issues":["WEB-1"],"select":{}`, "issues")
+    for (list, unknown) in [
+      ("statuses", `["Review","Inbox"]`),
+      ("labels", `["bug","design"]`),
+      ("milestones", `["Q2"]`),
+      ("assignees", `["dee"]`),
+    ] {
+      for values in ["[]", "null", unknown] {
+        expect_invalid(ann, "\"select\":\{\"{list}\":{values}}", "select.{list}")
+      }
+    }
+
+    for select in [`{"kinds":[]}`, `{"kinds":["open"]}`, `{"label":["bug"]}`] {
+      expect preview(ann, `"select":` + select).status() == 400
+      expect commit(ann, `"select":` + select, preview(ann, `"select":{}`)).status() == 400
+    }
   })
 }
 
@@ -151,7 +228,7 @@ test "issues are handed only from a member of the source, and only to one of the
 
 test "the project that an issue has left is told where it went, and no more" {
   with_teams((ann, bo, dee) => {
-    expect scene.move(ann, "WEB", "APP", ["WEB-1"]).status() == 200
+    expect move(ann, checkout).status() == 200
     whole = dee.get("/issues/WEB-1")
     expect whole.text_at("key") == "APP-1" and not whole.contains(`"moved":`)
     moved_at = whole.json_at("moves.0.moved_at")

@@ -123,3 +123,31 @@ test "a move names at most 5,000 keys" {
     expect refused.status() == 400 and refused.text_at("field") == "issues"
   })
 }
+
+test "the subtasks that a selection leaves behind count toward its 5,000 issues" {
+  with_projects(ann => {
+    // WEB-2 to WEB-5000 are a chain of subtasks in progress, under WEB-1.
+    run_sql("""
+      with counted as (update project set last_number = 5000 where prefix = 'WEB'),
+        filed as (
+          insert into issue (project, number, parent_id, title, description, status_id, reporter)
+          select 'WEB', n, n - 1, 'Part', '', 2, 'ann' from generate_series(2, 5000) n
+          returning project, number, id)
+      insert into issue_key select * from filed
+      """)
+    (path, body) =
+      ("/projects/WEB/moves/preview", `{"to":"APP","select":{"kinds":["in_progress"]}}`)
+    _ = file(ann, "WEB", `"status":"In progress"`)
+    shown = ann.post(path, body)
+    expect shown.json_at("issues") == `["WEB-5001"]` and shown.int_at("left_behind.size") == 4999
+
+    // One more is too many, whether it would move without matching, or match.
+    _ = file(ann, "WEB", `"parent":"WEB-5001"`)
+    expect refusal(ann.post(path, body)) == "409 too_many"
+    expect refusal(scene.commit_move(ann, body, shown)) == "409 too_many"
+    expect ann.delete("/issues/WEB-5002/parent").status() == 204
+    expect ann.post(path, body).body == shown.body
+    expect ann.patch("/issues/WEB-5002", `{"status":"In progress"}`).status() == 200
+    expect refusal(ann.post(path, body)) == "409 too_many"
+  })
+}

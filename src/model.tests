@@ -80,10 +80,14 @@ fn Model.is_under(self, at: Int, roots: [Int]) -> Bool {
 
 pub type Matches = Map<Text, Text?>
 
+// By the name of each list that's given.
+pub type Selection = Map<Text, List<Text>>
+
 pub data Request {
   from: Int,
   to: Int,
   named: List<Int>,
+  select: Selection? = none,
   statuses: Matches = Map(),
   labels: Matches = Map(),
   milestones: Matches = Map(),
@@ -102,13 +106,43 @@ pub data Preview {
   milestones: List<Row> = [],
   assignees_without_access: List<Unassigned> = [],
   blockers: List<Blocker> = [],
+  left_behind: List<Text> = [],
   reassigned: List<Reassigned> = [],
 }
 
 pub Preview is Json
 
+// What a request may name in this list.
+pub fn Project.offers(self, list: Str) -> List<Text> {
+  match list {
+    "statuses" => @statuses.map(status => copy status.name)
+    "kinds" => ["todo", "in_progress", "done", "canceled"]
+    "labels" => @labels
+    "milestones" => @milestones
+    else => @members
+  }
+}
+
+fn Fields.has(self, list: Str, value: Str) -> Bool {
+  match list {
+    "statuses" => @status == value
+    "kinds" => @status_kind == value
+    "labels" => @labels.has(value)
+    "milestones" => @milestone == value
+    else => @assignee == value
+  }
+}
+
+fn Model.matching(self, request: Request) -> List<Int> {
+  select = request.select else return []
+  @issues_in(request.from).filter(at => {
+    select.all((list, values) => values.any(value => @issues[at].fields.has(list, value)))
+  })
+}
+
 fn Model.moving(self, request: Request) -> List<Int> {
-  @issues_in(request.from).filter(at => @is_under(at, request.named))
+  roots = request.named + @matching(request).filter(at => @issues[at].parent is none)
+  @issues_in(request.from).filter(at => @is_under(at, roots))
 }
 
 fn match_in(offered: [Text], chosen: Matches, name: Str) -> Text? {
@@ -143,8 +177,18 @@ pub fn Model.preview(self, request: Request) -> Preview? {
     return none
   }
 
+  if request.select is some(select)
+      and select.any((list, values) => values.any(value => not source.offers(list).has(value))) {
+    return none
+  }
+
   moving = @moving(request)
-  var shown = Preview { issues: moving.map(at => @issues[at].key()) }
+  var shown = Preview {
+    issues: moving.map(at => @issues[at].key()),
+    left_behind: @matching(request).filter(at => not moving.has(at)).map(at => @issues[at].key()),
+  }
+
+  if moving.is_empty() { shown.blockers.push(Blocker { problem: "nothing_to_move" }) }
   for at in moving {
     (issue, fields) = (@issues[at], @issues[at].fields)
     status = status_in(target, request.statuses, fields)

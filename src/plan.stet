@@ -7,22 +7,30 @@ import ./names { Prefix }
 
 pub data Issue { id: Int, key: Key, parent_id: Int?, fields: Fields }
 
-// `issues` has those that the lead named and all of their subtasks, in order of number.
-pub data Plan { from: Prefix, to: Prefix, issues: List<Issue>, target: Target }
+pub data Plan {
+  from: Prefix,
+  to: Prefix,
+  issues: List<Issue>,          // Those that the lead asked for and all their subtasks, by number.
+  left_behind: List<Key> = [],  // Subtasks that match the selection, but whose parents stay.
+  target: Target,
+}
 
-pub type Blocker = no_status_of_kind(MissingKind) | parent_stays(Stranded)
+pub type Blocker = no_status_of_kind(MissingKind) | parent_stays(Stranded) | nothing_to_move
 pub data MissingKind { kind: Kind }
 pub data Stranded { subtask: Key }
 pub Blocker is Json { tag = :member("problem") }
 
 pub fn Plan.blockers(self) -> List<Blocker> {
-  claim result.is_empty() == every issue in @issues {
-    @target.catalog.statuses.any(status => status.kind == issue.fields.status.kind)
-      and if issue.parent_id is some(parent) { @issues.any(other => other.id == parent) }
-  }
+  claim result.is_empty()
+    == (not @issues.is_empty() and every issue in @issues {
+      @target.catalog.statuses.any(status => status.kind == issue.fields.status.kind)
+        and if issue.parent_id is some(parent) { @issues.any(other => other.id == parent) }
+    })
 
   // Each one that's listed is real.
-  claim every blocker in result { @issues.any(issue => @is_blocked_by(issue, blocker)) }
+  claim every blocker in result { @is_blocked_by(blocker) }
+
+  if @issues.is_empty() { return [:nothing_to_move] }
 
   moving = Set.of(@issues.map(issue => issue.id))
   var found = List<Blocker>()
@@ -40,13 +48,16 @@ pub fn Plan.blockers(self) -> List<Blocker> {
   found
 }
 
-spec fn Plan.is_blocked_by(self, issue: Issue, blocker: Blocker) -> Bool {
+spec fn Plan.is_blocked_by(self, blocker: Blocker) -> Bool {
   match blocker {
-    :no_status_of_kind(missing) => missing.kind == issue.fields.status.kind
+    :no_status_of_kind(missing) => @issues.any(issue => missing.kind == issue.fields.status.kind)
       and @target.catalog.statuses.all(status => status.kind != missing.kind)
-    :parent_stays(stranded) => stranded.subtask == issue.key
-      and issue.parent_id is some(parent)
-      and @issues.all(other => other.id != parent)
+    :parent_stays(stranded) => @issues.any(issue => {
+      stranded.subtask == issue.key
+        and issue.parent_id is some(parent)
+        and @issues.all(other => other.id != parent)
+    })
+    :nothing_to_move => @issues.is_empty()
   }
 }
 

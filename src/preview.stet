@@ -30,6 +30,7 @@ pub data Preview {
   milestones: List<EntryMapping>,
   assignees_without_access: List<Unassigned>,
   blockers: List<Blocker>,
+  left_behind: List<Key>,
   reassigned: List<Reassigned>,
 }
 
@@ -53,6 +54,7 @@ pub fn of(move: Plan) -> Preview {
     milestones: milestone_rows(move.issues, move.target),
     assignees_without_access: without_access(move.issues, move.target),
     blockers: move.blockers(),
+    left_behind: move.left_behind,
     reassigned: reassigned_rows(move.issues, move.target),
   }
 }
@@ -254,7 +256,7 @@ spec fn are_assigned(keys: [Key], account: Str, issues: [Issue]) -> Bool {
 
 // Earlier builds had none of these lists. A digest leaves them out while they're all empty, since a
 // preview doesn't expire, and an earlier build may have shown it.
-const empty_later_lists: Str = `,"reassigned":[]`
+const empty_later_lists: Str = `,"left_behind":[],"reassigned":[]`
 
 // A commit quotes this, to show which preview the lead agreed to. Nothing is stored in between.
 pub fn Preview.digest(self) -> Text {

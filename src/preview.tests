@@ -60,6 +60,11 @@ test "each step does what the preview showed" (
   }
 
   shown = of(move)
+  if drawn.is_empty() {
+    expect shown.blockers == [:nothing_to_move] and move.steps(1) is none
+    return
+  }
+
   steps = move.steps(1) else panic("the target has both kinds")
   expect steps.map(step => copy step.from_key) == shown.issues
   for step in steps {
