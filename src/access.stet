@@ -119,8 +119,14 @@ fn lock_project(edit tx: Tx, user: User, prefix: Prefix) -> Editor {
   error.found(lock_projects(edit tx, user, [prefix]).first())
 }
 
-fn check_is_lead(member: Member) {
+pub fn check_is_lead(member: Member) {
   if member.role is not :lead { fail error.forbidden("Only a lead may do that.") }
+}
+
+// Fails with 403 for a plain member.
+pub fn Editor.as_lead(self) -> Lead {
+  check_is_lead(@member)
+  Lead { member: @member }
 }
 
 data InProject { project: Prefix }
@@ -146,9 +152,7 @@ pub Lead is verbs.Caller<User> {
   checks = ["member", "lead"]
 
   fn admit(take by: SignedIn<User>, given: InProject, edit tx: Tx) -> Lead {
-    member = lock_project(edit tx, by.id, given.project).member
-    check_is_lead(member)
-    Lead { member }
+    lock_project(edit tx, by.id, given.project).as_lead()
   }
 }
 
@@ -440,10 +444,8 @@ pub Mover is verbs.Caller<User> {
 // Locks the mover's project and the target, which is none unless they belong to it.
 pub fn Mover.lock_with(self, edit tx: Tx, target: Prefix) -> (Lead, Editor?) {
   locked = lock_projects(edit tx, @user, [@member.project, target])
-  member =
-    error.found(locked.first_where(editor => editor.member.project == @member.project)).member
-  check_is_lead(member)
-  (Lead { member }, locked.first_where(editor => editor.member.project == target))
+  source = error.found(locked.first_where(editor => editor.member.project == @member.project))
+  (source.as_lead(), locked.first_where(editor => editor.member.project == target))
 }
 
 pub type Moves {}

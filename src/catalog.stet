@@ -3,6 +3,9 @@ import json { Json }
 import sql { Row }
 import ./names
 
+pub const max_statuses = 100
+pub const max_entries = 1000  // A project may have this many labels, and this many milestones.
+
 // What a status means, whatever its project calls it. The last two are finished.
 pub type Kind = todo | in_progress | done | canceled
 pub Kind is Json
@@ -24,7 +27,11 @@ pub type Entry = Frozen<EntryRow>
 pub type Entries = Map<Text, Entry>
 
 // Each of these is in the order that it was added.
-pub data Catalog { statuses: List<Status>, labels: Entries, milestones: Entries }
+pub data Catalog {
+  statuses: List<Status> = [],
+  labels: Entries = Map(),
+  milestones: Entries = Map(),
+}
 
 pub fn Catalog.status_named(self, name: Str) -> Status? {
   folded = names.fold(name)

@@ -7,12 +7,9 @@ import server/http { Created }
 import server/row
 import server/verbs { Verbs }
 import ./access { Lead, Member, User }
-import ./catalog { Catalog, Entries, EntryRow, Kind, Status }
+import ./catalog { Catalog, Entries, EntryRow, Kind, Status, max_entries, max_statuses }
 import ./names { Name }
 import ./turns
-
-const max_statuses = 100
-const max_entries = 1000  // A project may have this many labels, and this many milestones.
 
 pub fn add_routes(edit router: http.Router<User>) {
   router.with(turns.may_wait, group => {
@@ -102,4 +99,45 @@ fn delete_label(lead: Lead, edit tx: Tx, id: Int) {
 
 fn delete_milestone(lead: Lead, edit tx: Tx, id: Int) {
   tx.must_change("delete from {lead.milestones()} where id = {id}")
+}
+
+// ## Copying from another project
+
+// From the id of each row that was copied to that of its copy.
+pub data CopiedIds {
+  statuses: Map<Int, Int> = Map(),
+  labels: Map<Int, Int> = Map(),
+  milestones: Map<Int, Int> = Map(),
+}
+
+data StatusCopy is Row { project: Text, name: Text, folded: Text, kind: Kind }
+data EntryCopy is Row { project: Text, name: Text, folded: Text }
+
+// Adds all of `originals` in order. The project has to lack their names, and have room for them.
+pub fn add_copies(lead: Lead, edit tx: Tx, originals: Catalog) -> CopiedIds {
+  project = lead.member.project
+  _ = tx.insert_all(
+    lead.statuses(),
+    originals.statuses.map(status => {
+      StatusCopy { project, name: status.name, folded: status.folded, kind: status.kind }
+    }),
+  )
+  _ = tx.insert_all(lead.labels(), entry_copies(project, originals.labels))
+  _ = tx.insert_all(lead.milestones(), entry_copies(project, originals.milestones))
+
+  now = load(edit tx, lead.member)
+  status_ids = Map.of(now.statuses, status => (copy status.folded, status.id))
+  CopiedIds {
+    statuses: Map.of(originals.statuses, status => (status.id, status_ids[status.folded])),
+    labels: copied_ids(originals.labels, now.labels),
+    milestones: copied_ids(originals.milestones, now.milestones),
+  }
+}
+
+fn entry_copies(project: Str, originals: Entries) -> List<EntryCopy> {
+  originals.map((folded, entry) => EntryCopy { project, name: entry.name, folded })
+}
+
+fn copied_ids(originals: Entries, now: Entries) -> Map<Int, Int> {
+  Map.of_pairs(originals.map((folded, entry) => (entry.id, now[folded].id)))
 }

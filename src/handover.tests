@@ -61,6 +61,31 @@ fn move(lead: TestClient, options: Str) -> Reply { commit(lead, options, preview
 
 const checkout: Str = `"select":{"labels":["checkout"]}`
 
+const whole_checkout: Str =
+  `"select":{"labels":["checkout"]},"bring":["statuses","labels","milestones","members"]`
+
+const choices: Str =
+  `"statuses":{"Backlog":"Inbox"},"labels":{"flaky":null},"assignees":{"bo":"dee"}`
+
+const no_adds: Str = `{"statuses":[],"labels":[],"milestones":[],"members":[]}`
+
+// A project's statuses, labels, milestones and members.
+fn lists_of(member: TestClient, project: Str) -> Text {
+  found = member.get("/projects/{project}")
+  lists = ["statuses", "labels", "milestones"].map(list => column(found, list, "name"))
+  "{lists.join("; ")}; {column(member.get("/projects/{project}/members"), "items", "account")}"
+}
+
+const apps_before: Str = "Inbox, Resolved; BUG; ; ann, dee"
+
+const apps_after: Str =
+  "Inbox, Resolved, Backlog, Review; BUG, Checkout, flaky; Q1; ann, bo, cy, dee"
+
+fn fields_of(member: TestClient, key: Str) -> Text {
+  found = member.get("/issues/{key}")
+  ["status", "labels", "milestone", "assignee"].map(field => found.json_at(field)).join(" ")
+}
+
 fn expect_invalid(lead: TestClient, options: Str, field: Str) {
   for reply in [
     preview(lead, options),
@@ -74,6 +99,7 @@ test "a move with none of the options can be committed with the digest of an ear
   with_teams((ann, _, _) => {
     shown = preview(ann, `"issues":["WEB-1"]`)
     expect shown.json_at("left_behind") == "[]" and shown.json_at("reassigned") == "[]"
+    expect shown.json_at("adds") == no_adds
     expect shown.text_at("digest")
       == "655e680e352f4404a9837fb3aa47c5acb72cc35f9c04af646c9b7256a5e8a1fc"
     expect commit(ann, `"issues":["WEB-1"]`, shown).status() == 200
@@ -87,6 +113,7 @@ test "a selection takes all of a matching issue's subtasks, and leaves other sub
     shown = preview(ann, checkout)
     expect shown.json_at("issues") == `["WEB-1","WEB-2"]`
     expect shown.json_at("left_behind") == `["WEB-4"]` and shown.json_at("blockers") == "[]"
+    expect shown.json_at("adds") == no_adds
     expect column(shown, "assignees_without_access", "account") == "bo, cy"
     expect column(commit(ann, checkout, shown), "issues", "to_key") == "APP-1, APP-2"
     expect column(ann.get("/projects/WEB/issues"), "items", "key") == "WEB-3, WEB-4, WEB-5"
@@ -221,6 +248,157 @@ test "issues are handed only from a member of the source, and only to one of the
     }
 
     expect preview(ann, `"issues":["WEB-1"],"assignees":{"\u0000":null}`).status() == 400
+  })
+}
+
+// ## Bringing
+
+test "an area of work arrives whole" {
+  with_teams((ann, bo, _) => {
+    expect ann.put("/projects/WEB/members/cy", `{"role":"lead"}`).status() == 204
+    website_before = lists_of(ann, "WEB")
+    shown = preview(ann, whole_checkout)
+    expect shown.json_at("adds")
+      == `{"statuses":["Backlog","Review"],"labels":["Checkout","flaky"],"milestones":["Q1"],"members":["bo","cy"]}`
+    expect shown.json_at("assignees_without_access") == "[]"
+    expect lists_of(ann, "APP") == apps_before
+
+    expect commit(ann, whole_checkout, shown).status() == 200
+    expect fields_of(bo, "APP-1") == `"Review" ["BUG","Checkout"] "Q1" "bo"`
+    expect fields_of(bo, "APP-2") == `"Backlog" ["flaky"] null "cy"`
+    expect bo.get("/issues/APP-2").text_at("parent") == "APP-1"
+    expect lists_of(ann, "APP") == apps_after and lists_of(ann, "WEB") == website_before
+    expect column(ann.get("/projects/APP"), "statuses", "kind")
+      == "todo, in_progress, todo, in_progress"
+    expect column(ann.get("/projects/APP/members"), "items", "role")
+      == "lead, member, member, member"
+    expect column(ann.get("/projects/WEB/members"), "items", "role") == "lead, member, lead"
+    expect scene.try_to_file(bo, "APP").text_at("status") == "Inbox"
+  })
+}
+
+test "nothing is brought that the lead made a choice for" {
+  with_teams((ann, _, _) => {
+    options = "{whole_checkout},{choices}"
+    shown = preview(ann, options)
+    expect shown.json_at("adds")
+      == `{"statuses":["Review"],"labels":["Checkout"],"milestones":["Q1"],"members":["cy"]}`
+    expect shown.json_at("reassigned") == `[{"from":"bo","to":"dee","issues":["WEB-1"]}]`
+    expect commit(ann, options, shown).status() == 200
+    expect lists_of(ann, "APP") == "Inbox, Resolved, Review; BUG, Checkout; Q1; ann, cy, dee"
+    expect fields_of(ann, "APP-2") == `"Inbox" [] null "cy"`
+
+    moved = ann.get("/issues/APP-1")
+    expect moved.text_at("moves.0.before.assignee") == "bo"
+    expect moved.text_at("moves.0.after.assignee") == "dee"
+  })
+}
+
+test "a status isn't brought if the target has its name under another kind" {
+  with_teams((ann, _, _) => {
+    options = `"issues":["WEB-3"],"bring":["statuses"]`
+    shown = preview(ann, options)
+    expect shown.json_at("adds")
+      == `{"statuses":["Backlog"],"labels":[],"milestones":[],"members":[]}`
+    expect shown.json_at("blockers") == `[{"problem":"no_status_of_kind","kind":"done"}]`
+    expect refusal(commit(ann, options, shown)) == "409 blocked"
+    expect lists_of(ann, "APP") == apps_before
+
+    moved = move(ann, `"select":{"kinds":["done"]},"bring":["statuses"]`)
+    expect column(moved, "issues", "from_key") == "WEB-3, WEB-4, WEB-5"
+    expect lists_of(ann, "APP") == "Inbox, Resolved, Backlog, Shipped; BUG; ; ann, dee"
+    expect ann.get("/issues/WEB-3").text_at("status") == "Shipped"
+  })
+}
+
+test "a commit that would move or add other things is stale, and adds nothing" {
+  (method, path, change) = each(
+    ("PATCH", "/issues/WEB-5", `{"labels":["Checkout"]}`),
+    ("POST", "/projects/APP/labels", `{"name":"FLAKY"}`),
+    // These change nothing in the preview but `adds`.
+    ("POST", "/projects/APP/labels", `{"name":"flaky"}`),
+    ("POST", "/projects/APP/statuses", `{"name":"Backlog","kind":"todo"}`),
+    ("POST", "/projects/APP/milestones", `{"name":"Q1"}`),
+    ("PUT", "/projects/APP/members/cy", `{"role":"lead"}`),
+  )
+  with_teams((ann, _, _) => {
+    shown = preview(ann, whole_checkout)
+    expect ann.call(method, path, change).status() < 300
+    before = lists_of(ann, "APP")
+    expect refusal(commit(ann, whole_checkout, shown)) == "409 stale_preview"
+    expect lists_of(ann, "APP") == before
+  })
+}
+
+test "a change to an issue that still doesn't match leaves a preview fresh" {
+  with_teams((ann, _, _) => {
+    shown = preview(ann, whole_checkout)
+    expect ann.patch("/issues/WEB-5", `{"status":"Doing"}`).status() == 200
+    expect commit(ann, whole_checkout, shown).status() == 200
+  })
+}
+
+test "a move may fill the target's labels, but not pass their limit" {
+  with_teams((ann, _, _) => {
+    scene.run_sql(
+      "insert into label (project, name, folded) select 'APP', n, n from generate_series(1, 998) n"
+    )
+    shown = preview(ann, whole_checkout)
+    expect shown.json_at("blockers") == `[{"problem":"too_many","list":"labels"}]`
+    expect refusal(commit(ann, whole_checkout, shown)) == "409 blocked"
+    expect move(ann, "{whole_checkout},{choices}").status() == 200
+    expect ann.get("/projects/APP").int_at("labels.size") == 1000
+  })
+}
+
+test "statuses and milestones have their limits too, and each list its own blocker" {
+  with_teams((ann, _, _) => {
+    scene.run_sql("""
+      with statuses as (insert into status (project, name, folded, kind)
+        select 'APP', n, n, 'done' from generate_series(1, 97) n)
+      insert into milestone (project, name, folded) select 'APP', n, n from generate_series(1, 1000) n
+      """)
+    expect column(preview(ann, whole_checkout), "blockers", "list") == "statuses, milestones"
+    for list in ["statuses", "milestones"] {
+      expect refusal(move(ann, whole_checkout)) == "409 blocked"
+      id = ann.get("/projects/APP").int_at("{list}.2.id")
+      expect ann.delete("/projects/APP/{list}/{id}").status() == 204
+    }
+
+    expect move(ann, whole_checkout).status() == 200
+    full = ann.get("/projects/APP")
+    expect full.int_at("statuses.size") == 100 and full.int_at("milestones.size") == 1000
+  })
+}
+
+test "only the four sorts can be brought, and a choice can't name what would be" {
+  with_teams((ann, _, _) => {
+    expect_invalid(ann, whole_checkout + `,"assignees":{"bo":"cy"}`, "assignees")
+    expect_invalid(ann, whole_checkout + `,"labels":{"flaky":"Checkout"}`, "labels")
+    expect_invalid(ann, whole_checkout + `,"statuses":{"Doing":"Review"}`, "statuses")
+    expect preview(ann, whole_checkout + `,"statuses":{"Review":null}`).status() == 400
+    expect preview(ann, checkout + `,"bring":["assignees"]`).status() == 400
+    expect preview(ann, checkout + `,"bring":["members","members"]`).json_at("adds")
+      == `{"statuses":[],"labels":[],"milestones":[],"members":["bo","cy"]}`
+  })
+}
+
+test "only a lead of both projects may bring anything" {
+  with_teams((ann, bo, _) => {
+    expect ann.put("/projects/WEB/members/bo", `{"role":"lead"}`).status() == 204
+    expect_invalid(bo, whole_checkout, "to")
+    expect ann.put("/projects/APP/members/bo", `{"role":"member"}`).status() == 204
+    before = lists_of(ann, "APP")
+
+    // The second would add nothing.
+    for options in [whole_checkout, `"issues":["WEB-5"],"bring":["labels"]`] {
+      expect preview(bo, options).status() == 403
+      expect commit(bo, options, preview(ann, options)).status() == 403
+    }
+
+    expect preview(bo, checkout + `,"bring":[]`).body == preview(bo, checkout).body
+    expect move(bo, checkout).status() == 200
+    expect lists_of(ann, "APP") == before
   })
 }
 

@@ -8,9 +8,10 @@ import server/http
 import server/row_ids { Id }
 import server/verbs { Verbs }
 import ./access { Editor, Issues, Lead, Member, Mover, User }
+import ./additions { Additions, Sort }
 import ./as_previewed
 import ./catalog { Catalog, Entries, Entry }
-import ./catalogs
+import ./catalogs { CopiedIds }
 import ./choices { Choices, Matches, Renames }
 import ./history
 import ./issue_key { Key }
@@ -18,6 +19,7 @@ import ./mapping { Fields, Target }
 import ./names { Prefix }
 import ./plan { Plan, Step }
 import ./preview { Preview }
+import ./projects
 import ./selection { Selection }
 
 const max_issues = 5000  // in one move, counting subtasks and those that it leaves behind
@@ -44,6 +46,7 @@ data Wanted is Json {
   labels: Matches = Map(),
   milestones: Matches = Map(),
   assignees: Matches = Map(),
+  bring: List<Sort> = [],
 }
 
 data Previewed is Json { preview: format.Flat<Preview>, digest: Text }
@@ -60,10 +63,13 @@ data Committed is Json { issues: List<Moved> }
 
 // The move is worked out afresh, in the transaction that makes it.
 fn commit(mover: Mover, edit tx: Tx, agreed: Agreed) -> Committed {
-  // All that's saved is the steps of a plan whose preview has the digest that the lead quoted.
-  claim before save(_, _, _, saved) {
+  // All that's saved is the additions and the steps of a plan whose preview has the digest that the
+  // lead quoted.
+  claim before save(_, _, _, added, saved) {
     any Plan.steps(planned, _) returned made {
-      made == saved and preview.of(planned).digest() == agreed.digest
+      made == saved
+        and identical(planned.adds, added)
+        and preview.of(planned).digest() == agreed.digest
     }
   }
 
@@ -89,7 +95,7 @@ fn commit(mover: Mover, edit tx: Tx, agreed: Agreed) -> Committed {
 
   steps = move.steps(target.take_numbers(edit tx, move.issues.size))
     else fail error.conflict("The preview lists what blocks this move.", code: "blocked")
-  save(edit tx, lead, target, steps)
+  save(edit tx, lead, target, move.adds, steps)
   Committed {
     issues: steps.map(step => Moved {
       id: Id<Issues>(step.issue_id),
@@ -101,7 +107,10 @@ fn commit(mover: Mover, edit tx: Tx, agreed: Agreed) -> Committed {
 
 data IssueLabel is Row { project: Text, issue_id: Int, label_id: Int }
 
-fn save(edit tx: Tx, lead: Lead, target: Editor, steps: [Step]) {
+fn save(edit tx: Tx, lead: Lead, target: Editor, adds: Additions, steps: [Step]) {
+  // The steps know each addition by the source's id, and everything else by the target's.
+  copied = bring(edit tx, target, adds)
+
   source = lead.editor()
   ids = steps.map(step => step.issue_id)
   tx.execute("delete from {source.issue_labels()} where issue_id = any({ids})")
@@ -109,18 +118,20 @@ fn save(edit tx: Tx, lead: Lead, target: Editor, steps: [Step]) {
   var labels = List<IssueLabel>()
   for step in steps {
     after = step.after
+    status_id = copied.statuses.get(after.status.id) else after.status.id
+    milestone_id =
+      after.milestone.map(milestone => copied.milestones.get(milestone.id) else milestone.id)
     tx.must_change("""
       update {source.issues()}
       set project = {step.to_key.project}, number = {step.to_key.number},
-        status_id = {after.status.id}, milestone_id = {after.milestone?.id},
-        assignee = {after.assignee}
+        status_id = {status_id}, milestone_id = {milestone_id}, assignee = {after.assignee}
       where id = {step.issue_id}
       """)
     for label in after.labels {
       labels.push(IssueLabel {
         project: step.to_key.project,
         issue_id: step.issue_id,
-        label_id: label.id,
+        label_id: copied.labels.get(label.id) else label.id,
       })
     }
   }
@@ -128,6 +139,14 @@ fn save(edit tx: Tx, lead: Lead, target: Editor, steps: [Step]) {
   _ = tx.insert_all(target.issue_labels(), labels)
   target.record_keys(edit tx, ids)
   history.record(edit tx, lead, steps)
+}
+
+fn bring(edit tx: Tx, target: Editor, adds: Additions) -> CopiedIds {
+  if adds.is_empty() { return CopiedIds {} }
+
+  lead = target.as_lead()
+  projects.add_plain_members(lead, edit tx, adds.members)
+  catalogs.add_copies(lead, edit tx, adds.catalog)
 }
 
 // ## Reading what would move
@@ -152,6 +171,8 @@ fn load_plan(edit tx: Tx, source: Member, target: Member, wanted: Wanted) -> Pla
     fail error.with_field(error.bad_request("is the project that they're in"), "to")
   }
 
+  if not wanted.bring.is_empty() { access.check_is_lead(target) }
+
   offered = catalogs.load(edit tx, source)
   statuses = Map.of(offered.statuses, status => (status.id, copy status))
   (labels, milestones) = (by_id(offered.labels), by_id(offered.milestones))
@@ -168,12 +189,15 @@ fn load_plan(edit tx: Tx, source: Member, target: Member, wanted: Wanted) -> Pla
     },
   })
 
+  as_it_is = load_target(edit tx, source, target, offered, wanted)
+  adds = additions.needed(wanted.bring, issues, offered, as_it_is)
   Plan {
     from: source.project,
     to: target.project,
     issues,
     left_behind,
-    target: load_target(edit tx, source, target, offered, wanted),
+    target: adds.added_to(as_it_is),
+    adds,
   }
 }
 

@@ -1,6 +1,7 @@
 // A move that's been asked for, what stands in its way, and what it does to each issue.
 import json { Json }
-import ./catalog { Kind }
+import ./additions { Additions, Sort }
+import ./catalog { Kind, max_entries, max_statuses }
 import ./issue_key { Key, Number }
 import ./mapping { Fields, Target }
 import ./names { Prefix }
@@ -12,20 +13,29 @@ pub data Plan {
   to: Prefix,
   issues: List<Issue>,          // Those that the lead asked for and all their subtasks, by number.
   left_behind: List<Key> = [],  // Subtasks that match the selection, but whose parents stay.
-  target: Target,
+  adds: Additions = Additions {},
+  target: Target,  // As it will be, once it has `adds`.
 }
 
-pub type Blocker = no_status_of_kind(MissingKind) | parent_stays(Stranded) | nothing_to_move
+pub type Blocker =
+  | no_status_of_kind(MissingKind)
+  | parent_stays(Stranded)
+  | nothing_to_move
+  | too_many(Overfull)
+
 pub data MissingKind { kind: Kind }
 pub data Stranded { subtask: Key }
+pub data Overfull { list: Sort }
 pub Blocker is Json { tag = :member("problem") }
 
 pub fn Plan.blockers(self) -> List<Blocker> {
   claim result.is_empty()
-    == (not @issues.is_empty() and every issue in @issues {
-      @target.catalog.statuses.any(status => status.kind == issue.fields.status.kind)
-        and if issue.parent_id is some(parent) { @issues.any(other => other.id == parent) }
-    })
+    == (not @issues.is_empty()
+      and not Sort.all.any(list => @overfills(list))
+      and every issue in @issues {
+        @target.catalog.statuses.any(status => status.kind == issue.fields.status.kind)
+          and if issue.parent_id is some(parent) { @issues.any(other => other.id == parent) }
+      })
 
   // Each one that's listed is real.
   claim every blocker in result { @is_blocked_by(blocker) }
@@ -45,7 +55,22 @@ pub fn Plan.blockers(self) -> List<Blocker> {
     }
   }
 
+  for list in Sort.all {
+    if @overfills(list) { found.push(:too_many(Overfull { list })) }
+  }
+
   found
+}
+
+// Whether the move's additions would take this list of the target's past its limit.
+fn Plan.overfills(self, list: Sort) -> Bool {
+  (added, all) = (@adds.catalog, @target.catalog)
+  match list {
+    :statuses => not added.statuses.is_empty() and all.statuses.size > max_statuses
+    :labels => not added.labels.is_empty() and all.labels.size > max_entries
+    :milestones => not added.milestones.is_empty() and all.milestones.size > max_entries
+    :members => false
+  }
 }
 
 spec fn Plan.is_blocked_by(self, blocker: Blocker) -> Bool {
@@ -58,6 +83,7 @@ spec fn Plan.is_blocked_by(self, blocker: Blocker) -> Bool {
         and @issues.all(other => other.id != parent)
     })
     :nothing_to_move => @issues.is_empty()
+    :too_many(overfull) => @overfills(overfull.list)
   }
 }
 

@@ -21,6 +21,14 @@ pub data Unassigned { account: Text, issues: List<Key> }
 pub data Reassigned { from: Text, to: Text?, issues: List<Key> }
 pub Reassigned is Json { writes_null = true }
 
+// The names of what the target would gain, each in the order that it's added.
+pub data Adds {
+  statuses: List<Text>,
+  labels: List<Text>,
+  milestones: List<Text>,
+  members: List<Text>,
+}
+
 pub data Preview {
   from: Text,
   to: Text,
@@ -32,6 +40,7 @@ pub data Preview {
   blockers: List<Blocker>,
   left_behind: List<Key>,
   reassigned: List<Reassigned>,
+  adds: Adds,
 }
 
 pub Preview is Json
@@ -56,6 +65,12 @@ pub fn of(move: Plan) -> Preview {
     blockers: move.blockers(),
     left_behind: move.left_behind,
     reassigned: reassigned_rows(move.issues, move.target),
+    adds: Adds {
+      statuses: move.adds.catalog.statuses.map(status => copy status.name),
+      labels: move.adds.catalog.labels.map((_, label) => copy label.name),
+      milestones: move.adds.catalog.milestones.map((_, milestone) => copy milestone.name),
+      members: move.adds.members,
+    },
   }
 }
 
@@ -256,7 +271,7 @@ spec fn are_assigned(keys: [Key], account: Str, issues: [Issue]) -> Bool {
 
 // Earlier builds had none of these lists. A digest leaves them out while they're all empty, since a
 // preview doesn't expire, and an earlier build may have shown it.
-const empty_later_lists: Str = `,"left_behind":[],"reassigned":[]`
+const empty_later_lists: Str = `,"left_behind":[],"reassigned":[],"adds":{"statuses":[],"labels":[],"milestones":[],"members":[]}`
 
 // A commit quotes this, to show which preview the lead agreed to. Nothing is stored in between.
 pub fn Preview.digest(self) -> Text {

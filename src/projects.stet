@@ -81,6 +81,17 @@ fn set_member(lead: Lead, edit tx: Tx, account: Username, new: NewRole) {
     """)
 }
 
+data NewMember is Row { project: Text, account: Text, role: Role }
+
+// None of `accounts` may belong to the project already.
+pub fn add_plain_members(lead: Lead, edit tx: Tx, accounts: [Text]) {
+  project = lead.member.project
+  _ = tx.insert_all(
+    lead.members(),
+    accounts.map(account => NewMember { project, account, role: :member }),
+  )
+}
+
 fn remove_member(lead: Lead, edit tx: Tx, account: Username) {
   tx.execute("update {lead.editor().issues()} set assignee = null where assignee = {account}")
   tx.must_change("delete from {lead.members()} where account = {account}")
