@@ -94,6 +94,7 @@ type Word = bug | ui | alpha | beta | ready
 type Kind = todo | in_progress | done | canceled
 
 type Selector = statuses | kinds | labels | milestones | assignees
+type Sort = statuses | labels | milestones | members
 
 type Change =
   | file(Team, Drawn)
@@ -119,6 +120,7 @@ data DrawnMove {
   labels: Few<(Pick, Pick?)> = [],
   milestones: Few<(Pick, Pick?)> = [],
   assignees: Few<(Pick, Pick?)> = [],
+  bring: Set<Sort> = Set(),
 }
 
 type Step = change(Change) | move(DrawnMove) | move_after(DrawnMove, Change)
@@ -284,6 +286,7 @@ fn Both.request(self, drawn: DrawnMove) -> Request {
     labels: matches(drawn.labels, source.labels, target.labels),
     milestones: matches(drawn.milestones, source.milestones, target.milestones),
     assignees: matches(drawn.assignees, source.members, target.members),
+    bring: drawn.bring.map(sort => copy sort.name),
   }
 }
 
@@ -301,6 +304,7 @@ fn Both.move(edit self, drawn: DrawnMove, between: Change?) -> Outcome {
     .put("labels", request.labels)
     .put("milestones", request.milestones)
     .put("assignees", request.assignees)
+    .put("bring", request.bring)
     .finish()
   previewed = @ann.post("{@path(request.from)}/moves/preview", body)
   shown = json.decode<Preview>(previewed.body)
@@ -343,6 +347,15 @@ data Found is Json {
 fn in_order(fields: Fields) -> Fields { Fields { ..fields, labels: fields.labels.sorted() } }
 
 fn Both.expect_same(self) {
+  for at, project in @model.projects {
+    found = @ann.get(@path(at))
+    expect json.decode<List<Status>>(found.json_at("statuses")) == project.statuses
+    expect column(found, "labels", "name") == project.labels.join(", ")
+    expect column(found, "milestones", "name") == project.milestones.join(", ")
+    expect column(@ann.get("{@path(at)}/members"), "items", "account")
+      == project.members.sorted().join(", ")
+  }
+
   for at, issue in @model.issues {
     subtasks = @model.issues_in(issue.project).filter(other => @model.issues[other].parent == at)
     for key in issue.keys {
@@ -456,6 +469,20 @@ test "they agree on every selection of one or two values" {
         expect json.decode<Preview>(both.ann.post("/projects/AA/moves/preview", body).body)
           == both.model.preview(request)
       }
+    }
+  })
+}
+
+test "they agree on moving everything around the projects, whichever sorts are brought" {
+  set_time_limit(120s)
+  sorts = each(0..16)
+  bring = Set.of(Sort.all.filter(sort => ((sorts >> Int(sort)) & 1) == 1))
+  scene.with_server(() => {
+    var both = set_up()
+    for _ in 0..3 {
+      expect both.move(DrawnMove { issue: 0, select: [], bring }, none) == :moved
+      both.expect_same()
+      both.expect_same_access()
     }
   })
 }

@@ -1,5 +1,6 @@
 // Handing over a whole area of work in one move.
 import keys
+import tasks
 import server/scenarios { Reply, TestClient }
 import ./scene { add_account, add_entries, add_member, column, file, refusal }
 
@@ -399,6 +400,85 @@ test "only a lead of both projects may bring anything" {
     expect preview(bo, checkout + `,"bring":[]`).body == preview(bo, checkout).body
     expect move(bo, checkout).status() == 200
     expect lists_of(ann, "APP") == before
+  })
+}
+
+// ## Races and faults
+
+test "whatever fails during a commit, the target gains all of its additions and issues, or none" {
+  set_time_limit(5m)
+  with_teams((ann, _, _) => {
+    shown = preview(ann, whole_checkout)
+    retrying = ann.with_header("idempotency-key", "k")
+    _ = simulate(() => commit(retrying, whole_checkout, shown))
+
+    // A write waits for the commit, which may still be running if its client gave up.
+    _ = file(ann, "WEB")
+    arrived = ann.get("/projects/APP/issues").int_at("items.size")
+    expect arrived is 0 | 2
+    expect lists_of(ann, "APP") == if arrived == 0 { apps_before } else { apps_after }
+    expect column(commit(retrying, whole_checkout, shown), "issues", "to_key") == "APP-1, APP-2"
+    expect lists_of(ann, "APP") == apps_after
+  })
+}
+
+test "a commit that fails at its last statement adds nothing" {
+  with_teams((ann, _, _) => {
+    scene.run_sql("""
+      insert into move (issue_id, from_key, to_key, moved_by, before, after)
+      values (2, 'WEB-2', 'OLD-1', 'ann', 'null', 'null')
+      """)
+    expect move(ann, whole_checkout).status() == 409
+    expect lists_of(ann, "APP") == apps_before
+  })
+}
+
+test "of two moves at once that would bring the same label, one is made" {
+  with_teams((ann, _, _) => {
+    expect ann.post("/projects/APP/statuses", `{"name":"Out","kind":"done"}`).status() == 201
+    options = ["WEB-1", "WEB-3"].map(key => `"bring":["labels"],"issues":["` + key + `"]`)
+    shown = options.map(asked => preview(ann, asked))
+    replies = simulate(only: [], () => tasks.map_index(2, i => commit(ann, options[i], shown[i])))
+
+    loser = if replies[0].status() == 200 { 1 } else { 0 }
+    expect replies[1 - loser].status() == 200 and refusal(replies[loser]) == "409 stale_preview"
+    expect column(ann.get("/projects/APP"), "labels", "name")
+      == if loser == 1 { "BUG, Checkout, flaky" } else { "BUG, Checkout" }
+  })
+}
+
+test "a move and a new label can't both take the target's last place" {
+  with_teams((ann, _, _) => {
+    scene.run_sql(
+      "insert into label (project, name, folded) select 'APP', n, n from generate_series(1, 997) n"
+    )
+    shown = preview(ann, whole_checkout)
+    statuses = simulate(
+      only: [],
+      () => tasks.all(
+        () => commit(ann, whole_checkout, shown).status(),
+        () => ann.post("/projects/APP/labels", `{"name":"new"}`).status(),
+      ),
+    )
+
+    labels = ann.get("/projects/APP").int_at("labels.size")
+    expect (statuses, labels) is ((200, 409), 1000) | ((409, 201), 999)
+  })
+}
+
+test "someone who's made a lead of the target during a move stays one" {
+  with_teams((ann, _, _) => {
+    shown = preview(ann, whole_checkout)
+    statuses = simulate(
+      only: [],
+      () => tasks.all(
+        () => commit(ann, whole_checkout, shown).status(),
+        () => ann.put("/projects/APP/members/bo", `{"role":"lead"}`).status(),
+      ),
+    )
+
+    expect statuses is (200, 204) | (409, 204)
+    expect ann.get("/projects/APP/members").json_at("items.1") == `{"account":"bo","role":"lead"}`
   })
 }
 

@@ -92,12 +92,20 @@ pub data Request {
   labels: Matches = Map(),
   milestones: Matches = Map(),
   assignees: Matches = Map(),
+  bring: List<Text> = [],
 }
 
 pub data Row { from: Text, to: Text?, kind: Text? = none, issues: Int = 0 }
 pub data Unassigned { account: Text, issues: List<Text> }
 pub data Reassigned { from: Text, to: Text?, issues: List<Text> }
 pub data Blocker { problem: Text, kind: Text? = none, subtask: Text? = none }
+
+pub data Adds {
+  statuses: List<Text>,
+  labels: List<Text>,
+  milestones: List<Text>,
+  members: List<Text>,
+}
 
 pub data Preview {
   issues: List<Text> = [],
@@ -108,6 +116,7 @@ pub data Preview {
   blockers: List<Blocker> = [],
   left_behind: List<Text> = [],
   reassigned: List<Reassigned> = [],
+  adds: Adds,
 }
 
 pub Preview is Json
@@ -167,6 +176,36 @@ fn are_known(chosen: Matches, source: [Text], target: [Text]) -> Bool {
   chosen.all((from, to) => source.has(from) and (to is none or target.any(name => name == to)))
 }
 
+fn Model.adds(self, request: Request) -> Adds {
+  Adds {
+    statuses: @brought(request, "statuses", request.statuses),
+    labels: @brought(request, "labels", request.labels),
+    milestones: @brought(request, "milestones", request.milestones),
+    members: @brought(request, "members", request.assignees).sorted(),
+  }
+}
+
+fn Model.brought(self, request: Request, list: Str, chosen: Matches) -> List<Text> {
+  @projects[request.from].offers(list).filter(name => {
+    request.bring.has(list)
+      and @moving(request).any(at => @issues[at].fields.has(list, name))
+      and not chosen.has(name)
+      and named(@projects[request.to].offers(list), name) is none
+  })
+}
+
+// The model's projects never come near their limits.
+fn Model.enlarged_target(self, request: Request, adds: Adds) -> Project {
+  (source, target) = (@projects[request.from], @projects[request.to])
+  Project {
+    ..target,
+    statuses: target.statuses + source.statuses.filter(status => adds.statuses.has(status.name)),
+    labels: target.labels + adds.labels,
+    milestones: target.milestones + adds.milestones,
+    members: target.members + adds.members,
+  }
+}
+
 // Returns none if the request names something that isn't there.
 pub fn Model.preview(self, request: Request) -> Preview? {
   (source, target) = (@projects[request.from], @projects[request.to])
@@ -186,22 +225,24 @@ pub fn Model.preview(self, request: Request) -> Preview? {
   var shown = Preview {
     issues: moving.map(at => @issues[at].key()),
     left_behind: @matching(request).filter(at => not moving.has(at)).map(at => @issues[at].key()),
+    adds: @adds(request),
   }
 
+  enlarged = @enlarged_target(request, shown.adds)
   if moving.is_empty() { shown.blockers.push(Blocker { problem: "nothing_to_move" }) }
   for at in moving {
     (issue, fields) = (@issues[at], @issues[at].fields)
-    status = status_in(target, request.statuses, fields)
+    status = status_in(enlarged, request.statuses, fields)
     add_use(edit shown.statuses, Row { from: fields.status, to: status, kind: fields.status_kind })
     for label in source.labels.filter(label => fields.labels.has(label)) {
       add_use(edit shown.labels, Row {
         from: label,
-        to: match_in(target.labels, request.labels, label),
+        to: match_in(enlarged.labels, request.labels, label),
       })
     }
 
     if fields.milestone is some(milestone) {
-      to = match_in(target.milestones, request.milestones, milestone)
+      to = match_in(enlarged.milestones, request.milestones, milestone)
       add_use(edit shown.milestones, Row { from: milestone, to })
     }
 
@@ -210,7 +251,7 @@ pub fn Model.preview(self, request: Request) -> Preview? {
       issues = theirs.map(other => @issues[other].key())
       if request.assignees.get(account) is some(to) {
         shown.reassigned.push_unique(Reassigned { from: account, to, issues })
-      } else if not target.members.has(account) {
+      } else if not enlarged.members.has(account) {
         shown.assignees_without_access.push_unique(Unassigned { account, issues })
       }
     }
@@ -233,6 +274,7 @@ fn shown_match(rows: [Row], name: Str) -> Text? {
 
 // Does what `shown` says, and looks nothing up in the target. Returns the new keys.
 pub fn Model.commit(edit self, request: Request, shown: Preview) -> List<Text> {
+  @projects[request.to] = @enlarged_target(request, shown.adds)
   var new_keys = List<Text>()
   for at in @moving(request) {
     key = @projects[request.to].new_key()

@@ -258,6 +258,23 @@ test "a commit is refused if its lead lost access while it waited" {
   })
 }
 
+test "a commit brings nothing if its lead was demoted in the target while it waited" {
+  with_projects(ann => {
+    bo = add_lead(ann, ["WEB", "APP"])
+    scene.add_entries(ann, "WEB", "labels", ["bug"])
+    _ = file(ann, "WEB", `"labels":["bug"]`)
+    body = `{"to":"APP","select":{},"bring":["labels"]}`
+    shown = bo.post("/projects/WEB/moves/preview", body)
+    (demoted, committed) = in_line(
+      "APP",
+      () => ann.put("/projects/APP/members/bo", `{"role":"member"}`),
+      () => scene.commit_move(bo, body, shown),
+    )
+    expect demoted.status() == 204 and committed.status() == 403
+    expect ann.get("/projects/APP").json_at("labels") == "[]"
+  })
+}
+
 test "a write is refused if its member was removed while it waited" {
   with_projects(ann => {
     bo = add_lead(ann, ["WEB"])
