@@ -16,7 +16,7 @@ def call(method, path, body=None, status=None):
     connection = http.client.HTTPConnection("127.0.0.1", int(os.environ["PORT"]), timeout=180)
     with contextlib.closing(connection):
         headers = {"authorization": f"Bearer {ADMIN}", "content-type": "application/json"}
-        connection.request(method, path, body and json.dumps(body), headers)
+        connection.request(method, path, body and json.dumps(body, ensure_ascii=False).encode(), headers)
         reply = connection.getresponse()
         text = reply.read()
     is_expected = reply.status == status if status else reply.status < 300
@@ -47,7 +47,7 @@ def server(**settings):
 
 
 def add_project(prefix, labels):
-    statuses = [{"name": labels[0], "kind": "todo"}]
+    statuses = [{"name": labels[0] if labels else "Inbox", "kind": "todo"}]
     call("POST", "/projects", {"prefix": prefix, "name": prefix, "statuses": statuses})
     for name in labels:
         call("POST", f"/projects/{prefix}/labels", {"name": name})
@@ -116,9 +116,70 @@ def deepest_chain(source, target, is_analyzed):
     before = rows_read()
     with server():
         commit(source, preview(source, target, [10_001]))
+        back = {"to": source, "select": {"labels": ["bug"]}}
+        assert len(call("POST", f"/projects/{target}/moves/preview", back)["issues"]) == ISSUES
+        rest = {**back, "to": target}
+        assert call("POST", f"/projects/{source}/moves/preview", rest, 409)["code"] == "too_many"
     each = (rows_read() - before) // ISSUES
     print(f"{source}: {each} rows read for each issue", flush=True)
     assert 1 <= each <= 200
+
+
+def long_name(n):
+    return f"{n:04}" + "\N{MUSICAL SYMBOL EIGHTH NOTE}" * 96
+
+
+def add_full_project(prefix):
+    """Its issues use 99 statuses, 1,000 labels, 1,000 milestones and an assignee each."""
+    add_project(prefix, [long_name(0)])
+    add_issues(prefix, ISSUES)
+    name = "lpad(n::text, 4, '0') || repeat(chr(119136), 96)"
+    named = f"'{prefix}', {name}, normalize({name}, nfd)"
+
+    def ids(table):
+        return f"(select array_agg(id order by id) from {table} where project = '{prefix}')"
+
+    sql(f"""
+      insert into status (project, name, folded, kind)
+        select {named}, 'done' from generate_series(1, 98) n;
+      insert into label (project, name, folded) select {named} from generate_series(1, 999) n;
+      insert into milestone (project, name, folded) select {named} from generate_series(0, 999) n;
+      insert into account (name) select lpad(n::text, 40, 'a') from generate_series(1, {ISSUES}) n;
+      insert into member select '{prefix}', name, 'member' from account where name <> 'admin';
+      update issue set status_id = {ids("status")}[1 + number % 99],
+        milestone_id = {ids("milestone")}[1 + number % 1000], assignee = lpad(number::text, 40, 'a')
+      where project = '{prefix}';
+      insert into issue_label select project, id, {ids("label")}[2 + (number + n) % 999]
+      from issue, generate_series(1, 19) n where project = '{prefix}'
+    """)
+
+
+def largest_handover():
+    names = [long_name(n) for n in range(1000)]
+    members = sorted(str(n).rjust(40, "a") for n in range(1, ISSUES + 1))
+    lists = {"statuses": names[:99], "labels": names, "milestones": names}
+    move = {"to": "NEW", "select": {**lists, "assignees": members}, "bring": [*lists, "members"]}
+    with server():
+        add_full_project("OLD")
+        add_project("NEW", [])
+        samples = [call("GET", f"/issues/OLD-{n}") for n in range(1, ISSUES, 499)]
+
+    before = rows_read()
+    with server():
+        start = time.monotonic()
+        shown = call("POST", "/projects/OLD/moves/preview", move)
+        assert shown["adds"] == {**lists, "members": members}
+        previewed = time.monotonic()
+        commit("OLD", {**move, "digest": shown["digest"]})
+        print(f"preview: {previewed - start:.1f} s, commit: {time.monotonic() - previewed:.1f} s")
+        for issue in samples:
+            moved = call("GET", f"/issues/{issue['key']}")
+            assert moved["project"] == "NEW"
+            for field in ["status", "labels", "milestone", "assignee"]:
+                assert moved[field] == issue[field]
+    each = (rows_read() - before) // ISSUES
+    print(f"OLD: {each} rows read for each issue", flush=True)
+    assert 20 <= each <= 1000  # Each has 20 labels.
 
 
 # Postgres plans by its statistics. It has none, then this project's, and then only other projects'.
@@ -126,3 +187,4 @@ deepest_chain("AA", "AB", is_analyzed=False)
 deepest_chain("BA", "BB", is_analyzed=True)
 deepest_chain("CA", "CB", is_analyzed=False)
 longest_names()
+largest_handover()
