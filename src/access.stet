@@ -125,6 +125,8 @@ pub fn check_is_lead(member: Member) {
 
 // Fails with 403 for a plain member.
 pub fn Editor.as_lead(self) -> Lead {
+  claim succeeds == (@member.role is :lead)
+
   check_is_lead(@member)
   Lead { member: @member }
 }

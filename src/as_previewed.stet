@@ -71,6 +71,14 @@ pub proof fn moves_what_was_shown(move: Plan, first_number: Number) {
   }
 }
 
+pub proof fn adds_what_was_shown(move: Plan) {
+  claim preview.of(move).adds.statuses == move.adds.catalog.statuses.map(status => status.name)
+  claim preview.of(move).adds.labels == move.adds.catalog.labels.values().map(label => label.name)
+  claim preview.of(move).adds.milestones
+    == move.adds.catalog.milestones.values().map(milestone => milestone.name)
+  claim preview.of(move).adds.members == move.adds.members
+}
+
 pub proof fn changes_what_was_shown(move: Plan, first_number: Number) {
   require has_distinct_names(move)
 

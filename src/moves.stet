@@ -9,6 +9,7 @@ import server/row_ids { Id }
 import server/verbs { Verbs }
 import ./access { Editor, Issues, Lead, Member, Mover, User }
 import ./additions { Additions, Sort }
+import ./as_brought
 import ./as_previewed
 import ./catalog { Catalog, Entries, Entry }
 import ./catalogs { CopiedIds }
@@ -142,6 +143,19 @@ fn save(edit tx: Tx, lead: Lead, target: Editor, adds: Additions, steps: [Step])
 }
 
 fn bring(edit tx: Tx, target: Editor, adds: Additions) -> CopiedIds {
+  // It hands over just these additions, for the target, and only if the caller leads it.
+  claim before catalogs.add_copies(by, _, added) {
+    by.member == target.member and by.member.role is :lead and identical(added, adds.catalog)
+  }
+
+  claim before projects.add_plain_members(by, _, added) {
+    by.member == target.member and by.member.role is :lead and added == adds.members
+  }
+
+  claim if succeeds and not adds.is_empty() {
+    (catalogs.add_copies returned _) and (projects.add_plain_members returned _)
+  }
+
   if adds.is_empty() { return CopiedIds {} }
 
   lead = target.as_lead()

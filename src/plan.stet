@@ -64,6 +64,13 @@ pub fn Plan.blockers(self) -> List<Blocker> {
 
 // Whether the move's additions would take this list of the target's past its limit.
 fn Plan.overfills(self, list: Sort) -> Bool {
+  // A list may be filled.
+  claim if result {
+    (list is :statuses and @target.catalog.statuses.size > 100)
+      or (list is :labels and @target.catalog.labels.size > 1000)
+      or (list is :milestones and @target.catalog.milestones.size > 1000)
+  }
+
   (added, all) = (@adds.catalog, @target.catalog)
   match list {
     :statuses => not added.statuses.is_empty() and all.statuses.size > max_statuses
@@ -144,6 +151,13 @@ pub fn Plan.steps(self, first_number: Number) -> List<Step>? {
         step.after.assignee is none
       }
     }
+  }
+
+  // It takes none of the target's lists past its limit.
+  claim if result is not none {
+    (@adds.catalog.statuses.is_empty() or @target.catalog.statuses.size <= 100)
+      and (@adds.catalog.labels.is_empty() or @target.catalog.labels.size <= 1000)
+      and (@adds.catalog.milestones.is_empty() or @target.catalog.milestones.size <= 1000)
   }
 
   // No subtask leaves without its parent.
