@@ -19,9 +19,9 @@ None. The owner has settled the earlier ones, and the answers are among the rule
    members to it.
 
 ## Other rules
-- A project that you don't belong to, and its issues, get 404, apart from the lookup in rule 7. That
-  ignores which key `after` names. The admin has no special access, but can take over any account by
-  replacing its token.
+- A project that you don't belong to, and its issues, get 404, apart from the lookup in rule 7,
+  which ignores the key in `after`. The admin has no special access, but can take over any account
+  by replacing its token.
 - Ids are counted across all projects, so their gaps tell how much was added elsewhere. That isn't
   kept secret, and nor is whether a prefix is taken.
 - There are no quotas. Any account may take prefixes for good, add any account to its projects
@@ -62,3 +62,4 @@ None. The owner has settled the earlier ones, and the answers are among the rule
   1,000 direct subtasks, and a move 5,000 issues, counting subtasks and those left behind. A larger
   move gets 409 `too_many`, and so does its preview. A project can have any number of members.
 - A name can have 100 characters, a title 255 and a description 20,000. None can have U+0000.
+- A request's body can have 2 MB, and a larger one gets 413.

@@ -44,9 +44,10 @@ Then add an account and two projects, file an issue, and move it:
 | `DELETE /projects/:project/members/:account`, `…/statuses/:id`, `…/labels/:id`, `…/milestones/:id` | Lead | |
 | `POST /projects/:project/issues` | Member | `title`, and optionally `description`, `status`, `labels`, `milestone`, `assignee` and `parent` |
 | `GET /issues/:key` | Member | None. Any former key works, and the reply has the issue's first 100 `moves`. For more, pass its `next` as `after` |
+| `GET /issues/:key` | Member of a former key's project, who can't see the issue | None. The reply has only `moved`: the `to_key`, `moved_by` and `moved_at` of the move from that key |
 | `PATCH /issues/:key` | Member | Any of the fields that it's filed with, except `parent` |
 | `DELETE /issues/:key/parent` | Member | None. It detaches a subtask |
-| `POST /projects/:project/moves/preview` | Lead | `to`, `issues`, and optionally `statuses`, `labels` and `milestones` |
+| `POST /projects/:project/moves/preview` | Lead | `to`, either `issues` or `select`, and optionally `statuses`, `labels`, `milestones`, `assignees` and `bring` |
 | `POST /projects/:project/moves` | Lead | The same, and the preview's `digest` |
 
 Lists take `limit` and `after`, which is the last page's `next`. To retry a write to a project or
@@ -57,10 +58,30 @@ an issue safely, send it with an `idempotency-key` header. `GET /healthz` needs 
 - A status becomes the target's of the same name and kind, or else its first of that kind.
 - A label or a milestone becomes the target's of the same name, or else is dropped.
 - To choose a match yourself, send a map such as `"labels": {"bug": "defect"}`. A status can only be
-  matched to one of its own kind.
+  matched to one of its own kind. Null drops a label or a milestone, even if the target has it.
+- `"assignees": {"bo": "dee"}` hands Bo's moving issues to Dee, and null hands them to nobody. It
+  applies once, so two people can swap. The preview lists these in `reassigned`.
+- A choice has to name what the source has and, unless it's null, what the target already has.
 - Anyone in the preview's `assignees_without_access` is unassigned.
-- A commit gets 409 `blocked` if the preview has `blockers`: a subtask whose parent would stay, or a
-  kind of status that the target lacks. It gets 409 `stale_preview` if the preview would now differ.
+- A commit gets 409 `blocked` if the preview has `blockers`: a named subtask whose parent would
+  stay (`parent_stays`), a kind of status that the target lacks (`no_status_of_kind`), no issues
+  (`nothing_to_move`), or additions that would pass one of the target's limits (`too_many`). It gets
+  409 `stale_preview` if the preview would now differ.
+
+## Handing over an area of work
+    {"to": "APP", "select": {"labels": ["checkout"], "kinds": ["todo", "in_progress"]},
+     "bring": ["statuses", "labels", "milestones", "members"]}
+
+`select` may have the lists `statuses`, `kinds`, `labels`, `milestones` and `assignees`. An issue
+matches if it fits some value in every list given, so `{}` matches all. Matching issues that have no
+parent move, with all their subtasks. Other matching subtasks stay, and the preview lists them in
+`left_behind`. A commit selects afresh.
+
+`bring` needs a lead of both projects. For each sort that it lists, the target gains those that the
+moving issues use, that you made no choice for, and whose name it lacks. The preview lists them in
+`adds`. They keep the source's spelling and order, and come after the target's own. A status isn't
+added if the target has its name under another kind. The members brought are assignees, and join as
+plain members. The source keeps all its own.
 
 ## What's proved, checked and tested
 **Proved,** of the code that works out a move from the issues and the target that it's given:
@@ -68,25 +89,33 @@ an issue safely, send it with an `idempotency-key` header. `GET /healthz` needs 
   reopened, and unfinished work isn't closed.
 - That status is the one that the lead chose, or else the one of the same name, or else the first.
 - An issue gets the target's match for each of its labels, once, and for its milestone, and nothing
-  else. The match is the lead's choice, or else has the same name.
+  else. The match is the lead's choice, which may be none, or else has the same name.
 - If a request's choices are accepted, none is dropped or made up, and none changes a status's kind.
-- No subtask leaves without its parent. That and a missing kind are all that block a move, and
+- No subtask leaves without its parent. No addition takes the target past 100 statuses, 1,000 labels
+  or 1,000 milestones. Those, a missing kind and having no issues are all that block a move, and
   each blocker that a preview lists is real.
 - The issues get consecutive numbers in the target, so no two of them get the same key.
-- An issue's assignee is kept if they're a member of the target, and otherwise it has none.
+- An issue goes to whoever the lead chose for its assignee, or else keeps that assignee. If that's
+  nobody, or isn't a member of the target, it has none.
+- The additions are just those that `bring` is said above to add. A moved issue uses each of them,
+  and loses nothing of a sort that's brought, unless the lead made a choice for it or the target has
+  its status's name under another kind (src/as_brought.stet).
 - A preview lists just the statuses, labels and milestones that the issues use, each with its match
-  and its count, and just the issues that would be unassigned.
-- A move does what its preview showed, to the issues that it listed (src/as_previewed.stet). This
-  assumes that a project's keys and names are unique, which the database checks.
+  and its count, and just the issues that would be unassigned or reassigned.
+- A move does what its preview showed, to the issues that it listed, and its additions are those in
+  `adds` (src/as_previewed.stet). This assumes that a project's keys and names are unique, which the
+  database checks.
 
 It's also proved that a commit reads the issues after the call that takes its locks, and hands over
 for saving only a move whose preview has the digest that the lead quoted. That move is the one that
-it read, and has the numbers that it took, one for each issue.
+it read, and has the numbers that it took, one for each issue. Its additions are handed over only if
+the role that it read for the caller in the target is lead.
 
 The proofs stop there, and don't rule out a panic, which would undo the request. These are only
-tested: reading the issues and the target, finding subtasks, looking up a name without regard to
-case, accepting valid choices, that a changed preview has another digest, taking the locks and the
-numbers in the right projects, and saving the result.
+tested: selecting and reading the issues, reading the target and the caller's role, finding subtasks
+and those left behind, looking up a name without regard to case, accepting valid choices, the order
+of a preview's lists, that matching is given the enlarged target, that a changed preview has another
+digest, taking the locks and the numbers in the right projects, and saving the result.
 
 **Checked by the database on every write,** whichever route makes it:
 - A key that has been given out is never changed, deleted or given to a second issue.
@@ -99,13 +128,13 @@ numbers in the right projects, and saving the result.
 | Rule | Where |
 |-|-|
 | Former keys find their issue and its moves, and what's saved is what was previewed | src/against_model.tests compares the server with a plain model |
-| A move is all or nothing, whatever fails or races with it | src/moves.tests, in some of the possible faults and orders |
+| A move and its additions are all or nothing, whatever fails or races with it | src/moves.tests and src/handover.tests, in some of the possible faults and orders |
 | Who may use each route, even if their access or their token ends while they wait | src/main.tests and src/turns.tests |
-| Replies tell an outsider nothing about an issue, apart from the gaps in ids (see NOTES.md) | src/hidden.tests |
+| Replies tell an outsider nothing about an issue, apart from `moved` and the gaps in ids (see NOTES.md) | src/hidden.tests and src/handover.tests |
 | Reads don't wait for a move, or behind the writes that do | src/turns.tests and slow/largest_move.py |
 | The limits on sizes and counts | src/limits.tests and slow/largest_move.py |
 | A lookup or a list works however many moves, issues, members or projects there are | src/growth.tests |
-| Long names or deep subtasks don't multiply a move's memory or the rows that it reads | test/costly_moves.py, which needs psql |
+| Long names or deep subtasks don't multiply a move's memory or the rows that it reads, and the largest handover arrives whole | test/costly_moves.py, which needs psql |
 
 slow/largest_move.py moves 5,000 issues with 20 labels each, which takes 5 to 10 seconds, while 600
 writes wait.
