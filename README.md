@@ -137,7 +137,8 @@ digest, taking the locks and the numbers in the right projects, and saving the r
 | Long names or deep subtasks don't multiply a move's memory or the rows that it reads, and the largest handover arrives whole | test/costly_moves.py, which needs psql |
 
 slow/largest_move.py moves 5,000 issues with 20 labels each, which takes 5 to 10 seconds, while 600
-writes wait.
+writes wait. It fails on some runs, because a preview by the account that sent those writes can
+stall until the move ends. The cause isn't known.
 
 Filing those takes about a minute, so `stet test --scripts` leaves it out. After `stet build`, run:
 
