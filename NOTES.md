@@ -1,7 +1,10 @@
 # Notes
 
 ## Open questions
-None. The owner has settled the earlier ones, and the answers are among the rules below.
+- **May an issue keep a number that another had in the target, and has since moved out with?** The
+  ticket for `keep_numbers` says that it keeps its number "if no issue in the target has that
+  number", which would allow it. But the key would then go to a second issue, and stop finding the
+  first (rules 1 and 2). So here it can't: it's left out of `numbers_kept`, and gets a new number.
 
 ## Rules that must always hold
 1. A key is never given to a second issue.
@@ -17,6 +20,8 @@ None. The owner has settled the earlier ones, and the answers are among the rule
    addition. A preview, or a move that's refused or fails, adds nothing.
 9. Only someone who leads a project when the write is saved adds statuses, labels, milestones or
    members to it.
+10. Every issue in a preview's `numbers_kept` has the same number after the commit.
+11. A preview, or a move that's refused or fails, uses up none of the target's numbers.
 
 ## Other rules
 - A project that you don't belong to, and its issues, get 404, apart from the lookup in rule 7,
@@ -41,8 +46,15 @@ None. The owner has settled the earlier ones, and the answers are among the rule
 - Removing a member unassigns their issues in that project.
 - An issue can only be given a parent when it's filed.
 - A former key works wherever a key does, including in an edit, as a parent and in a move.
-- A move numbers its issues in the order of their old numbers. One that comes back to a project gets
-  a new key there. A preview doesn't reserve or show the new keys.
+- With `keep_numbers`, an issue keeps its number if the target has never given that number out, even
+  if its numbering is already past it. Each issue is decided by itself, subtask or not.
+- A move's other issues, in the order of their old numbers, take those after the highest that the
+  target has given out, counting those kept in this move. Filing goes on from the highest too, so
+  only a kept number ever fills a gap.
+- An issue that comes back to a project gets a new key there. A preview reserves no number, and shows
+  no new key apart from what `numbers_kept` implies.
+- A preview with an empty `numbers_kept` can be committed with or without `keep_numbers`, since the
+  move is the same.
 - A move is made by a lead of the source, who gets 400 unless they're a member of the target. If
   `bring` lists anything they must lead the target too, even if nothing would be added.
 - A move that chooses two different matches for one name, as for `bug` and `Bug`, gets 400. Null
