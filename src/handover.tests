@@ -107,6 +107,16 @@ test "a move with none of the options can be committed with the digest of an ear
   })
 }
 
+test "a handover can be committed with the digest of an earlier build" {
+  with_teams((ann, _, _) => {
+    options = "{whole_checkout},{choices}"
+    shown = preview(ann, options)
+    expect shown.text_at("digest")
+      == "6c0ce4ea1be849f987cadbac0adb6aab46e1a9e89283e9cf91f5db0821ab90ac"
+    expect commit(ann, options, shown).status() == 200
+  })
+}
+
 // ## Selecting
 
 test "a selection takes all of a matching issue's subtasks, and leaves other subtasks behind" {
