@@ -327,12 +327,19 @@ pub fn Editor.issue_labels(self) -> sql.Writable<IssueLabels, sql.Everyone> {
 
 // ## Keys
 
-// Takes the project's next `count` numbers, and returns the first of them.
-pub fn Editor.take_numbers(self, edit tx: Tx, count: Int) -> Int {
+// Takes the project's next `count` numbers, and returns the first of them. Its numbering first
+// skips ahead to `after`, if it hasn't got that far.
+pub fn Editor.take_numbers(self, edit tx: Tx, count: Int, after: Int = 0) -> Int {
   row.required(tx.execute_one<Int>("""
-    update {Projects.rows()} set last_number = last_number + {count}
+    update {Projects.rows()} set last_number = greatest(last_number, {after}) + {count}
     where prefix = {@member.project} returning last_number - {count} + 1
     """))
+}
+
+// Returns those of `numbers` that an issue has, or has ever had, in the project.
+pub fn Member.given_out_among(self, edit tx: Tx, numbers: [Int]) -> Set<Int> {
+  given = IssueKeys.rows().where("project = {@project}")
+  Set.of(tx.all<Int>("select number from {given} where number = any({numbers})"))
 }
 
 // Records for good the keys that these issues of the project now have.

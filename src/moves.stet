@@ -48,6 +48,7 @@ data Wanted is Json {
   milestones: Matches = Map(),
   assignees: Matches = Map(),
   bring: List<Sort> = [],
+  keep_numbers: Bool = false,
 }
 
 data Previewed is Json { preview: format.Flat<Preview>, digest: Text }
@@ -74,11 +75,12 @@ fn commit(mover: Mover, edit tx: Tx, agreed: Agreed) -> Committed {
     }
   }
 
-  // That plan is the one that it read, and it's numbered from as many numbers as it took for it.
+  // That plan is the one that it read, and it's numbered from as many numbers as it took for it,
+  // which come after all that it keeps.
   claim before Plan.steps(planned, first) {
     (any load_plan(_, _, _, _) returned loaded { loaded == planned })
-      and any Editor.take_numbers(_, _, count) returned taken {
-        count == planned.issues.size and taken == first
+      and any Editor.take_numbers(_, _, count, after) returned taken {
+        count == planned.renumbered_count() and after == planned.highest_kept() and taken == first
       }
   }
 
@@ -94,7 +96,8 @@ fn commit(mover: Mover, edit tx: Tx, agreed: Agreed) -> Committed {
     fail error.conflict("The move is no longer as it was previewed.", code: "stale_preview")
   }
 
-  steps = move.steps(target.take_numbers(edit tx, move.issues.size))
+  first_number = target.take_numbers(edit tx, move.renumbered_count(), after: move.highest_kept())
+  steps = move.steps(first_number)
     else fail error.conflict("The preview lists what blocks this move.", code: "blocked")
   save(edit tx, lead, target, move.adds, steps)
   Committed {
@@ -205,6 +208,12 @@ fn load_plan(edit tx: Tx, source: Member, target: Member, wanted: Wanted) -> Pla
 
   as_it_is = load_target(edit tx, source, target, offered, wanted)
   adds = additions.needed(wanted.bring, issues, offered, as_it_is)
+  given_out = if wanted.keep_numbers {
+    target.given_out_among(edit tx, issues.map(issue => issue.key.number))
+  } else {
+    Set<Int>()
+  }
+
   Plan {
     from: source.project,
     to: target.project,
@@ -212,6 +221,8 @@ fn load_plan(edit tx: Tx, source: Member, target: Member, wanted: Wanted) -> Pla
     left_behind,
     target: adds.added_to(as_it_is),
     adds,
+    keep_numbers: wanted.keep_numbers,
+    given_out,
   }
 }
 

@@ -15,7 +15,23 @@ pub data Plan {
   left_behind: List<Key> = [],  // Subtasks that match the selection, but whose parents stay.
   adds: Additions = Additions {},
   target: Target,  // As it will be, once it has `adds`.
+  keep_numbers: Bool = false,
+  given_out: Set<Int> = Set(),  // With that, the issues' numbers that the target has ever used.
 }
+
+// A number stays taken when its issue leaves the target, since that key still has to find it.
+fn Plan.keeps_number(self, issue: Issue) -> Bool {
+  @keep_numbers and not @given_out.has(issue.key.number)
+}
+
+pub fn Plan.kept_keys(self) -> List<Key> {
+  @issues.filter_map(issue => if @keeps_number(issue) { issue.key } else { none })
+}
+
+// This is 0 if no issue keeps its number.
+pub fn Plan.highest_kept(self) -> Int { @kept_keys().map(key => key.number).max() else 0 }
+
+pub fn Plan.renumbered_count(self) -> Int { @issues.count(issue => not @keeps_number(issue)) }
 
 pub type Blocker =
   | no_status_of_kind(MissingKind)
@@ -96,7 +112,8 @@ spec fn Plan.is_blocked_by(self, blocker: Blocker) -> Bool {
 
 pub data Step { issue_id: Int, from_key: Key, to_key: Key, before: Fields, after: Fields }
 
-// Renumbers the issues in order, from `first_number`. Returns none if the move is blocked.
+// The issues that don't keep their numbers are renumbered in order, from `first_number`. Returns
+// none if the move is blocked.
 pub fn Plan.steps(self, first_number: Number) -> List<Step>? {
   claim (result is not none) == @blockers().is_empty()
 
@@ -109,11 +126,21 @@ pub fn Plan.steps(self, first_number: Number) -> List<Step>? {
     }
   }
 
-  // No two of the new keys are the same, and none has a number from before `first_number`.
+  // An issue keeps its number if the lead asked for that and the target has never given it out. The
+  // others get consecutive ones.
   claim if result is some(steps) {
     every at, step in steps {
-      step.to_key.project == @to and step.to_key.number == first_number + at
+      step.to_key.project == @to
+        and if @keep_numbers and not @given_out.has(step.from_key.number) {
+          step.to_key.number == step.from_key.number
+        } else {
+          step.to_key.number == first_number + @issues[..at].count(done => not @keeps_number(done))
+        }
     }
+  }
+
+  claim if result is some(steps) and not @keep_numbers {
+    every at, step in steps { step.to_key.number == first_number + at }
   }
 
   // Each status is the target's, and is of the kind that it was.
@@ -169,12 +196,15 @@ pub fn Plan.steps(self, first_number: Number) -> List<Step>? {
 
   if not @blockers().is_empty() { return none }
 
-  var steps = List<Step>()
-  for at, issue in @issues {
+  var steps = List<Step>(), renumbered = 0
+  for issue in @issues {
+    is_kept = @keeps_number(issue)
+    number = if is_kept { issue.key.number } else { first_number + renumbered }
+    if not is_kept { renumbered += 1 }
     steps.push(Step {
       issue_id: issue.id,
       from_key: issue.key,
-      to_key: Key { project: @to, number: first_number + at },
+      to_key: Key { project: @to, number },
       before: issue.fields,
       after: @target.fields_for(issue.fields) else panic("a missing kind is a blocker"),
     })

@@ -41,6 +41,7 @@ pub data Preview {
   left_behind: List<Key>,
   reassigned: List<Reassigned>,
   adds: Adds,
+  numbers_kept: List<Key>,
 }
 
 pub Preview is Json
@@ -71,6 +72,7 @@ pub fn of(move: Plan) -> Preview {
       milestones: move.adds.catalog.milestones.map((_, milestone) => copy milestone.name),
       members: move.adds.members,
     },
+    numbers_kept: move.kept_keys(),
   }
 }
 
@@ -273,7 +275,11 @@ spec fn are_assigned(keys: [Key], account: Str, issues: [Issue]) -> Bool {
 // preview doesn't expire, and an earlier build may have shown it.
 const empty_later_lists: Str = `,"left_behind":[],"reassigned":[],"adds":{"statuses":[],"labels":[],"milestones":[],"members":[]}`
 
+// This one came later still, so it's left out by itself.
+const no_numbers_kept: Str = `,"numbers_kept":[]`
+
 // A commit quotes this, to show which preview the lead agreed to. Nothing is stored in between.
 pub fn Preview.digest(self) -> Text {
-  codec.hex(sha256.sha256(json.encode(self).replace(empty_later_lists, "")))
+  shown = json.encode(self).replace(empty_later_lists, "").replace(no_numbers_kept, "")
+  codec.hex(sha256.sha256(shown))
 }

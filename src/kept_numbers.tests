@@ -1,0 +1,192 @@
+// Moves that let issues keep their numbers.
+import json
+import keys
+import server/scenarios { Reply, TestClient }
+import ./scene { add_account, column, file, refusal }
+
+with scenarios
+with Keys, keys.KeyChecks = scene.test_keys()
+
+// Ann leads WEB and APP. WEB has WEB-1 to WEB-6, and WEB-5 is a subtask of WEB-2. APP has never had
+// an issue.
+fn with_projects(steps: fn(TestClient)) {
+  scene.with_server(() => {
+    ann = add_account("ann")
+    for prefix in ["WEB", "APP"] { scene.add_project(ann, prefix) }
+    for number in 1..=6 {
+      _ = file(ann, "WEB", if number == 5 { `"parent":"WEB-2"` } else { "" })
+    }
+
+    steps(ann)
+  })
+}
+
+// The body of a move that asks to keep its numbers.
+fn keeping(to: Str, issues: [Str]) -> Text {
+  json.object().put("to", to).put("issues", issues).put("keep_numbers", true).finish()
+}
+
+fn two_and_four() -> Text { keeping("APP", ["WEB-2", "WEB-4"]) }
+
+fn preview(lead: TestClient, body: Str, from: Str = "WEB") -> Reply {
+  lead.post("/projects/{from}/moves/preview", body)
+}
+
+// Returns the new keys, in the order of the reply.
+fn commit(lead: TestClient, body: Str, shown: Reply) -> Text {
+  column(scene.commit_move(lead, body, shown), "issues", "to_key")
+}
+
+fn move(lead: TestClient, body: Str, from: Str = "WEB") -> Text {
+  commit(lead, body, preview(lead, body, from))
+}
+
+test "issues and their subtasks keep their numbers, and filing goes on from the highest" {
+  with_projects(ann => {
+    shown = preview(ann, two_and_four())
+    expect shown.json_at("numbers_kept") == `["WEB-2","WEB-4","WEB-5"]`
+    expect commit(ann, two_and_four(), shown) == "APP-2, APP-4, APP-5"
+    expect ann.get("/issues/APP-5").text_at("parent") == "APP-2"
+
+    found = ann.get("/issues/WEB-4")
+    expect found.text_at("key") == "APP-4" and column(found, "moves", "to_key") == "APP-4"
+    expect ann.get("/issues/APP-3").status() == 404
+    expect file(ann, "APP") == "APP-6"
+  })
+}
+
+test "those whose numbers are taken get the ones after the highest that's kept" {
+  with_projects(ann => {
+    for _ in 0..3 { _ = file(ann, "APP") }
+    body = keeping("APP", ["WEB-4", "WEB-2", "WEB-1"])
+    shown = preview(ann, body)
+    expect shown.json_at("numbers_kept") == `["WEB-4","WEB-5"]`
+
+    moved = scene.commit_move(ann, body, shown)
+    expect column(moved, "issues", "from_key") == "WEB-1, WEB-2, WEB-4, WEB-5"
+    expect column(moved, "issues", "to_key") == "APP-6, APP-7, APP-4, APP-5"
+    expect ann.get("/issues/APP-5").text_at("parent") == "APP-7"
+    expect file(ann, "APP") == "APP-8"
+  })
+}
+
+test "a gap is filled only by an issue that keeps its number" {
+  with_projects(ann => {
+    _ = move(ann, two_and_four())
+    expect move(ann, keeping("APP", ["WEB-3"])) == "APP-3"
+    expect move(ann, scene.move_body("APP", ["WEB-1"])) == "APP-6"
+    expect column(ann.get("/projects/APP/issues"), "items", "key")
+      == "APP-2, APP-3, APP-4, APP-5, APP-6"
+    expect file(ann, "APP") == "APP-7"
+  })
+}
+
+test "a preview reserves nothing, and outlasts filing that takes none of its numbers" {
+  with_projects(ann => {
+    shown = preview(ann, two_and_four())
+    expect file(ann, "APP") == "APP-1"
+    expect commit(ann, two_and_four(), shown) == "APP-2, APP-4, APP-5"
+    expect file(ann, "APP") == "APP-6"
+  })
+}
+
+test "a preview is stale once one of its numbers is taken, and the commit uses up none" {
+  with_projects(ann => {
+    shown = preview(ann, two_and_four())
+    _ = [file(ann, "APP"), file(ann, "APP")]
+    expect refusal(scene.commit_move(ann, two_and_four(), shown)) == "409 stale_preview"
+    expect file(ann, "APP") == "APP-3"
+  })
+}
+
+test "a commit is stale if leaving out or adding the option changes which numbers are kept" {
+  with_projects(ann => {
+    plain = scene.move_body("APP", ["WEB-2", "WEB-4"])
+    expect refusal(scene.commit_move(ann, plain, preview(ann, two_and_four())))
+      == "409 stale_preview"
+    expect refusal(scene.commit_move(ann, two_and_four(), preview(ann, plain)))
+      == "409 stale_preview"
+
+    for _ in 0..5 { _ = file(ann, "APP") }
+    expect commit(ann, plain, preview(ann, two_and_four())) == "APP-6, APP-7, APP-8"
+  })
+}
+
+test "a blocked move shows the numbers that it would keep, and uses up none" {
+  with_projects(ann => {
+    body = keeping("APP", ["WEB-5"])
+    shown = preview(ann, body)
+    expect shown.json_at("numbers_kept") == `["WEB-5"]`
+    expect column(shown, "blockers", "problem") == "parent_stays"
+    expect refusal(scene.commit_move(ann, body, shown)) == "409 blocked"
+    expect file(ann, "APP") == "APP-1"
+  })
+}
+
+test "a selection keeps its numbers, for a lead who's only a member of the target" {
+  with_projects(ann => {
+    bo = scene.add_member(ann, "bo", ["APP"])
+    expect ann.put("/projects/WEB/members/bo", `{"role":"lead"}`).status() == 204
+    expect move(bo, `{"to":"APP","select":{},"keep_numbers":true}`)
+      == "APP-1, APP-2, APP-3, APP-4, APP-5, APP-6"
+  })
+}
+
+test "false is the same as leaving the option out, and any other value gets 400" {
+  with_projects(ann => {
+    for value in [`"yes"`, "null", `"true"`, "1", "[]"] {
+      body = two_and_four().replace("true", value)
+      for reply in [
+        preview(ann, body),
+        scene.commit_move(ann, body, preview(ann, two_and_four())),
+      ] {
+        expect reply.status() == 400 and reply.text_at("field") == "keep_numbers"
+      }
+    }
+
+    declined = two_and_four().replace("true", "false")
+    shown = preview(ann, declined)
+    expect shown.json_at("numbers_kept") == "[]"
+    expect shown.body == scene.preview_move(ann, "WEB", "APP", ["WEB-2", "WEB-4"]).body
+    expect commit(ann, declined, shown) == "APP-1, APP-2, APP-3"
+  })
+}
+
+test "an issue that returns doesn't get its old key back" {
+  with_projects(ann => {
+    _ = move(ann, two_and_four())
+    back = keeping("WEB", ["APP-4"])
+    shown = preview(ann, back, from: "APP")
+    expect shown.json_at("numbers_kept") == "[]"
+    expect commit(ann, back, shown) == "WEB-7"
+    for key in ["WEB-4", "APP-4"] {
+      found = ann.get("/issues/{key}")
+      expect found.text_at("key") == "WEB-7" and column(found, "moves", "to_key") == "APP-4, WEB-7"
+    }
+  })
+}
+
+// No issue in APP has the number 1, but its key has been given out. See NOTES.md.
+test "an issue doesn't get the key of another that has left the target" {
+  with_projects(ann => {
+    scene.add_project(ann, "OPS")
+    expect scene.move(ann, "APP", "OPS", [file(ann, "APP")]).status() == 200
+    body = keeping("APP", ["WEB-1", "WEB-3"])
+    shown = preview(ann, body)
+    expect shown.json_at("numbers_kept") == `["WEB-3"]` and shown.json_at("blockers") == "[]"
+    expect commit(ann, body, shown) == "APP-4, APP-3"
+    expect ann.get("/issues/APP-1").text_at("key") == "OPS-1"
+  })
+}
+
+test "an issue that's named by a former key keeps the number that it has now" {
+  with_projects(ann => {
+    scene.add_project(ann, "OPS")
+    _ = file(ann, "APP")
+    expect move(ann, scene.move_body("APP", ["WEB-6"])) == "APP-2"
+    onward = keeping("OPS", ["WEB-6"])
+    shown = preview(ann, onward, from: "APP")
+    expect shown.json_at("numbers_kept") == `["APP-2"]`
+    expect commit(ann, onward, shown) == "OPS-2"
+  })
+}
