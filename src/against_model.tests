@@ -121,6 +121,7 @@ data DrawnMove {
   milestones: Few<(Pick, Pick?)> = [],
   assignees: Few<(Pick, Pick?)> = [],
   bring: Set<Sort> = Set(),
+  keep_numbers: Bool = false,
 }
 
 type Step = change(Change) | move(DrawnMove) | move_after(DrawnMove, Change)
@@ -287,6 +288,7 @@ fn Both.request(self, drawn: DrawnMove) -> Request {
     milestones: matches(drawn.milestones, source.milestones, target.milestones),
     assignees: matches(drawn.assignees, source.members, target.members),
     bring: drawn.bring.map(sort => copy sort.name),
+    keep_numbers: drawn.keep_numbers,
   }
 }
 
@@ -305,6 +307,7 @@ fn Both.move(edit self, drawn: DrawnMove, between: Change?) -> Outcome {
     .put("milestones", request.milestones)
     .put("assignees", request.assignees)
     .put("bring", request.bring)
+    .put("keep_numbers", request.keep_numbers)
     .finish()
   previewed = @ann.post("{@path(request.from)}/moves/preview", body)
   shown = json.decode<Preview>(previewed.body)
@@ -484,5 +487,25 @@ test "they agree on moving everything around the projects, whichever sorts are b
       both.expect_same()
       both.expect_same_access()
     }
+  })
+}
+
+// AA-2 goes ahead, and leaves gaps or former keys in each project that the others then come to.
+test "they agree on moving issues around the projects, whichever moves keep numbers" {
+  set_time_limit(120s)
+  keeping = each(0..32)
+  scene.with_server(() => {
+    var both = set_up()
+    for at, issue in [Pick(1), 1, 0, 0, 0] {
+      keep_numbers = ((keeping >> at) & 1) == 1
+      expect both.move(DrawnMove { issue, bring: Set.of(Sort.all), keep_numbers }, none) == :moved
+    }
+
+    for team in Team.all {
+      both.file(Int(team), none, Drawn { status: 0, labels: [], milestone: none, assignee: none })
+    }
+
+    both.expect_same()
+    both.expect_same_access()
   })
 }

@@ -44,21 +44,15 @@ pub fn named(all: [Text], name: Str) -> Text? {
   all.first_where(other => other.lower_ascii() == name.lower_ascii())
 }
 
-fn Project.new_key(edit self) -> Text {
+fn Project.new_number(edit self) -> Int {
   @last_number += 1
-  "{@prefix}-{@last_number}"
+  @last_number
 }
 
 pub fn Model.file(edit self, project: Int, parent: Int?, fields: Fields) -> Text {
-  key = @projects[project].new_key()
-  @issues.push(Issue {
-    project,
-    number: @projects[project].last_number,
-    keys: [key],
-    parent,
-    fields,
-  })
-
+  number = @projects[project].new_number()
+  key = "{@projects[project].prefix}-{number}"
+  @issues.push(Issue { project, number, keys: [key], parent, fields })
   key
 }
 
@@ -93,6 +87,7 @@ pub data Request {
   milestones: Matches = Map(),
   assignees: Matches = Map(),
   bring: List<Text> = [],
+  keep_numbers: Bool = false,
 }
 
 pub data Row { from: Text, to: Text?, kind: Text? = none, issues: Int = 0 }
@@ -117,6 +112,7 @@ pub data Preview {
   left_behind: List<Text> = [],
   reassigned: List<Reassigned> = [],
   adds: Adds,
+  numbers_kept: List<Text> = [],
 }
 
 pub Preview is Json
@@ -206,6 +202,11 @@ fn Model.enlarged_target(self, request: Request, adds: Adds) -> Project {
   }
 }
 
+fn Model.keeps_number(self, request: Request, at: Int) -> Bool {
+  key = "{@projects[request.to].prefix}-{@issues[at].number}"
+  request.keep_numbers and @issues.all(issue => not issue.keys.has(key))
+}
+
 // Returns none if the request names something that isn't there.
 pub fn Model.preview(self, request: Request) -> Preview? {
   (source, target) = (@projects[request.from], @projects[request.to])
@@ -226,6 +227,7 @@ pub fn Model.preview(self, request: Request) -> Preview? {
     issues: moving.map(at => @issues[at].key()),
     left_behind: @matching(request).filter(at => not moving.has(at)).map(at => @issues[at].key()),
     adds: @adds(request),
+    numbers_kept: moving.filter(at => @keeps_number(request, at)).map(at => @issues[at].key()),
   }
 
   enlarged = @enlarged_target(request, shown.adds)
@@ -275,10 +277,15 @@ fn shown_match(rows: [Row], name: Str) -> Text? {
 // Does what `shown` says, and looks nothing up in the target. Returns the new keys.
 pub fn Model.commit(edit self, request: Request, shown: Preview) -> List<Text> {
   @projects[request.to] = @enlarged_target(request, shown.adds)
+  keeping = @moving(request).filter(at => shown.numbers_kept.has(@issues[at].key()))
+  for at in keeping {
+    @projects[request.to].last_number = max(@projects[request.to].last_number, @issues[at].number)
+  }
+
   var new_keys = List<Text>()
   for at in @moving(request) {
-    key = @projects[request.to].new_key()
-    number = @projects[request.to].last_number
+    number = if keeping.has(at) { @issues[at].number } else { @projects[request.to].new_number() }
+    key = "{@projects[request.to].prefix}-{number}"
     edit issue = @issues[at]
     (from_key, before) = (issue.key(), copy issue.fields)
     loses_assignee = shown.assignees_without_access.any(row => row.issues.has(from_key))
