@@ -1,6 +1,7 @@
 // Moves that let issues keep their numbers.
 import json
 import keys
+import tasks
 import server/scenarios { Reply, TestClient }
 import ./scene { add_account, column, file, refusal }
 
@@ -188,5 +189,76 @@ test "an issue that's named by a former key keeps the number that it has now" {
     shown = preview(ann, onward, from: "APP")
     expect shown.json_at("numbers_kept") == `["APP-2"]`
     expect commit(ann, onward, shown) == "OPS-2"
+  })
+}
+
+// ## Races and faults
+
+test "a move and a new issue can't both take a number" {
+  with_projects(ann => {
+    _ = file(ann, "APP")
+    shown = preview(ann, two_and_four())
+    (moved, filed) = simulate(
+      only: [],
+      () => tasks.all(() => scene.commit_move(ann, two_and_four(), shown), () => file(ann, "APP")),
+    )
+
+    if moved.status() == 200 {
+      expect column(moved, "issues", "to_key") == "APP-2, APP-4, APP-5" and filed == "APP-6"
+      expect file(ann, "APP") == "APP-7"
+    } else {
+      expect refusal(moved) == "409 stale_preview" and filed == "APP-2"
+      expect file(ann, "APP") == "APP-3"
+    }
+  })
+}
+
+test "of two moves at once that would keep the same number, one is made" {
+  with_projects(ann => {
+    scene.add_project(ann, "OPS")
+    for _ in 0..3 { _ = file(ann, "OPS") }
+    sources = ["WEB", "OPS"]
+    bodies = sources.map(from => keeping("APP", ["{from}-3"]))
+    shown = [0, 1].map(i => preview(ann, bodies[i], sources[i]))
+    replies = simulate(only: [], () => {
+      tasks.map_index(2, i => scene.commit_move(ann, bodies[i], shown[i]))
+    })
+
+    loser = if replies[0].status() == 200 { 1 } else { 0 }
+    expect column(replies[1 - loser], "issues", "to_key") == "APP-3"
+    expect refusal(replies[loser]) == "409 stale_preview"
+    expect move(ann, bodies[loser], sources[loser]) == "APP-4"
+  })
+}
+
+test "a commit that fails at its last statement uses up no number" {
+  with_projects(ann => {
+    scene.run_sql("""
+      insert into move (issue_id, from_key, to_key, moved_by, before, after)
+      values (5, 'WEB-5', 'OLD-1', 'ann', 'null', 'null')
+      """)
+    shown = preview(ann, two_and_four())
+    expect scene.commit_move(ann, two_and_four(), shown).status() == 409
+    expect preview(ann, two_and_four()).body == shown.body
+    expect file(ann, "APP") == "APP-1"
+  })
+}
+
+test "whatever fails during a commit, it takes all of its numbers or none" {
+  set_time_limit(5m)
+  with_projects(ann => {
+    _ = file(ann, "APP")
+    body = keeping("APP", ["WEB-1", "WEB-4"])
+    shown = preview(ann, body)
+    _ = simulate(() => scene.commit_move(ann, body, shown))
+
+    // This waits for the commit, which may still be running if its client gave up.
+    filed = file(ann, "APP")
+    listed = column(ann.get("/projects/APP/issues"), "items", "key")
+    if ann.get("/issues/WEB-4").text_at("project") == "APP" {
+      expect filed == "APP-6" and listed == "APP-1, APP-4, APP-5, APP-6"
+    } else {
+      expect filed == "APP-2" and listed == "APP-1, APP-2"
+    }
   })
 }
