@@ -182,9 +182,35 @@ def largest_handover():
     assert 20 <= each <= 1000  # Each has 20 labels.
 
 
+def most_numbers_kept():
+    """The target has given out half of the numbers, and 20,000 more after a gap for the rest."""
+    half, highest = ISSUES // 2, ISSUES + 20_000
+    move = {"to": "KB", "select": {}, "keep_numbers": True}
+    with server():
+        add_project("KA", [])
+        add_project("KB", [])
+        add_issues("KA", ISSUES, parent="nullif(n - 1, 0)")
+        add_issues("KB", half)
+        sql(f"update project set last_number = {ISSUES} where prefix = 'KB'")
+        add_issues("KB", highest - ISSUES)
+
+    before = rows_read()
+    with server():
+        shown = call("POST", "/projects/KA/moves/preview", move)
+        assert shown["numbers_kept"] == [f"KA-{n}" for n in range(half + 1, ISSUES + 1)]
+        moved = call("POST", "/projects/KA/moves", {**move, "digest": shown["digest"]})["issues"]
+        assert [(issue["from_key"], issue["to_key"]) for issue in moved] == [
+            (f"KA-{n}", f"KB-{n if n > half else highest + n}") for n in range(1, ISSUES + 1)
+        ]
+    each = (rows_read() - before) // ISSUES
+    print(f"KA: {each} rows read for each issue", flush=True)
+    assert 1 <= each <= 200
+
+
 # Postgres plans by its statistics. It has none, then this project's, and then only other projects'.
 deepest_chain("AA", "AB", is_analyzed=False)
 deepest_chain("BA", "BB", is_analyzed=True)
 deepest_chain("CA", "CB", is_analyzed=False)
 longest_names()
 largest_handover()
+most_numbers_kept()
