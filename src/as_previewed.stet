@@ -71,6 +71,21 @@ pub proof fn moves_what_was_shown(move: Plan, first_number: Number) {
   }
 }
 
+// Each issue in `numbers_kept` moves and keeps its number, and each other gets one that was taken
+// for it.
+pub proof fn keeps_what_was_shown(move: Plan, first_number: Number) {
+  claim every key in preview.of(move).numbers_kept { preview.of(move).issues.has(key) }
+  claim if move.steps(first_number) is some(steps) {
+    every step in steps {
+      if preview.of(move).numbers_kept.has(step.from_key) {
+        step.to_key.number == step.from_key.number
+      } else {
+        step.to_key.number >= first_number
+      }
+    }
+  }
+}
+
 pub proof fn adds_what_was_shown(move: Plan) {
   claim preview.of(move).adds.statuses == move.adds.catalog.statuses.map(status => status.name)
   claim preview.of(move).adds.labels == move.adds.catalog.labels.values().map(label => label.name)

@@ -10,6 +10,7 @@ import server/verbs { Verbs }
 import ./access { Editor, Issues, Lead, Member, Mover, User }
 import ./additions { Additions, Sort }
 import ./as_brought
+import ./as_numbered
 import ./as_previewed
 import ./catalog { Catalog, Entries, Entry }
 import ./catalogs { CopiedIds }

@@ -29,7 +29,15 @@ pub fn Plan.kept_keys(self) -> List<Key> {
 }
 
 // This is 0 if no issue keeps its number.
-pub fn Plan.highest_kept(self) -> Int { @kept_keys().map(key => key.number).max() else 0 }
+pub fn Plan.highest_kept(self) -> Int {
+  claim every issue in @issues {
+    if @keeps_number(issue) { issue.key.number <= result }
+  }
+
+  claim result == 0 or @issues.any(issue => @keeps_number(issue) and issue.key.number == result)
+
+  @kept_keys().map(key => key.number).max() else 0
+}
 
 pub fn Plan.renumbered_count(self) -> Int { @issues.count(issue => not @keeps_number(issue)) }
 

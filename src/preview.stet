@@ -55,6 +55,11 @@ pub fn of(move: Plan) -> Preview {
     and result.blockers == move.blockers()
     and result.reassigned == reassigned_rows(move.issues, move.target)
 
+  claim every issue in move.issues {
+    result.numbers_kept.has(issue.key)
+      == (move.keep_numbers and not move.given_out.has(issue.key.number))
+  }
+
   Preview {
     from: move.from,
     to: move.to,
