@@ -47,7 +47,7 @@ Then add an account and two projects, file an issue, and move it:
 | `GET /issues/:key` | Member of a former key's project, who can't see the issue | None. The reply has only `moved`: the `to_key`, `moved_by` and `moved_at` of the move from that key |
 | `PATCH /issues/:key` | Member | Any of the fields that it's filed with, except `parent` |
 | `DELETE /issues/:key/parent` | Member | None. It detaches a subtask |
-| `POST /projects/:project/moves/preview` | Lead | `to`, either `issues` or `select`, and optionally `statuses`, `labels`, `milestones`, `assignees` and `bring` |
+| `POST /projects/:project/moves/preview` | Lead | `to`, either `issues` or `select`, and optionally `statuses`, `labels`, `milestones`, `assignees`, `bring` and `keep_numbers` |
 | `POST /projects/:project/moves` | Lead | The same, and the preview's `digest` |
 
 Lists take `limit` and `after`, which is the last page's `next`. To retry a write to a project or
@@ -83,6 +83,13 @@ moving issues use, that you made no choice for, and whose name it lacks. The pre
 added if the target has its name under another kind. The members brought are assignees, and join as
 plain members. The source keeps all its own.
 
+## Keeping numbers
+With `"keep_numbers": true`, WEB-412 becomes APP-412, unless APP has ever given out that key, even
+to an issue that has since left. The preview lists the issues that would keep their numbers in
+`numbers_kept`, but reserves nothing. The others block nothing, and take the numbers after the
+target's highest, counting those kept. Filing goes on from the highest too, and doesn't fill the
+gaps. A commit's reply is always in the order of the old numbers.
+
 ## What's proved, checked and tested
 **Proved,** of the code that works out a move from the issues and the target that it's given:
 - Each issue gets one of the target's statuses, of the kind that it had. So finished work isn't
@@ -94,7 +101,11 @@ plain members. The source keeps all its own.
 - No subtask leaves without its parent. No addition takes the target past 100 statuses, 1,000 labels
   or 1,000 milestones. Those, a missing kind and having no issues are all that block a move, and
   each blocker that a preview lists is real.
-- The issues get consecutive numbers in the target, so no two of them get the same key.
+- With `keep_numbers`, a preview's `numbers_kept` has just the issues whose numbers weren't found to
+  be given out, and each of those keeps its number. The others get consecutive ones.
+- No two of the issues get the same key, and none gets one that was given out before
+  (src/as_numbered.stet). This assumes that their old numbers differ, that the target's used numbers
+  were all found, and that the database hands out new ones above both those and the kept ones.
 - An issue goes to whoever the lead chose for its assignee, or else keeps that assignee. If that's
   nobody, or isn't a member of the target, it has none.
 - The additions are just those that `bring` is said above to add. A moved issue uses each of them,
@@ -108,14 +119,16 @@ plain members. The source keeps all its own.
 
 It's also proved that a commit reads the issues after the call that takes its locks, and hands over
 for saving only a move whose preview has the digest that the lead quoted. That move is the one that
-it read, and has the numbers that it took, one for each issue. Its additions are handed over only if
-the role that it read for the caller in the target is lead.
+it read, and has the numbers that it took: one for each issue that doesn't keep its own, asked for
+after the highest that's kept. Its additions are handed over only if the role that it read for the
+caller in the target is lead.
 
 The proofs stop there, and don't rule out a panic, which would undo the request. These are only
 tested: selecting and reading the issues, reading the target and the caller's role, finding subtasks
 and those left behind, looking up a name without regard to case, accepting valid choices, the order
 of a preview's lists, that matching is given the enlarged target, that a changed preview has another
-digest, taking the locks and the numbers in the right projects, and saving the result.
+digest, finding which numbers the target has given out, taking the locks and the right numbers in
+the right projects, and saving the result.
 
 **Checked by the database on every write,** whichever route makes it:
 - A key that has been given out is never changed, deleted or given to a second issue.
@@ -129,12 +142,13 @@ digest, taking the locks and the numbers in the right projects, and saving the r
 |-|-|
 | Former keys find their issue and its moves, and what's saved is what was previewed | src/against_model.tests compares the server with a plain model |
 | A move and its additions are all or nothing, whatever fails or races with it | src/moves.tests and src/handover.tests, in some of the possible faults and orders |
+| A preview, or a move that's refused or fails, uses up no numbers | src/kept_numbers.tests, in some of the possible faults and orders |
 | Who may use each route, even if their access or their token ends while they wait | src/main.tests and src/turns.tests |
 | Replies tell an outsider nothing about an issue, apart from `moved` and the gaps in ids (see NOTES.md) | src/hidden.tests and src/handover.tests |
 | Reads don't wait for a move, or behind the writes that do | src/turns.tests and slow/largest_move.py |
 | The limits on sizes and counts | src/limits.tests and slow/largest_move.py |
 | A lookup or a list works however many moves, issues, members or projects there are | src/growth.tests |
-| Long names or deep subtasks don't multiply a move's memory or the rows that it reads, and the largest handover arrives whole | test/costly_moves.py, which needs psql |
+| Long names or deep subtasks don't multiply a move's memory or the rows that it reads, the largest handover arrives whole, and the largest move keeps the numbers that it can | test/costly_moves.py, which needs psql |
 
 slow/largest_move.py moves 5,000 issues with 20 labels each, which takes 5 to 10 seconds, while 600
 writes wait. It fails on some runs, because a preview by the account that sent those writes can
