@@ -91,44 +91,56 @@ target's highest, counting those kept. Filing goes on from the highest too, and 
 gaps. A commit's reply is always in the order of the old numbers.
 
 ## What's proved, checked and tested
-**Proved,** of the code that works out a move from the issues and the target that it's given:
+**Proved,** of the code that works out a move from the issues, the target and the options that it's
+given:
 - Each issue gets one of the target's statuses, of the kind that it had. So finished work isn't
   reopened, and unfinished work isn't closed.
-- That status is the one that the lead chose, or else the one of the same name, or else the first.
-- An issue gets the target's match for each of its labels, once, and for its milestone, and nothing
-  else. The match is the lead's choice, which may be none, or else has the same name.
-- If a request's choices are accepted, none is dropped or made up, and none changes a status's kind.
-- No subtask leaves without its parent. No addition takes the target past 100 statuses, 1,000 labels
-  or 1,000 milestones. Those, a missing kind and having no issues are all that block a move, and
-  each blocker that a preview lists is real.
-- With `keep_numbers`, a preview's `numbers_kept` has just the issues whose numbers weren't found to
-  be given out, and each of those keeps its number. The others get consecutive ones.
+- That status is the one that the lead chose, or else the one of the same name, or else the first of
+  its kind.
+- Each label and milestone becomes the one that the lead chose, or else the target's of the same
+  name. It's dropped if the lead chose null or there's no match. An issue gains no others, and gets no
+  label twice.
+- An issue goes to whoever the lead chose for its assignee, or else keeps that assignee. It's
+  unassigned if the lead chose nobody, or that person isn't a member of the target.
+- If the lead's choices are accepted, none is dropped or made up, and none changes a status's kind.
+- A move is blocked just when it has no issues, a subtask would leave without its parent, the target
+  lacks a kind of status that's needed, or additions would take the target past 100 statuses, 1,000
+  labels or 1,000 milestones. Each blocker that a preview lists is real.
+- With `keep_numbers`, `numbers_kept` lists just the issues whose numbers are free in the target, and
+  each of those keeps its number. The others get consecutive numbers.
 - No two of the issues get the same key, and none gets one that was given out before
-  (src/as_numbered.stet). This assumes that their old numbers differ, that the target's used numbers
-  were all found, and that the database hands out new ones above both those and the kept ones.
-- An issue goes to whoever the lead chose for its assignee, or else keeps that assignee. If that's
-  nobody, or isn't a member of the target, it has none.
-- The additions are just those that `bring` is said above to add. A moved issue uses each of them,
-  and loses nothing of a sort that's brought, unless the lead made a choice for it or the target has
-  its status's name under another kind (src/as_brought.stet).
+  (src/as_numbered.stet).
+- `bring` adds just what the issues use, the lead made no choice for and the target lacks. A moved
+  issue uses each addition.
+- If statuses, labels, milestones or members are brought, each issue keeps its own. The exceptions are
+  one that the lead made a choice for, and a status whose name the target has under another kind
+  (src/as_brought.stet).
 - A preview lists just the statuses, labels and milestones that the issues use, each with its match
-  and its count, and just the issues that would be unassigned or reassigned.
-- A move does what its preview showed, to the issues that it listed, and its additions are those in
-  `adds` (src/as_previewed.stet). This assumes that a project's keys and names are unique, which the
-  database checks.
+  and its count. It also lists just the issues that would be unassigned or reassigned.
+- A move takes the issues that its preview lists, changes them as it shows, and adds what's in its
+  `adds` (src/as_previewed.stet).
 
-It's also proved that a commit reads the issues after the call that takes its locks, and hands over
-for saving only a move whose preview has the digest that the lead quoted. That move is the one that
-it read, and has the numbers that it took: one for each issue that doesn't keep its own, asked for
-after the highest that's kept. Its additions are handed over only if the role that it read for the
-caller in the target is lead.
+**Proved,** of a commit:
+- It asks for its locks, and only then reads the issues and works out the move afresh.
+- It passes that move on to be saved only if its preview has the digest that the lead quoted.
+- It asks for one new number for each issue that doesn't keep its own, above the highest that's kept,
+  and the move uses those numbers.
+- It asks to add to the target only if it found the caller to be a lead there.
 
-The proofs stop there, and don't rule out a panic, which would undo the request. These are only
-tested: selecting and reading the issues, reading the target and the caller's role, finding subtasks
-and those left behind, looking up a name without regard to case, accepting valid choices, the order
-of a preview's lists, that matching is given the enlarged target, that a changed preview has another
-digest, finding which numbers the target has given out, taking the locks and the right numbers in
-the right projects, and saving the result.
+A preview counts the issues that have each status, label and milestone, but doesn't name them. So if
+a label goes from one moving issue to another after the preview, the commit may still go ahead.
+
+**The proofs stop there.** They assume that a project's keys and names are unique, which the database
+checks. They don't rule out a panic, which would undo the request. These are only tested:
+- **Reading:** selecting the issues, finding all their subtasks and those left behind, and reading
+  them, the target and the caller's role.
+- **Options:** accepting valid choices, comparing names without regard to case, and giving the proved
+  code the options that were sent and the target with its additions.
+- **Numbers:** finding which are free in the target, and that the database's new ones are above all
+  that were given out or kept.
+- **Previews:** the order of their lists, and that a changed preview has another digest.
+- **Saving:** locking the right projects and writing the result. That includes the order of
+  additions, and that people who are brought join as plain members.
 
 **Checked by the database on every write,** whichever route makes it:
 - A key that has been given out is never changed, deleted or given to a second issue.
@@ -143,9 +155,9 @@ the right projects, and saving the result.
 | Former keys find their issue and its moves, and what's saved is what was previewed | src/against_model.tests compares the server with a plain model |
 | A move and its additions are all or nothing, whatever fails or races with it | src/moves.tests and src/handover.tests, in some of the possible faults and orders |
 | A preview, or a move that's refused or fails, uses up no numbers | src/kept_numbers.tests, in some of the possible faults and orders |
-| Who may use each route, even if their access or their token ends while they wait | src/main.tests and src/turns.tests |
+| Who may use each route, even if their access or their token ends while they wait to write to a project. A token that was just replaced can still create one (see REVIEWS.md) | src/main.tests and src/turns.tests |
 | Replies tell an outsider nothing about an issue, apart from `moved` and the gaps in ids (see NOTES.md) | src/hidden.tests and src/handover.tests |
-| Reads don't wait for a move, or behind the writes that do | src/turns.tests and slow/largest_move.py |
+| Reads don't wait for a move, or behind the writes that do, apart from the stall below | src/turns.tests and slow/largest_move.py |
 | The limits on sizes and counts | src/limits.tests and slow/largest_move.py |
 | A lookup or a list works however many moves, issues, members or projects there are | src/growth.tests |
 | Long names or deep subtasks don't multiply a move's memory or the rows that it reads, the largest handover arrives whole, and the largest move keeps the numbers that it can | test/costly_moves.py, which needs psql |
