@@ -63,7 +63,8 @@ def add_issues(prefix, count, parent="null"):
           select last_id + n, prefix, last_number + n, last_id + {parent}, 'Work', '', status_id, 'admin'
           from counted, generate_series(1, {count}) n returning project, number, id),
         keys as (insert into issue_key select * from filed)
-      insert into issue_label select project, filed.id, label.id from filed join label using (project)
+      insert into issue_label select project, filed.id, label.id from filed join label using (project);
+      select setval('issue_id_seq', max(id)) from issue
     """)
 
 
