@@ -1,9 +1,18 @@
 #!/usr/bin/env python3
 """Checks that a move's cost doesn't depend on the issues that stay, or on other projects."""
+import os
 import time
 from concurrent.futures import ThreadPoolExecutor
 
-from harness import add_issues, add_project, call, preview, server, sql
+from harness import add_issues, add_project, call, preview, rows_read, server, sql
+
+URL = os.environ["DATABASE_URL"]
+STAYING = 20_000
+MOVING = 5
+
+
+def url_with(option):
+    return URL + ("&" if "?" in URL else "?") + option
 
 
 def add_small_projects(count, issues_each):
@@ -49,4 +58,92 @@ def large_families():
             assert call("GET", f"/issues/APP-{n}")["subtasks"] == subtasks
 
 
+def ways_to_move(name):
+    """Files MOVING issues in WEB for each way of saying what moves, and returns those ways."""
+
+    def file(**fields):
+        return call("POST", "/projects/WEB/issues", {"title": "Leaving", **fields})["key"]
+
+    def several(**fields):
+        return [file(**fields) for _ in range(MOVING)]
+
+    call("POST", "/accounts", {"name": name})
+    call("PUT", f"/projects/WEB/members/{name}", {"role": "member"})
+    for sort, new in [("labels", name), ("labels", f"{name} 2"), ("milestones", name)]:
+        call("POST", f"/projects/WEB/{sort}", {"name": new})
+    for kind in ["todo", "done"]:
+        call("POST", "/projects/WEB/statuses", {"name": f"{name} {kind}", "kind": kind})
+
+    parent = file()
+    for _ in range(MOVING - 1):
+        file(parent=parent)
+    several(labels=[name])
+    several(labels=[f"{name} 2"])
+    several(milestone=name)
+    several(assignee=name)
+    several(status=f"{name} todo")
+    several(status=f"{name} done")
+    return [
+        {"issues": [parent]},
+        {"issues": several()},
+        {"issues": several(), "keep_numbers": True},
+        {"select": {"labels": [name]}},
+        {"select": {"labels": [f"{name} 2"], "kinds": ["todo"]}},
+        {"select": {"milestones": [name]}},
+        {"select": {"assignees": [name]}},
+        {"select": {"statuses": [f"{name} todo"]}},
+        {"select": {"kinds": ["done"]}, "bring": ["statuses"]},
+    ]
+
+
+def rows_for_each_issue(schema, plans):
+    """Makes a small move in each way. Postgres may keep one plan for a statement, or not."""
+    url = url_with(f"schema={schema}&options=-c%20plan_cache_mode%3Dforce_{plans}_plan")
+    with server(DATABASE_URL=url):
+        moves = [{"to": "APP", **way} for way in ways_to_move(plans)]
+
+    before = rows_read()
+    with server(DATABASE_URL=url):
+        for move in moves:
+            digest = call("POST", "/projects/WEB/moves/preview", move)["digest"]
+            moved = call("POST", "/projects/WEB/moves", {**move, "digest": digest})["issues"]
+            assert len(moved) == MOVING
+    return (rows_read() - before) // (MOVING * len(moves))
+
+
+def costs_when_analyzed(when):
+    """Two big projects grow among small ones, and Postgres gathers its statistics at `when`."""
+    sql(f"create schema {when}")
+    os.environ["PGOPTIONS"] = f"-c search_path={when}"
+    tables = ["issue", "issue_key", "issue_label"]
+
+    def reach(stage):
+        if stage == when:
+            sql(f"analyze {', '.join(tables)}")
+
+    with server(DATABASE_URL=url_with(f"schema={when}")):
+        for table in tables:
+            sql(f"alter table {table} set (autovacuum_enabled = false)")
+        add_small_projects(1000, 1)
+        reach("early")
+        for prefix in ["WEB", "APP"]:
+            add_project(prefix, ["bug"])
+            add_issues(prefix, STAYING - 5000)
+            add_issues(prefix, 5000, parent="case when n > 5 then 1 + n % 5 end")
+        sql("analyze project, member, status")
+        reach("late")
+    return {(when, plans): rows_for_each_issue(when, plans) for plans in ["custom", "generic"]}
+
+
+def small_moves():
+    costs = {}
+    for when in ["never", "early", "late"]:
+        costs |= costs_when_analyzed(when)
+    print(f"rows read for each issue: {costs}", flush=True)
+
+    # Reading either project just once, in any of the moves, would add over 400.
+    assert all(1 <= rows <= 300 for rows in costs.values())
+
+
 large_families()
+small_moves()
