@@ -339,7 +339,12 @@ pub fn Editor.take_numbers(self, edit tx: Tx, count: Int, after: Int = 0) -> Int
 // Returns those of `numbers` that an issue has, or has ever had, in the project.
 pub fn Member.given_out_among(self, edit tx: Tx, numbers: [Int]) -> Set<Int> {
   given = IssueKeys.rows().where("project = {@project}")
-  Set.of(tx.all<Int>("select number from {given} where number = any({numbers})"))
+
+  // This looks up each number. With `any` or a join, Postgres may read all of the project's keys.
+  Set.of(tx.all<Int>("""
+    select wanted.number from unnest({numbers}::bigint[]) wanted (number)
+    where (select true from {given} where issue_key.number = wanted.number)
+    """))
 }
 
 // Records for good the keys that these issues of the project now have.

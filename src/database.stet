@@ -182,5 +182,57 @@ pub Migrations is db.Schema {
     // size.
     db.step("expect_average_projects", "alter table issue alter column project set statistics 1")
       .ignorable(),
+
+    // Postgres can take a big project for a small one, and then reads all of it to find one issue,
+    // even to check a foreign key. So no index on `issue` may offer a project's issues to a
+    // statement that didn't ask for them: `project` doesn't come first, and rows that the index
+    // isn't for are left out. The exception is `issue_by_number`, whose condition fits every issue,
+    // but hides it from a statement that doesn't repeat it.
+    db.step(
+      "index_issue_by_id",
+      "create unique index concurrently if not exists issue_by_id on issue (id, project)",
+    ),
+    db.step(
+      "index_issue_by_number",
+      """
+        create unique index concurrently if not exists issue_by_number on issue (project, number)
+        where number > 0
+        """,
+    ),
+    db.step(
+      "index_subtasks",
+      """
+        create index concurrently if not exists subtask_by_parent on issue (parent_id, project)
+        where parent_id is not null
+        """,
+    ),
+    db.step(
+      "index_assigned_issues",
+      """
+        create index concurrently if not exists issue_by_member on issue (assignee, project)
+        where assignee is not null
+        """,
+    ),
+
+    // Two foreign keys used one of the old indexes, so they're made again.
+    db.step(
+      "drop_indexes_by_project",
+      """
+        alter table issue drop constraint issue_project_id_key cascade,
+          drop constraint issue_project_number_key;
+        drop index issue_by_parent, issue_by_assignee;
+        alter table issue add constraint subtask_with_parent foreign key (project, parent_id)
+          references issue (project, id) deferrable initially deferred not valid;
+        alter table issue_label add constraint issue_label_project_issue_id_fkey
+          foreign key (project, issue_id) references issue (project, id) not valid
+        """,
+    ).ignorable(),
+    db.step(
+      "validate_remade_keys",
+      """
+        alter table issue validate constraint subtask_with_parent;
+        alter table issue_label validate constraint issue_label_project_issue_id_fkey
+        """,
+    ).ignorable(),
   ]
 }

@@ -101,7 +101,8 @@ fn show_issue(caller: LookingUp, edit tx: Tx, wanted: WantedMoves) -> LookedUp {
 }
 
 fn list_issues(member: Member, edit tx: Tx, paging: owned.Wanted<100>) -> Page<Issue> {
-  tx.page<Issue>(shown(member), "number", paging.page())
+  // Every issue fits this, and only with it can Postgres use the index `issue_by_number`.
+  tx.page<Issue>(shown(member).where("number > 0"), "number", paging.page())
 }
 
 // ## Filing them

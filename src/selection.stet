@@ -24,8 +24,10 @@ pub Selection is Json { null_is_none = false }
 pub data Matching { id: Int, number: Number, parent_id: Int? }
 pub Matching is Row
 
-// Returns the first `most` of the source's issues that match, in order of number. Fails with 400 if
-// the source lacks something that's named.
+// Returns up to `most` of the source's issues that match, in order of number. Fails with 400 if the
+// source lacks something that's named.
+//
+// Each list has an index, so the issues that fit none of them aren't read.
 pub fn Selection.find(
   self,
   edit tx: Tx,
@@ -33,29 +35,62 @@ pub fn Selection.find(
   offered: Catalog,
   most: Int,
 ) -> List<Matching> {
-  var rows = source.issues().where("status_id = any({@status_ids(offered)})")
-  if @milestones is some(names) {
-    rows =
-      rows.where("milestone_id = any({entry_ids("select.milestones", names, offered.milestones)})")
-  }
-
-  if @assignees is some(accounts) {
+  statuses = @status_ids(offered)
+  milestones = @milestones.map(names => entry_ids("select.milestones", names, offered.milestones))
+  assignees = @assignees.map(accounts => {
     members = source.members_among(edit tx, accounts)
     if not accounts.all(account => members.has(account)) { fail unknown("select.assignees") }
-    rows = rows.where("assignee = any({members.keys()})")
+    members.keys()
+  })
+
+  var rows: sql.Rows<Candidate> = if @labels is some(names) {
+    with_labels(edit tx, source, entry_ids("select.labels", names, offered.labels), most)
+  } else {
+    "select * from {source.issues()}"
+  }
+
+  // With no list at all, the source's statuses are the way to its issues.
+  if @statuses is not none or @kinds is not none or self == Selection {} {
+    rows = rows.where("status_id = any({statuses})")
+  }
+
+  if milestones is some(ids) { rows = rows.where("milestone_id = any({ids})") }
+  if assignees is some(accounts) { rows = rows.where("assignee = any({accounts})") }
+
+  tx.all<Matching>("select id, number, parent_id from {rows} limit {most}")
+    .sorted_by(issue => issue.number)
+}
+
+data Candidate is Row {
+  id: Int,
+  number: Number,
+  parent_id: Int?,
+  status_id: Int,
+  milestone_id: Int?,
+  assignee: Text?,
+}
+
+// Returns the source's issues that have any of these labels.
+fn with_labels(edit tx: Tx, source: Member, ids: [Int], most: Int) -> sql.Rows<Candidate> {
+  // The order has Postgres use the index on labels.
+  labeled = tx.all<Int>("""
+    select distinct used.issue_id from (
+      select issue_id from {source.issue_labels()} where label_id = any({ids}) order by label_id) used
+    limit {most}
+    """)
+
+  // The offset has it start from these few, whatever other conditions are added.
+  if labeled.size < most {
+    return "select * from {source.issues()} where id = any({labeled}) offset 0"
   }
 
   // This looks up each issue's own labels. With `exists`, Postgres could make it a join, and read
   // every use of the labels again for each issue.
-  if @labels is some(names) {
-    ids = entry_ids("select.labels", names, offered.labels)
-    rows = rows.where("""
-      (select bool_or(issue_label.label_id = any({ids})) from {source.issue_labels()}
-        where issue_label.issue_id = issue.id)
-      """)
-  }
-
-  tx.all<Matching>("select id, number, parent_id from {rows} order by number limit {most}")
+  """
+    select * from {source.issues()}
+    where (select bool_or(issue_label.label_id = any({ids})) from {source.issue_labels()}
+      where issue_label.issue_id = issue.id)
+    """
 }
 
 // Returns the statuses that fit both `statuses` and `kinds`.

@@ -124,7 +124,7 @@ def costs_when_analyzed(when):
     with server(DATABASE_URL=url_with(f"schema={when}")):
         for table in tables:
             sql(f"alter table {table} set (autovacuum_enabled = false)")
-        add_small_projects(1000, 1)
+        add_small_projects(5000, 1)
         reach("early")
         for prefix in ["WEB", "APP"]:
             add_project(prefix, ["bug"])
