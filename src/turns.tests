@@ -334,3 +334,32 @@ test "no write to a project is saved if its token was replaced while it waited" 
     expect paths.map(path => copy ann.get(path).body) == before
   })
 }
+
+// Replaces Ann's token half a second into `call`, and returns its reply and her new client.
+fn replacing_meanwhile(call: concurrent fn() -> Reply) -> (Reply, TestClient) {
+  tasks.all(call, () => {
+    _ = tasks.sleep(500ms)
+    replace_token("ann")
+  })
+}
+
+const late_project: Str = `{"prefix":"LATE","name":"x"}`
+
+test "a token that's replaced before its body arrives creates no project" {
+  with_projects(stolen => {
+    (reply, ann) =
+      replacing_meanwhile(() => stolen.with_slow_body(1500ms).post("/projects", late_project))
+    expect reply.status() == 401
+    expect scene.column(ann.get("/projects"), "items", "prefix") == "APP, OPS, WEB"
+    expect ann.post("/projects", late_project).status() == 201
+  })
+}
+
+test "a token that's replaced before its body arrives is shown no preview" {
+  with_projects(stolen => {
+    (reply, ann) =
+      replacing_meanwhile(() => preview_move(stolen.with_slow_body(1500ms), "WEB", "APP", ["WEB-1"]))
+    expect reply.status() == 401 and not reply.contains("WEB")
+    expect preview_move(ann, "WEB", "APP", ["WEB-1"]).status() == 200
+  })
+}
