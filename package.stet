@@ -8,3 +8,6 @@ limits src/main.stet
   // One file says which rows a statement can reach. Plain SQL can reach any.
   only src/access may use server/tables
   nobody may use db.unchecked
+
+  // This caller doesn't look at the token again after a wait, as those in src/access.stet do.
+  nobody may use http.SignedIn.admit

@@ -363,3 +363,45 @@ test "a token that's replaced before its body arrives is shown no preview" {
     expect preview_move(ann, "WEB", "APP", ["WEB-1"]).status() == 200
   })
 }
+
+// Even a GET can have a body, and so choose when it's answered.
+test "no request is answered if its token was replaced while its body was held back" {
+  with_projects(first => {
+    requests = writes_to_web(first) + [
+      ("POST", "/projects", copy late_project),
+      ("POST", "/projects", `{"prefix":"WEB","name":"Taken"}`),
+      ("POST", "/projects/WEB/moves/preview", scene.move_body("APP", ["WEB-1"])),
+      ("GET", "/projects", ""),
+      ("GET", "/projects/WEB", ""),
+      ("GET", "/projects/NONE", ""),
+      ("GET", "/projects/WEB/members", ""),
+      ("GET", "/projects/WEB/issues", ""),
+      ("GET", "/issues/WEB-1", ""),
+      ("GET", "/issues/NONE-1", ""),
+      ("PATCH", "/issues/NONE-1", ""),
+    ]
+    var ann = first, answered = List<Text>()
+    for (method, path, body) in requests {
+      slow = ann.with_slow_body(1500ms)
+      (reply, renewed) = replacing_meanwhile(() => slow.call(method, path, body.pad_end(10)))
+      if reply.status() != 401 { answered.push("{method} {path}: {reply.status()}") }
+      ann = renewed
+    }
+
+    expect answered == []
+  })
+}
+
+test "a replaced token isn't shown a move's reply by repeating it" {
+  with_projects(ann => {
+    body = scene.move_body("APP", ["WEB-1"])
+    shown = preview_move(ann, "WEB", "APP", ["WEB-1"])
+    stolen = ann.with_header("idempotency-key", "once")
+    expect scene.commit_move(stolen, body, shown).status() == 200
+    (reply, _) =
+      replacing_meanwhile(() => scene.commit_move(stolen.with_slow_body(1500ms), body, shown))
+
+    // That's the library's answer to any repeat whose caller isn't admitted.
+    expect scene.refusal(reply) == "409 already_done"
+  })
+}
