@@ -55,10 +55,24 @@ pub fn sign_in(request: http.SignInRequest, admin_token: keys.Key) -> auth.SignI
   )
 }
 
+// A client can hold back its body, even a GET's, and a write waits for its turn. So each caller's
+// `admit` calls this, and it's called again after any wait for a lock.
 fn check_still_signed_in(edit tx: Tx, user: User) {
   hash = user.token_hash else return
   if tx.one<Text>("select name from {Accounts.rows()} where token_hash = {hash}") is none {
     fail error.new(401, code: "token_replaced")
+  }
+}
+
+// The caller has an account, and needn't belong to any project.
+pub check AnyUser { user: User }
+
+pub AnyUser is verbs.Caller<User> {
+  checks = []
+
+  fn admit(take by: SignedIn<User>, _given: (), edit tx: Tx) -> AnyUser {
+    check_still_signed_in(edit tx, by.id)
+    AnyUser { user: by.id }
   }
 }
 
@@ -138,6 +152,7 @@ pub Member is verbs.Caller<User> {
   checks = ["member"]
 
   fn admit(take by: SignedIn<User>, given: InProject, edit tx: Tx) -> Member {
+    check_still_signed_in(edit tx, by.id)
     error.found(find_member(edit tx, by.id.account, given.project))
   }
 }
@@ -179,7 +194,7 @@ Members is tables.Shared {
 }
 
 // Adds a project with the caller as its lead, or returns none if the prefix is taken.
-pub fn add_project(edit tx: Tx, user: SignedIn<User>, prefix: Prefix, name: Str) -> Lead? {
+pub fn add_project(edit tx: Tx, caller: AnyUser, prefix: Prefix, name: Str) -> Lead? {
   // Look first, since the insert would wait for a move into the project that has the prefix.
   if tx.one<Prefix>("select prefix from {Projects.rows()} where prefix = {prefix}") is not none {
     return none
@@ -189,9 +204,10 @@ pub fn add_project(edit tx: Tx, user: SignedIn<User>, prefix: Prefix, name: Str)
     insert into {Projects.rows()} (prefix, name) values ({prefix}, {name})
     on conflict (prefix) do nothing
     """)
+  check_still_signed_in(edit tx, caller.user)  // That may have waited for another such insert.
   if added == 0 { return none }
 
-  account = user.id.account
+  account = caller.user.account
   tx.execute(
     "insert into {Members.rows()} (project, account, role) values ({prefix}, {account}, 'lead')"
   )
@@ -203,8 +219,8 @@ fn joined_by(account: Str) -> sql.Writable<Projects, sql.Everyone> {
   Projects.rows().where("prefix in (select member.project from {mine})")
 }
 
-pub fn projects_of(user: SignedIn<User>) -> sql.Rows<Projects> {
-  joined_by(user.id.account).read_only()
+pub fn projects_of(caller: AnyUser) -> sql.Rows<Projects> {
+  joined_by(caller.user.account).read_only()
 }
 
 pub fn Member.project_row(self) -> sql.Rows<Projects> {
@@ -393,6 +409,7 @@ pub LookingUp is verbs.Caller<User> {
   checks = ["member"]
 
   fn admit(take by: SignedIn<User>, given: WithKey, edit tx: Tx) -> LookingUp {
+    check_still_signed_in(edit tx, by.id)
     found = error.found(locate(edit tx, [given.key]).first())
     if find_member(edit tx, by.id.account, found.project) is some(member) {
       return LookingUp { sight: :whole(OnIssue { member, id: found.id }) }
@@ -410,6 +427,8 @@ pub EditingIssue is verbs.Caller<User> {
   checks = ["member"]
 
   fn admit(take by: SignedIn<User>, given: WithKey, edit tx: Tx) -> EditingIssue {
+    check_still_signed_in(edit tx, by.id)
+
     // If the issue moves away while this waits for the lock, follow it.
     loop {
       found = error.found(locate(edit tx, [given.key]).first())
@@ -449,6 +468,7 @@ pub Mover is verbs.Caller<User> {
   checks = ["member", "lead"]
 
   fn admit(take by: SignedIn<User>, given: InProject, edit tx: Tx) -> Mover {
+    check_still_signed_in(edit tx, by.id)
     member = error.found(find_member(edit tx, by.id.account, given.project))
     check_is_lead(member)
     Mover { member, user: by.id }

@@ -3,19 +3,19 @@ import error
 import json { Json }
 import sql { Row }
 import server/db { Page, Tx }
-import server/http { Created, SignedIn }
+import server/http { Created }
 import server/owned
 import server/row
 import server/row_ids { Id }
 import server/verbs { Verbs }
-import ./access { Lead, Member, Projects, Role, User }
+import ./access { AnyUser, Lead, Member, Projects, Role, User }
 import ./catalog { Entry, Status }
 import ./catalogs { NewStatus }
 import ./names { Name, Prefix, Username }
 import ./turns
 
 pub fn add_routes(edit router: http.Router<User>) {
-  router.read("GET /projects", list_projects)
+  router.query("GET /projects", list_projects)
   router.query("GET /projects/:project", show_project)
   router.query("GET /projects/:project/members", list_members)
   router.with(turns.may_wait, group => {
@@ -30,8 +30,8 @@ type Paging = owned.Wanted<100>
 data NewProject is Json { prefix: Prefix, name: Name, statuses: List<NewStatus>? = none }
 data Project is Json, Row { prefix: Id<Projects>, name: Text }
 
-fn add_project(user: SignedIn<User>, edit tx: Tx, new: NewProject) -> Created<Project> {
-  lead = access.add_project(edit tx, user, new.prefix, new.name)
+fn add_project(caller: AnyUser, edit tx: Tx, new: NewProject) -> Created<Project> {
+  lead = access.add_project(edit tx, caller, new.prefix, new.name)
     else fail error.conflict("That prefix is taken.", code: "prefix_taken")
   for status in new.statuses else catalogs.usual_statuses {
     _ = catalogs.add_status(lead, edit tx, status)
@@ -40,8 +40,8 @@ fn add_project(user: SignedIn<User>, edit tx: Tx, new: NewProject) -> Created<Pr
   Created(Project { prefix: Id<Projects>(new.prefix), name: new.name })
 }
 
-fn list_projects(user: SignedIn<User>, paging: Paging) -> Page<Project> {
-  db.page<Project>(access.projects_of(user), "prefix", paging.page())
+fn list_projects(caller: AnyUser, edit tx: Tx, paging: Paging) -> Page<Project> {
+  tx.page<Project>(access.projects_of(caller), "prefix", paging.page())
 }
 
 data ProjectDetail is Json {

@@ -357,8 +357,9 @@ test "a token that's replaced before its body arrives creates no project" {
 
 test "a token that's replaced before its body arrives is shown no preview" {
   with_projects(stolen => {
-    (reply, ann) =
-      replacing_meanwhile(() => preview_move(stolen.with_slow_body(1500ms), "WEB", "APP", ["WEB-1"]))
+    (reply, ann) = replacing_meanwhile(
+      () => preview_move(stolen.with_slow_body(1500ms), "WEB", "APP", ["WEB-1"])
+    )
     expect reply.status() == 401 and not reply.contains("WEB")
     expect preview_move(ann, "WEB", "APP", ["WEB-1"]).status() == 200
   })
