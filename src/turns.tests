@@ -406,3 +406,54 @@ test "a replaced token isn't shown a move's reply by repeating it" {
     expect scene.refusal(reply) == "409 already_done"
   })
 }
+
+// ## Whom one account's waiting writes hold up
+
+// Adds that many projects, and returns their prefixes.
+fn add_projects(lead: TestClient, count: Size) -> List<Text> {
+  prefixes = List.filled_by(count, i => "P{i}")
+  for prefix in prefixes { scene.add_project(lead, prefix) }
+  prefixes
+}
+
+// Runs `first`, and `second` half a second later.
+fn half_a_second_apart<A, B>(first: concurrent fn() -> A, second: concurrent fn() -> B) -> (A, B) {
+  tasks.all(first, () => {
+    _ = tasks.sleep(500ms)
+    second()
+  })
+}
+
+test "writes by a token that was just issued don't hold up another account's" {
+  scene.with_server(() => {
+    locked = add_projects(add_account("ann"), 6)
+    gus = add_account("gus")
+    scene.add_project(gus, "OPS")
+    ann = replace_token("ann")
+    (statuses, key) = while_locked(locked, 6s, () => half_a_second_apart(
+      () => tasks.map_index(12, i => try_to_file(ann, locked[i % 6]).status()),
+      () => file(promptly(gus), "OPS"),
+    ))
+    expect key == "OPS-1" and statuses == List.filled(12, 201)
+  })
+}
+
+test "a token is replaced at once while its writes wait, and none of them is saved" {
+  scene.with_server(() => {
+    locked = add_projects(add_account("ann"), 12)
+    stolen = replace_token("ann")
+    (statuses, replaced) = while_locked(locked, 6s, () => half_a_second_apart(
+      () => tasks.map_index(25, i => {
+        if i < 24 { return try_to_file(stolen, locked[i % 12]).status() }
+        _ = tasks.sleep(100ms)
+        stolen.post("/projects", `{"prefix":"QUEUED","name":"x"}`).status()
+      }),
+      () => promptly(scene.admin()).post("/accounts/ann/token", ""),
+    ))
+    expect replaced.status() == 201 and statuses == List.filled(25, 401)
+
+    ann = scene.with_token("ann", replaced.text_at("token"))
+    expect ann.get("/projects").int_at("items.size") == 12
+    for prefix in locked { expect ann.get("/projects/{prefix}/issues").int_at("items.size") == 0 }
+  })
+}
