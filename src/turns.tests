@@ -430,10 +430,14 @@ test "writes by a token that was just issued don't hold up another account's" {
     gus = add_account("gus")
     scene.add_project(gus, "OPS")
     ann = replace_token("ann")
-    (statuses, key) = while_locked(locked, 6s, () => half_a_second_apart(
-      () => tasks.map_index(12, i => try_to_file(ann, locked[i % 6]).status()),
-      () => file(promptly(gus), "OPS"),
-    ))
+    (statuses, key) = while_locked(
+      locked,
+      6s,
+      () => half_a_second_apart(
+        () => tasks.map_index(12, i => try_to_file(ann, locked[i % 6]).status()),
+        () => file(promptly(gus), "OPS"),
+      ),
+    )
     expect key == "OPS-1" and statuses == List.filled(12, 201)
   })
 }
@@ -442,18 +446,125 @@ test "a token is replaced at once while its writes wait, and none of them is sav
   scene.with_server(() => {
     locked = add_projects(add_account("ann"), 12)
     stolen = replace_token("ann")
-    (statuses, replaced) = while_locked(locked, 6s, () => half_a_second_apart(
-      () => tasks.map_index(25, i => {
-        if i < 24 { return try_to_file(stolen, locked[i % 12]).status() }
-        _ = tasks.sleep(100ms)
-        stolen.post("/projects", `{"prefix":"QUEUED","name":"x"}`).status()
-      }),
-      () => promptly(scene.admin()).post("/accounts/ann/token", ""),
-    ))
+    (statuses, replaced) = while_locked(
+      locked,
+      6s,
+      () => half_a_second_apart(
+        () => tasks.map_index(25, i => {
+          if i < 24 { return try_to_file(stolen, locked[i % 12]).status() }
+          _ = tasks.sleep(100ms)
+          stolen.post("/projects", `{"prefix":"QUEUED","name":"x"}`).status()
+        }),
+        () => promptly(scene.admin()).post("/accounts/ann/token", ""),
+      ),
+    )
     expect replaced.status() == 201 and statuses == List.filled(25, 401)
 
     ann = scene.with_token("ann", replaced.text_at("token"))
     expect ann.get("/projects").int_at("items.size") == 12
-    for prefix in locked { expect ann.get("/projects/{prefix}/issues").int_at("items.size") == 0 }
+    for prefix in locked {
+      expect ann.get("/projects/{prefix}/issues").int_at("items.size") == 0
+    }
+  })
+}
+
+type Waiting = filing | move_in | move_out | retry | in_idle_project
+
+// Sends one of Ann's writes, which waits because the project `busy` is. OPS is idle.
+fn send(ann: TestClient, kind: Waiting, busy: Str) -> Reply {
+  match kind {
+    :filing => try_to_file(ann, busy)
+    :move_in => try_to_commit(ann, "OPS", busy)
+    :move_out => try_to_commit(ann, busy, "OPS")
+
+    // These wait for the first of them, whose key they share.
+    :retry => try_to_commit(ann.with_header("idempotency-key", "once"), "OPS", busy)
+
+    // This only waits if her other writes have used up her share.
+    :in_idle_project => try_to_file(ann, "OPS")
+  }
+}
+
+// It takes its locks, and is then refused for its digest.
+fn try_to_commit(lead: TestClient, from: Str, to: Str) -> Reply {
+  lead.post("/projects/{from}/moves", `{"select":{},"digest":"","to":"` + to + `"}`)
+}
+
+test "whatever one account has waiting, another's write to an idle project doesn't wait" {
+  (kind, is_crowded) = (each(Waiting.all), each(false, true))
+  busy = each("APP", "WEB")  // One comes before OPS, and one after.
+  with_projects(first => {
+    gus = promptly(scene.add_member(first, "gus", ["OPS"]))
+    crowded = add_projects(first, if is_crowded { 12 } else { 0 })
+    ann = replace_token("ann")
+    _ = while_locked(
+      crowded + [copy busy],
+      6s,
+      () => half_a_second_apart(
+        () => tasks.map_index(2 * crowded.size, i => try_to_file(ann, crowded[i / 2])),
+        () => half_a_second_apart(
+          () => tasks.map_index(12, _ => send(ann, kind, busy)),
+          () => {
+            expect try_to_file(gus, "OPS").end is :status(201)
+            expect promptly(scene.admin()).post("/accounts/ann/token", "").end is :status(201)
+          },
+        ),
+      ),
+    )
+  })
+}
+
+test "an edit that follows its issue to a busy project doesn't hold up the one that it left" {
+  with_projects(ann => {
+    gus = promptly(scene.add_member(ann, "gus", ["WEB"]))
+    edited = while_locked(
+      ["APP"],
+      9s,
+      () => tasks.all(
+        () => while_locked(
+          ["WEB"],
+          3s,
+          () => half_a_second_apart(
+            () => ann.patch("/issues/WEB-1", `{"title":"Edited"}`),
+
+            // No route could move it while both projects are locked.
+            () => scene.run_sql("""
+              with key as (insert into issue_key values ('APP', 2, 1)),
+                record as (insert into move (issue_id, from_key, to_key, moved_by, before, after)
+                  values (1, 'WEB-1', 'APP-2', 'ann', 'null', 'null'))
+              update issue set project = 'APP', number = 2, status_id = 5 where id = 1
+              """),
+          ),
+        ).0,
+        () => {
+          _ = tasks.sleep(5s)
+          expect try_to_file(gus, "WEB").end is :status(201)
+        },
+      ).0,
+    )
+    expect edited.text_at("key") == "APP-2" and edited.text_at("title") == "Edited"
+  })
+}
+
+test "a token is replaced at once, however many accounts have writes waiting" {
+  with_projects(ann => {
+    locked = add_projects(ann, 12)
+    writers = [
+      copy ann,
+      scene.add_member(ann, "bo", locked.map(prefix => prefix[..])),
+      scene.admin(),
+    ]
+    for prefix in locked {
+      expect ann.put("/projects/{prefix}/members/admin", `{"role":"member"}`).status() == 204
+    }
+
+    _ = while_waiting(
+      locked,
+      36,
+      i => try_to_file(writers[i / 12], locked[i % 12]),
+      () => {
+        expect promptly(scene.admin()).post("/accounts/ann/token", "").end is :status(201)
+      },
+    )
   })
 }
