@@ -117,20 +117,28 @@ pub fn find_member(edit tx: Tx, account: Str, project: Prefix) -> Member? {
   Member { project, account, role }
 }
 
-// Locks those of `prefixes` that the user belongs to, always in the same order.
-fn lock_projects(edit tx: Tx, user: User, prefixes: [Prefix]) -> List<Editor> {
-  locked = tx.all<Prefix>("""
-    select prefix from {joined_by(user.account)} where prefix = any({prefixes})
-    order by prefix for no key update
-    """)
+// Waits for the project's lock. Returns none if the user doesn't belong to it.
+fn lock_if_joined(edit tx: Tx, user: User, prefix: Prefix) -> Editor? {
+  locked = tx.one<Prefix>(
+    "select prefix from {joined_by(user.account)} where prefix = {prefix} for no key update"
+  )
 
   // The token or the membership may have changed during the wait, so later statements read them.
   check_still_signed_in(edit tx, user)
-  locked.filter_map(prefix => Editor { member: try find_member(edit tx, user.account, prefix) })
+  Editor { member: try find_member(edit tx, user.account, try locked) }
 }
 
 fn lock_project(edit tx: Tx, user: User, prefix: Prefix) -> Editor {
-  error.found(lock_projects(edit tx, user, [prefix]).first())
+  error.found(lock_if_joined(edit tx, user, prefix))
+}
+
+// Takes the project's lock if it's free. Returns false if the user would have to wait for it.
+fn lock_if_free(edit tx: Tx, user: User, prefix: Prefix) -> Bool {
+  locked = tx.one<Prefix>("""
+    select prefix from {joined_by(user.account)} where prefix = {prefix}
+    for no key update skip locked
+    """)
+  locked is not none or find_member(edit tx, user.account, prefix) is none
 }
 
 pub fn check_is_lead(member: Member) {
@@ -420,23 +428,33 @@ pub LookingUp is verbs.Caller<User> {
   }
 }
 
-// The caller belongs to the project that this issue is in now, and has locked it.
-pub check EditingIssue { pub editor: Editor, pub id: Int }
+// The caller belongs to the project that this issue is in now, but hasn't locked it.
+pub check EditingIssue { pub id: Int, key: Key, project: Prefix, user: User }
 
 pub EditingIssue is verbs.Caller<User> {
   checks = ["member"]
 
   fn admit(take by: SignedIn<User>, given: WithKey, edit tx: Tx) -> EditingIssue {
     check_still_signed_in(edit tx, by.id)
+    found = error.found(locate(edit tx, [given.key]).first())
+    _ = error.found(find_member(edit tx, by.id.account, found.project))
+    EditingIssue { id: found.id, key: given.key, project: found.project, user: by.id }
+  }
+}
 
-    // If the issue moves away while this waits for the lock, follow it.
-    loop {
-      found = error.found(locate(edit tx, [given.key]).first())
-      editor = lock_project(edit tx, by.id, found.project)
-      if editor.member.find_issues(edit tx, [given.key]).has(given.key) {
-        return EditingIssue { editor, id: found.id }
-      }
-    }
+// Locks the issue's project. If the issue moves away during the wait, it lets go and follows it.
+pub fn EditingIssue.lock(self, edit tx: Tx) -> Editor {
+  var project = copy @project
+  loop {
+    (editor, now_in) = tx.savepoint(same => {
+      locked = lock_project(edit same, @user, project)
+      found = error.found(locate(edit same, [@key]).first())
+      if found.project != project { same.rollback() }
+      (locked, copy found.project)
+    })
+
+    if now_in == project { return editor }
+    project = now_in
   }
 }
 
@@ -461,7 +479,7 @@ pub fn joined_project_with(account: Str, key: Key) -> Prefix? {
 // ## Moves
 
 // The caller leads this project, but hasn't locked it. A preview needs no lock, and a commit has to
-// take two together, so that moves in opposite directions don't deadlock.
+// take two together.
 pub check Mover { pub member: Member, user: User }
 
 pub Mover is verbs.Caller<User> {
@@ -476,10 +494,30 @@ pub Mover is verbs.Caller<User> {
 }
 
 // Locks the mover's project and the target, which is none unless they belong to it.
+//
+// It never holds one lock while it waits for the other. That would hold up an idle project's
+// writes, and moves in opposite directions could deadlock.
 pub fn Mover.lock_with(self, edit tx: Tx, target: Prefix) -> (Lead, Editor?) {
-  locked = lock_projects(edit tx, @user, [@member.project, target])
-  source = error.found(locked.first_where(editor => editor.member.project == @member.project))
-  (source.as_lead(), locked.first_where(editor => editor.member.project == target))
+  var awaited = min(copy @member.project, copy target)
+  var other = max(copy @member.project, copy target)
+  loop {
+    locked = tx.savepoint(same => {
+      first = lock_if_joined(edit same, @user, awaited)
+      if lock_if_free(edit same, @user, other) {
+        return some((first, lock_if_joined(edit same, @user, other)))
+      }
+
+      same.rollback()
+      none
+    })
+
+    if locked is some((first, second)) {
+      (source, found) = if awaited == target { (second, first) } else { (first, second) }
+      return (error.found(source).as_lead(), found)
+    }
+
+    swap(edit awaited, edit other)
+  }
 }
 
 pub type Moves {}

@@ -210,7 +210,7 @@ data Editable is Json {
 Editable is Row
 
 fn edit_issue(on: EditingIssue, edit tx: Tx, patch: http.Patch<Editable>) -> Issue {
-  editor = on.editor
+  editor = on.lock(edit tx)
   member = editor.member
   current = row.required(tx.one<Editable>("select * from {shown(member)} issue where id = {on.id}"))
   new = patch.applied_to(current)
@@ -228,5 +228,6 @@ fn edit_issue(on: EditingIssue, edit tx: Tx, patch: http.Patch<Editable>) -> Iss
 
 // Makes a subtask an issue of its own, which can then be moved without its parent.
 fn detach(on: EditingIssue, edit tx: Tx) {
-  tx.must_change("update {on.editor.issues()} set parent_id = null where id = {on.id}")
+  editor = on.lock(edit tx)
+  tx.must_change("update {editor.issues()} set parent_id = null where id = {on.id}")
 }

@@ -35,28 +35,40 @@ fn share_for_writes(connections: Int) -> Int {
   max((connections - 2) * 2 / 3, 1)
 }
 
+type Write = fn() -> http.Response fails error.Error
+
 pub WritesQueue is http.Order<User> {
   fn answer(self, edit arrived: http.Arrived<User>, steps: http.OrderSteps<User>) -> http.Response {
     arrived.require_path()
     route = arrived.require_route()
-    if not route.writes { return arrived.run(steps, route) }
+
+    // The admin's routes lock no project, and a leaked token has to be stopped at once.
+    is_admins = arrived.pattern(route).contains("/accounts")
+    if not route.writes or is_admins { return arrived.run(steps, route) }
     user = arrived.caller() else return arrived.run(steps, route)
 
     // A client that's slow to send its body mustn't hold a turn meanwhile.
     arrived.read_body(steps, @max_body)
 
-    // The project's turn comes first, so that one project's writes don't take all of the share.
     project = project_to_lock(user.account, arrived.values(route))
-      else return @in_share(() => arrived.run(steps, route))
-    in_turn("writes to {project}", writes_per_project, writes_per_project, () => {
-      @in_share(() => arrived.run(steps, route))
-    })
+    @in_turns(user.account, project, () => arrived.run(steps, route))
   }
 }
 
-// No account may have the whole share, or its long moves would hold up everyone's writes.
-fn WritesQueue.in_share(self, write: fn() -> http.Response fails error.Error) -> http.Response {
-  in_turn("writes", @max_writes, max(@max_writes - 1, 1), write)
+// A write waits for its account's own turns first, so that it holds nothing meanwhile that others
+// need. And no account may have all of a project's turns, or all of the share, since a write can go
+// on waiting once it has them, as a move does for its target.
+fn WritesQueue.in_turns(self, account: Str, project: Prefix?, write: Write) -> http.Response {
+  prefix = project else return @as_account(account, () => in_turn("writes", @max_writes, write))
+  in_turn("writes by {account} to {prefix}", writes_per_project - 1, () => {
+    @as_account(account, () => {
+      in_turn("writes to {prefix}", writes_per_project, () => in_turn("writes", @max_writes, write))
+    })
+  })
+}
+
+fn WritesQueue.as_account(self, account: Str, write: Write) -> http.Response {
+  in_turn("writes by {account}", max(@max_writes - 1, 1), write)
 }
 
 // Returns none if the caller isn't a member, so that they can't tell that a project is busy.
@@ -69,12 +81,7 @@ fn project_to_lock(account: Str, path_values: [(Str, Str)]) -> Prefix? {
 }
 
 // The wait ends with the route's own time limit.
-fn in_turn(
-  queue: Str,
-  at_once: Int,
-  per_account: Int,
-  write: fn() -> http.Response fails error.Error,
-) -> http.Response {
-  slots.run_when_free(queue, () => at_once, forever, max_per_tenant: per_account, write)
+fn in_turn(queue: Str, at_once: Int, write: Write) -> http.Response {
+  slots.run_when_free(queue, () => at_once, forever, write)
     else fail error.unavailable("a write waited too long for its turn", code: "busy")
 }
