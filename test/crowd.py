@@ -1,0 +1,50 @@
+#!/usr/bin/env python3
+"""Sends hundreds of writes to a busy project at once, and checks that other calls don't wait too.
+
+This needs the built server, since the library runs fewer requests while it's short of CPU time.
+"""
+import contextlib
+import os
+import subprocess
+import time
+from concurrent.futures import ThreadPoolExecutor, wait
+
+from harness import add_issues, add_project, call, server
+
+
+@contextlib.contextmanager
+def busy(prefix):
+    """Holds the project's lock, as a long move does."""
+    command = ["psql", os.environ["DATABASE_URL"], "-XqAt"]
+    with subprocess.Popen(command, stdin=subprocess.PIPE, stdout=subprocess.PIPE, text=True) as psql:
+        print(f"begin; select 1 from project where prefix = '{prefix}' for no key update;",
+              file=psql.stdin, flush=True)
+        assert psql.stdout.readline() == "1\n"
+        yield
+
+
+def stalled(count, others):
+    """Returns the calls among `others` that aren't answered while `count` writes wait for APP."""
+    with ThreadPoolExecutor(2 * count) as pool:
+        writes, calls = [], {}
+        with busy("APP"):
+            for n in range(1, count + 1):
+                writes.append(pool.submit(call, "DELETE", "/issues/APP-1/parent", status=204))
+                if n % (count // 10) == 0:
+                    calls |= {pool.submit(call, *other): other[:2] for other in others}
+            time.sleep(1)
+            calls |= {pool.submit(call, *other): other[:2] for other in others}
+            unanswered = wait(calls, timeout=10).not_done
+        for request in [*writes, *calls]:
+            request.result()
+    return sorted({calls[request] for request in unanswered})
+
+
+with server():
+    for prefix in ["WEB", "APP", "OPS"]:
+        add_project(prefix, [])
+        add_issues(prefix, 1)
+    others = [("POST", "/projects/APP/moves/preview", {"to": "OPS", "issues": ["APP-1"]})]
+    for _ in range(3):
+        waited = stalled(600, others)
+        assert not waited, waited
