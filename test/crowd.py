@@ -44,7 +44,20 @@ with server():
     for prefix in ["WEB", "APP", "OPS"]:
         add_project(prefix, [])
         add_issues(prefix, 1)
-    others = [("POST", "/projects/APP/moves/preview", {"to": "OPS", "issues": ["APP-1"]})]
-    for _ in range(3):
-        waited = stalled(600, others)
-        assert not waited, waited
+    gus = call("POST", "/accounts", {"name": "gus"})["token"]
+    call("PUT", "/projects/OPS/members/gus", {"role": "member"})
+    call("POST", "/accounts", {"name": "eve"})
+
+    # None of these needs APP's lock. All but the last are by the account whose writes wait.
+    others = [
+        ("GET", "/issues/APP-1"),
+        ("POST", "/projects/APP/moves/preview", {"to": "OPS", "issues": ["APP-1"]}),
+        ("POST", "/projects/WEB/issues", {"title": "Elsewhere"}),
+        ("PATCH", "/issues/WEB-1", {"title": "Elsewhere"}),
+        ("POST", "/projects/WEB/moves", {"to": "OPS", "select": {}, "digest": "stale"}, 409),
+        ("POST", "/accounts/eve/token"),
+        ("POST", "/projects/OPS/issues", {"title": "By another"}, 201, gus),
+    ]
+    for count in [300, 600, 900]:
+        waited = stalled(count, others)
+        assert not waited, (count, waited)

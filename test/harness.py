@@ -9,10 +9,10 @@ import time
 ADMIN = "the-admins-token-for-this-script"
 
 
-def call(method, path, body=None, status=None):
+def call(method, path, body=None, status=None, token=ADMIN):
     connection = http.client.HTTPConnection("127.0.0.1", int(os.environ["PORT"]), timeout=180)
     with contextlib.closing(connection):
-        headers = {"authorization": f"Bearer {ADMIN}", "content-type": "application/json"}
+        headers = {"authorization": f"Bearer {token}", "content-type": "application/json"}
         connection.request(method, path, body and json.dumps(body, ensure_ascii=False).encode(), headers)
         reply = connection.getresponse()
         text = reply.read()
