@@ -11,3 +11,6 @@ limits src/main.stet
 
   // This caller doesn't look at the token again after a wait, as those in src/access.stet do.
   nobody may use http.SignedIn.admit
+
+  // Any other write has to wait for its turn, by turns.change.
+  only src/accounts may use verbs.Verbs.change

@@ -461,6 +461,29 @@ pub fn EditingIssue.lock(self, edit tx: Tx) -> Editor {
 // ## Before a write's transaction
 // These only choose where it waits (see turns.stet), so they give no access.
 
+// A caller whose writes take turns.
+pub trait Writer: verbs.Caller<User> { account_of(by: Self.By) -> Text uses nothing }
+
+pub AnyUser is Writer {
+  fn account_of(by: SignedIn<User>) -> Text { by.id.account }
+}
+
+pub Editor is Writer {
+  fn account_of(by: SignedIn<User>) -> Text { by.id.account }
+}
+
+pub Lead is Writer {
+  fn account_of(by: SignedIn<User>) -> Text { by.id.account }
+}
+
+pub EditingIssue is Writer {
+  fn account_of(by: SignedIn<User>) -> Text { by.id.account }
+}
+
+pub Mover is Writer {
+  fn account_of(by: SignedIn<User>) -> Text { by.id.account }
+}
+
 // Returns the project, if the account belongs to it.
 pub fn joined_project(account: Str, project: Prefix) -> Prefix? {
   db.one<Prefix>("select prefix from {joined_by(account)} where prefix = {project}")

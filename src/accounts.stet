@@ -8,6 +8,7 @@ import server/verbs { Verbs }
 import ./access { User }
 import ./names { Username }
 
+// These lock no project, and a leaked token has to be stopped at once, so they wait for no turn.
 pub fn add_routes(edit router: http.Router<User>) {
   // A token is never stored, so a retry can't be sent the same one.
   router.change("POST /accounts", add_account, key: :ignored)

@@ -5,21 +5,18 @@ import sql { Row }
 import server/db { Tx }
 import server/http { Created }
 import server/row
-import server/verbs { Verbs }
 import ./access { Lead, Member, User }
 import ./catalog { Catalog, Entries, EntryRow, Kind, Status, max_entries, max_statuses }
 import ./names { Name }
 import ./turns
 
 pub fn add_routes(edit router: http.Router<User>) {
-  router.with(turns.may_wait, group => {
-    group.change("POST /projects/:project/statuses", add_status)
-    group.change("POST /projects/:project/labels", add_label)
-    group.change("POST /projects/:project/milestones", add_milestone)
-    group.change("DELETE /projects/:project/statuses/:id", delete_status)
-    group.change("DELETE /projects/:project/labels/:id", delete_label)
-    group.change("DELETE /projects/:project/milestones/:id", delete_milestone)
-  })
+  turns.change(edit router, "POST /projects/:project/statuses", add_status)
+  turns.change(edit router, "POST /projects/:project/labels", add_label)
+  turns.change(edit router, "POST /projects/:project/milestones", add_milestone)
+  turns.change(edit router, "DELETE /projects/:project/statuses/:id", delete_status)
+  turns.change(edit router, "DELETE /projects/:project/labels/:id", delete_label)
+  turns.change(edit router, "DELETE /projects/:project/milestones/:id", delete_milestone)
 }
 
 pub fn load(edit tx: Tx, member: Member) -> Catalog {

@@ -23,11 +23,9 @@ const max_subtasks = 1000
 pub fn add_routes(edit router: http.Router<User>) {
   router.query("GET /projects/:project/issues", list_issues)
   router.query("GET /issues/:key", show_issue)
-  router.with(turns.may_wait, group => {
-    group.change("POST /projects/:project/issues", file_issue)
-    group.change("PATCH /issues/:key", edit_issue)
-    group.change("DELETE /issues/:key/parent", detach)
-  })
+  turns.change(edit router, "POST /projects/:project/issues", file_issue)
+  turns.change(edit router, "PATCH /issues/:key", edit_issue)
+  turns.change(edit router, "DELETE /issues/:key/parent", detach)
 }
 
 // ## Showing issues

@@ -51,7 +51,7 @@ pub fn main() {
 
   // The cores share what's created above, and the database's connections.
   cores.each(config.core_count(port), _ => {
-    with Db = opened {
+    with Db = opened, settings.Given = settings.give(turns.Share(connections)) {
       http.serve(
         host,
         port,
@@ -59,7 +59,6 @@ pub fn main() {
         request => access.sign_in(request, admin_token),
         http.json_errors,
         add_routes,
-        order: turns.WritesQueue(connections, http_config.max_body),
       )
     }
   })

@@ -23,6 +23,7 @@ import ./plan { Plan, Step }
 import ./preview { Preview }
 import ./projects
 import ./selection { Selection }
+import ./turns
 
 const max_issues = 5000  // in one move, counting subtasks and those that it leaves behind
 
@@ -30,11 +31,7 @@ pub fn add_routes(edit router: http.Router<User>) {
   // This is for the largest move, which slow/largest_move.py makes.
   router.with(http.Options { cpu: 2s }, group => {
     group.query("POST /projects/:project/moves/preview", show_preview)
-
-    // A preview has no time limit of its own, or it would be counted with writes (turns.may_wait).
-    group.with(http.Options { time_limit: 2m }, writes => {
-      writes.change("POST /projects/:project/moves", commit)
-    })
+    turns.change(edit group, "POST /projects/:project/moves", commit, time_limit: 2m)
   })
 }
 

@@ -18,11 +18,9 @@ pub fn add_routes(edit router: http.Router<User>) {
   router.query("GET /projects", list_projects)
   router.query("GET /projects/:project", show_project)
   router.query("GET /projects/:project/members", list_members)
-  router.with(turns.may_wait, group => {
-    group.change("POST /projects", add_project)
-    group.change("PUT /projects/:project/members/:account", set_member)
-    group.change("DELETE /projects/:project/members/:account", remove_member)
-  })
+  turns.change(edit router, "POST /projects", add_project)
+  turns.change(edit router, "PUT /projects/:project/members/:account", set_member)
+  turns.change(edit router, "DELETE /projects/:project/members/:account", remove_member)
 }
 
 type Paging = owned.Wanted<100>

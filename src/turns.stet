@@ -4,25 +4,27 @@
 // of those could leave none for reads. They wait here instead, before they take one. It's still the
 // lock that keeps writes apart (see access.stet), so no rule about the data depends on this.
 import error
-import server/http
+import json
+import settings
+import type_parts
+import server/db { Tx }
+import server/http { Input }
+import server/marks
+import server/repeats
+import server/row_ids { Searchable }
 import server/slots
-import ./access { User }
+import server/verbs { Outcome }
+import ./access { User, Writer }
 import ./issue_key { Key }
 import ./names { Prefix }
 
 // One has the project's lock, and the next is ready for it.
 const writes_per_project = 2
 
-// For each route that a member writes by. The library runs only so many requests at once, but has a
-// separate count for routes with their own time limit, so they can't crowd out reads there either.
-pub const may_wait = http.Options { time_limit: 30s }
+// How many writes may have a connection at once, in all projects together. Main gives this.
+pub type Share { max_writes: Int }
 
-// `max_writes` is how many may have a connection at once, in all projects together.
-pub type WritesQueue { max_writes: Int, max_body: Size }
-
-pub fn WritesQueue.new(connections: Int, max_body: Size) -> WritesQueue {
-  WritesQueue { max_writes: share_for_writes(connections), max_body }
-}
+pub fn Share.new(connections: Int) -> Share { Share { max_writes: share_for_writes(connections) } }
 
 // The pool keeps two of its connections from all transactions, and a read is usually one too.
 fn share_for_writes(connections: Int) -> Int {
@@ -35,49 +37,86 @@ fn share_for_writes(connections: Int) -> Int {
   max((connections - 2) * 2 / 3, 1)
 }
 
-type Write = fn() -> http.Response fails error.Error
+// ## Routes that take turns
 
-pub WritesQueue is http.Order<User> {
-  fn answer(self, edit arrived: http.Arrived<User>, steps: http.OrderSteps<User>) -> http.Response {
-    arrived.require_path()
-    route = arrived.require_route()
+// Like the library's `change`, but the write first waits for its turn.
+//
+// It has to wait inside a route that has a time limit of its own. The library runs only a few
+// hundred other requests at once, so writes that waited anywhere else would hold up previews.
+pub fn change<W: Writer, A: record of Input, O: Searchable + Outcome of db.Recorded>(
+  edit router: http.Router<User>,
+  route: Route<W, A>,
+  handler: pure fn(W, edit Tx, ..A) -> O fails error.Error | json.Error allowing marks.InTx,
+  time_limit: http.TimeLimit = 30s,
+) {
+  from handler
 
-    // The admin's routes lock no project, and a leaked token has to be stopped at once.
-    is_admins = arrived.pattern(route).contains("/accounts")
-    if not route.writes or is_admins { return arrived.run(steps, route) }
-    user = arrived.caller() else return arrived.run(steps, route)
+  use = router.use_of_keys<O>(:optional)
+  router.with(http.Options { time_limit }, group => group.writes(route.planned, call => {
+    key = repeats.key_sent(call, use)
+    account = W.account_of(call.by)
+    in_turns(account, project_to_lock(account, call.sent()), () => {
+      verbs.change_once<http.Router<User>, W, A, O, json.Error>(
+        call,
+        key,
+        use,
+        (caller, tx) => handler(caller, edit tx, ..call.inputs<A>()),
+      )
+    })
+  }))
+}
 
-    // A client that's slow to send its body mustn't hold a turn meanwhile.
-    arrived.read_body(steps, @max_body)
+// A method and a path, which is checked against the handler's inputs when the program is built.
+pub type Route<W: Writer, A> { planned: read http.Planned<http.Writes, W.By> }
 
-    project = project_to_lock(user.account, arrived.values(route))
-    @in_turns(user.account, project, () => arrived.run(steps, route))
+pub Route<W: Writer, A: record of Input> is FromLiteral<()> {
+  fn plan(pieces: [Str], _known: [type_parts.Nothing?]) -> http.Planned<http.Writes, W.By>
+      fails type_parts.Refused {
+    http.plan<http.Writes, User, W.By>(
+      pieces[0],
+      W.checks,
+      http.taken_by<A>,
+      http.taken_by<W.Given>,
+    )
   }
+
+  fn fill(plan: http.Planned<http.Writes, W.By>, .._holes: ()) -> Route<W, A> {
+    Route { planned: plan }
+  }
+}
+
+// ## Waiting
+
+type Write = fn() -> http.Response fails error.Error | json.Error
+
+// Returns none if the caller isn't a member, so that they can't tell that a project is busy.
+fn project_to_lock(account: Str, sent: http.Sent) -> Prefix? {
+  if sent.opt_param("project") is some(prefix) {
+    return access.joined_project(account, try Prefix.of(prefix))
+  }
+
+  access.joined_project_with(account, try Key.read(try sent.opt_param("key")))
 }
 
 // A write waits for its account's own turns first, so that it holds nothing meanwhile that others
 // need. And no account may have all of a project's turns, or all of the share, since a write can go
 // on waiting once it has them, as a move does for its target.
-fn WritesQueue.in_turns(self, account: Str, project: Prefix?, write: Write) -> http.Response {
-  prefix = project else return @as_account(account, () => in_turn("writes", @max_writes, write))
+fn in_turns(account: Str, project: Prefix?, write: Write) -> http.Response {
+  prefix = project else return as_account(account, () => in_share(write))
   in_turn("writes by {account} to {prefix}", writes_per_project - 1, () => {
-    @as_account(account, () => {
-      in_turn("writes to {prefix}", writes_per_project, () => in_turn("writes", @max_writes, write))
-    })
+    as_account(
+      account,
+      () => in_turn("writes to {prefix}", writes_per_project, () => in_share(write)),
+    )
   })
 }
 
-fn WritesQueue.as_account(self, account: Str, write: Write) -> http.Response {
-  in_turn("writes by {account}", max(@max_writes - 1, 1), write)
+fn as_account(account: Str, write: Write) -> http.Response {
+  in_turn("writes by {account}", max(settings.Given<Share>.get().max_writes - 1, 1), write)
 }
 
-// Returns none if the caller isn't a member, so that they can't tell that a project is busy.
-fn project_to_lock(account: Str, path_values: [(Str, Str)]) -> Prefix? {
-  match try path_values.first() {
-    ("project", prefix) => access.joined_project(account, try Prefix.of(prefix))
-    ("key", key) => access.joined_project_with(account, try Key.read(key))
-    else => none
-  }
+fn in_share(write: Write) -> http.Response {
+  in_turn("writes", settings.Given<Share>.get().max_writes, write)
 }
 
 // The wait ends with the route's own time limit.

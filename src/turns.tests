@@ -458,7 +458,7 @@ test "a token is replaced at once while its writes wait, and none of them is sav
         () => promptly(scene.admin()).post("/accounts/ann/token", ""),
       ),
     )
-    expect replaced.status() == 201 and statuses.all(status => status is 401 | 503)
+    expect replaced.status() == 201 and statuses == List.filled(25, 401)
 
     ann = scene.with_token("ann", replaced.text_at("token"))
     expect ann.get("/projects").int_at("items.size") == 12
