@@ -20,7 +20,9 @@ fn while_locked<R>(projects: [Text], time: Duration, meanwhile: concurrent fn() 
             "update project set last_number = last_number where prefix = any({projects})"
           )
         )
-        _ = tx.all<Int>(db.unchecked("select 1"))  // A write is only sent with the next read.
+
+        // A move's record refers to its lead. This read also sends the write above.
+        _ = tx.all<Int>(db.unchecked("select 1 from account for key share"))
         for _ in 0..time.seconds() {
           _ = tasks.sleep(1s)
           _ = tx.all<Int>(db.unchecked("select 1"))  // The database ends a transaction that's idle.
