@@ -234,5 +234,17 @@ pub Migrations is db.Schema {
         alter table issue_label validate constraint issue_label_project_issue_id_fkey
         """,
     ).ignorable(),
+
+    // To change a column that a foreign key could refer to, Postgres waits for every transaction
+    // that has referred to its row. A partial index doesn't count, so a new token waits for no move.
+    db.step(
+      "index_account_by_token",
+      """
+        create unique index concurrently if not exists account_by_token on account (token_hash)
+        where token_hash is not null
+        """,
+    ),
+    db.step("drop_token_key", "alter table account drop constraint account_token_hash_key")
+      .ignorable(),
   ]
 }
