@@ -2,6 +2,7 @@
 // slow/largest_move.py reads during a real one.
 import keys
 import tasks
+import time
 import server/db
 import server/scenarios { Reply, TestClient }
 import server/test_db
@@ -568,5 +569,29 @@ test "a token is replaced at once, however many accounts have writes waiting" {
         expect promptly(scene.admin()).post("/accounts/ann/token", "").end is :status(201)
       },
     )
+  })
+}
+
+// ## When a write that waited is dated
+
+fn time_at(reply: Reply, path: Str) -> Moment {
+  time.parse(reply.text_at(path)) else panic("{path} isn't a time")
+}
+
+test "a move is dated once its target is free, with one time for all its issues" {
+  with_projects(ann => {
+    bo = scene.add_member(ann, "bo", ["WEB"])
+    _ = file(ann, "WEB", `"parent":"WEB-1"`)
+    shown = preview_move(ann, "WEB", "APP", ["WEB-1"])
+    free_at = Clock.now() + 6s
+    answered_at = while_locked(["APP"], 6s, () => {
+      expect scene.commit_move(ann, scene.move_body("APP", ["WEB-1"]), shown).status() == 200
+      Clock.now()
+    })
+
+    moved_at = time_at(ann.get("/issues/WEB-1"), "moves.0.moved_at")
+    expect free_at <= moved_at <= answered_at
+    expect time_at(ann.get("/issues/WEB-2"), "moves.0.moved_at") == moved_at
+    expect time_at(bo.get("/issues/WEB-1"), "moved.moved_at") == moved_at
   })
 }
