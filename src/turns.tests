@@ -595,3 +595,33 @@ test "a move is dated once its target is free, with one time for all its issues"
     expect time_at(bo.get("/issues/WEB-1"), "moved.moved_at") == moved_at
   })
 }
+
+test "whatever a write waits for, what it saves is dated between that wait and its reply" {
+  (busy, is_move) = each(("WEB", true), ("APP", true), ("WEB", false))
+  (is_body_slow, ahead) = (each(false, true), each(0, 3))
+  with_projects(ann => {
+    shown = preview_move(ann, "WEB", "APP", ["WEB-1"])
+    writer = if is_body_slow { ann.with_slow_body(2s) } else { copy ann }
+    free_at = Clock.now() + 6s
+    (_, answered_at) = while_locked(
+      [copy busy],
+      6s,
+      () => half_a_second_apart(
+        () => tasks.map_index(ahead, _ => ann.put("/projects/WEB/members/ann", `{"role":"lead"}`)),
+        () => {
+          if is_move {
+            expect scene.commit_move(writer, scene.move_body("APP", ["WEB-1"]), shown).status()
+              == 200
+          } else {
+            expect file(writer, "WEB") == "WEB-2"
+          }
+
+          Clock.now()
+        },
+      ),
+    )
+
+    (key, field) = if is_move { ("WEB-1", "moves.0.moved_at") } else { ("WEB-2", "created_at") }
+    expect free_at <= time_at(ann.get("/issues/{key}"), field) <= answered_at
+  })
+}

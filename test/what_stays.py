@@ -56,6 +56,7 @@ def large_families():
         for n in range(1, 6):
             subtasks = [f"APP-{child}" for child in range(6, 5001) if 1 + child % 5 == n]
             assert call("GET", f"/issues/APP-{n}")["subtasks"] == subtasks
+        assert sql("select count(distinct moved_at) from move") == "1\n"
 
 
 def ways_to_move(name):
