@@ -236,7 +236,8 @@ pub Migrations is db.Schema {
     ).ignorable(),
 
     // To change a column that a foreign key could refer to, Postgres waits for every transaction
-    // that has referred to its row. A partial index doesn't count, so a new token waits for no move.
+    // that has referred to its row. A partial index doesn't count, so a new token waits for no
+    // move.
     db.step(
       "index_account_by_token",
       """

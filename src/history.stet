@@ -39,18 +39,22 @@ data NewMove is Row {
   from_key: Key,
   to_key: Key,
   moved_by: Text,
+  moved_at: Moment,
   before: json.AsText<Snapshot>,
   after: json.AsText<Snapshot>,
 }
 
 // It writes in batches, since a large move's snapshots would take too much memory all at once.
 pub fn record(edit tx: Tx, lead: Lead, steps: [Step]) {
+  // The column's default is when the transaction began, which is before it waited for its locks.
+  moved_at = row.required(tx.one<Moment>("select clock_timestamp()"))
   for batch in steps.chunks(200) {
     moves = batch.map(step => NewMove {
       issue_id: step.issue_id,
       from_key: step.from_key,
       to_key: step.to_key,
       moved_by: lead.member.account,
+      moved_at,
       before: snapshot(step.before),
       after: snapshot(step.after),
     })

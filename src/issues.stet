@@ -162,9 +162,10 @@ fn file_issue(editor: Editor, edit tx: Tx, new: NewIssue) -> Created<Issue> {
   number = editor.take_numbers(edit tx, 1)
   id = row.required(tx.execute_one<Int>("""
     insert into {editor.issues()}
-      (project, number, parent_id, title, description, status_id, milestone_id, assignee, reporter)
+      (project, number, parent_id, title, description, status_id, milestone_id, assignee, reporter,
+        created_at)
     values ({member.project}, {number}, {parent_id}, {new.title}, {new.description},
-      {links.status_id}, {links.milestone_id}, {new.assignee}, {member.account})
+      {links.status_id}, {links.milestone_id}, {new.assignee}, {member.account}, clock_timestamp())
     returning id
     """))
   editor.record_keys(edit tx, [id])
