@@ -1,10 +1,9 @@
 # Notes
 
 ## Open questions
-- **May an issue keep a number that another had in the target, and has since moved out with?** The
-  ticket for `keep_numbers` says that it keeps its number "if no issue in the target has that
-  number", which would allow it. But the key would then go to a second issue, and stop finding the
-  first (rules 1 and 2). So here it can't: it's left out of `numbers_kept`, and gets a new number.
+- **Does rule 12 cover the search that a `select` makes?** It doesn't read the issues that fit none
+  of its lists. But it may read those that fit one list and not another, as when many open issues
+  have other milestones, so those can add to its time. Here that counts as searching, not moving.
 
 ## Rules that must always hold
 1. A key is never given to a second issue.
@@ -22,6 +21,10 @@
    members to it.
 10. Every issue in a preview's `numbers_kept` has the same number after the commit.
 11. A preview, or a move that's refused or fails, uses up none of the target's numbers.
+12. A move's time depends on what moves, and not on what stays or on other projects.
+13. Once a token is replaced, nothing of its that's still waiting is saved.
+14. With the usual settings, one account's waiting writes never hold up another's writes to an idle
+    project.
 
 ## Other rules
 - A project that you don't belong to, and its issues, get 404, apart from the lookup in rule 7,
@@ -31,8 +34,9 @@
   kept secret, and nor is whether a prefix is taken.
 - There are no quotas. Any account may take prefixes for good, add any account to its projects
   without asking, and file and move without limit.
-- Once a token is replaced, a write of its that's still waiting gets 401 or 503, and saves nothing.
-  One that already has its turn finishes.
+- Once a token is replaced, any request of its that's still waiting for its body, its turn or a busy
+  project gets 401 or 503. A repeat of a write that was saved gets 409 `already_done`, without the
+  reply. A write that's already being carried out finishes, and the replacement waits for no write.
 - An account's name and a project's prefix never change. Accounts, projects and issues can't be
   deleted.
 - An account's name is 1 to 40 lower-case letters, digits, hyphens or underscores. A prefix is 2 to
@@ -47,7 +51,8 @@
 - An issue can only be given a parent when it's filed.
 - A former key works wherever a key does, including in an edit, as a parent and in a move.
 - With `keep_numbers`, an issue keeps its number if the target has never given that number out, even
-  if its numbering is already past it. Each issue is decided by itself, subtask or not.
+  if its numbering is already past it. A number whose issue has left the target is taken for good.
+  Each issue is decided by itself, subtask or not.
 - A move's other issues, in the order of their old numbers, take those after the highest that the
   target has given out, counting those kept in this move. Filing goes on from the highest too, so
   only a kept number ever fills a gap.
@@ -63,12 +68,17 @@
   Repeating a value there or in `bring` makes no difference.
 - An entry in `assignees` applies if a moving issue is assigned to its account, even if it hands
   the issue to the same person.
-- A preview doesn't expire, and any lead who'd be shown the same one may commit it.
+- A preview doesn't expire, and any lead who'd be shown the same one may commit it. One that would
+  read the same isn't stale, even if a label has passed between two of its issues.
 - An issue's moves show its fields before and after to the members of its present project, including
-  names from projects that they aren't in.
-- Other writes to the two projects wait while a move is committed. Reads don't. Nor do writes to
-  other projects, unless several accounts' writes are waiting for several moves, or the writer has
-  many writes of their own waiting.
+  names from projects that they aren't in, and names that a move dropped.
+- A move is dated when it's carried out, after any wait, with one time for all its issues. So is a
+  new issue. Moves that were recorded before this rule keep their dates.
+- Other writes to the two projects wait while a move is carried out. Reads and previews don't. Nor do
+  writes to other projects, unless several accounts have writes waiting, or the writer's own are
+  waiting for many projects or number in the thousands.
+- A commit that's waiting for one of its projects leaves the other free for other accounts. Its own
+  account's writes to the source wait behind it.
 - A write that's still waiting after 30 seconds gets 503, and a commit after 2 minutes.
 - A project can have 100 statuses, 1,000 labels and 1,000 milestones. An issue can have 20 labels and
   1,000 direct subtasks, and a move 5,000 issues, counting subtasks and those left behind. A larger

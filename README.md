@@ -155,17 +155,20 @@ checks. They don't rule out a panic, which would undo the request. These are onl
 | Former keys find their issue and its moves, and what's saved is what was previewed | src/against_model.tests compares the server with a plain model |
 | A move and its additions are all or nothing, whatever fails or races with it | src/moves.tests and src/handover.tests, in some of the possible faults and orders |
 | A preview, or a move that's refused or fails, uses up no numbers | src/kept_numbers.tests, in some of the possible faults and orders |
-| Who may use each route, even if their access or their token ends while they wait to write to a project. A token that was just replaced can still create one (see REVIEWS.md) | src/main.tests and src/turns.tests |
+| Who may use each route, even if their access ends while they wait to write, or their token is replaced while any request waits | src/main.tests and src/turns.tests |
 | Replies tell an outsider nothing about an issue, apart from `moved` and the gaps in ids (see NOTES.md) | src/hidden.tests and src/handover.tests |
-| Reads don't wait for a move, or behind the writes that do, apart from the stall below | src/turns.tests and slow/largest_move.py |
+| Reads and previews don't wait for a move, or behind the writes that do | src/turns.tests, test/crowd.py and slow/largest_move.py |
+| One account's waiting writes hold up neither another's writes to an idle project, nor the replacing of a token | src/turns.tests and test/crowd.py |
+| A move or a new issue is dated after its wait | src/turns.tests |
+| A move's cost doesn't grow with the issues that stay or with other projects, apart from the search that NOTES.md asks about | test/what_stays.py |
 | The limits on sizes and counts | src/limits.tests and slow/largest_move.py |
 | A lookup or a list works however many moves, issues, members or projects there are | src/growth.tests |
-| Long names or deep subtasks don't multiply a move's memory or the rows that it reads, the largest handover arrives whole, and the largest move keeps the numbers that it can | test/costly_moves.py, which needs psql |
+| Long names or deep subtasks don't multiply a move's memory or the rows that it reads, the largest handover arrives whole, and the largest move keeps the numbers that it can | test/costly_moves.py |
 
-slow/largest_move.py moves 5,000 issues with 20 labels each, which takes 5 to 10 seconds, while 600
-writes wait. It fails on some runs, because a preview by the account that sent those writes can
-stall until the move ends. The cause isn't known.
+The scripts in test/ need psql.
 
-Filing those takes about a minute, so `stet test --scripts` leaves it out. After `stet build`, run:
+slow/largest_move.py moves 5,000 issues with 20 labels each, which takes about 5 seconds, while 600
+writes wait. Filing those takes about a minute, so `stet test --scripts` leaves it out. After
+`stet build`, run:
 
     DATA=$(mktemp -d) PORT=8090 PROGRAM=tmp/main kit/bin/with-database slow/largest_move.py
