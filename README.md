@@ -160,7 +160,7 @@ checks. They don't rule out a panic, which would undo the request. These are onl
 | Reads and previews don't wait for a move, or behind the writes that do | src/turns.tests, test/crowd.py and slow/largest_move.py |
 | One account's waiting writes hold up neither another's writes to an idle project, nor the replacing of a token | src/turns.tests and test/crowd.py |
 | A move or a new issue is dated after its wait | src/turns.tests |
-| A move's cost doesn't grow with the issues that stay or with other projects, apart from the search that NOTES.md asks about | test/what_stays.py |
+| A move's cost doesn't grow with the issues that stay or with other projects, apart from the search that a `select` makes | test/what_stays.py |
 | The limits on sizes and counts | src/limits.tests and slow/largest_move.py |
 | A lookup or a list works however many moves, issues, members or projects there are | src/growth.tests |
 | Long names or deep subtasks don't multiply a move's memory or the rows that it reads, the largest handover arrives whole, and the largest move keeps the numbers that it can | test/costly_moves.py |
