@@ -15,6 +15,17 @@ test "only the admin adds accounts, each under a name of its own" {
   })
 }
 
+test "the admin has no special access to projects, and only the health check needs no token" {
+  scene.with_ann_leading(["WEB", "APP"], ann => {
+    _ = scene.file(ann, "WEB")
+    for path in ["/projects/WEB", "/issues/WEB-1"] { expect admin().get(path).status() == 404 }
+    expect scene.preview_move(admin(), "WEB", "APP", ["WEB-1"]).status() == 404
+    expect admin().get("/projects").json_at("items") == "[]"
+    expect anonymous().get("/healthz").status() == 200
+    expect anonymous().get("/projects").status() == 401
+  })
+}
+
 test "a new token ends the last one" {
   with_server(() => {
     before = scene.add_account("ann")

@@ -149,6 +149,25 @@ test "an issue matches if it fits some value in every list" {
   })
 }
 
+test "a label that too many issues have can be narrowed by another list" {
+  scene.with_ann_leading(["WEB", "APP"], ann => {
+    add_entries(ann, "WEB", "labels", ["bug"])
+    add_entries(ann, "WEB", "milestones", ["Q1"])
+    scene.file_many(6000)
+    scene.run_sql("insert into issue_label select 'WEB', issue.id, label.id from issue, label")
+    for key in ["WEB-7", "WEB-5999", file(ann, "WEB")[..]] {
+      expect ann.patch("/issues/{key}", `{"milestone":"Q1"}`).status() == 200
+    }
+
+    expect refusal(preview(ann, `"select":{"labels":["bug"]}`)) == "409 too_many"
+    narrowed = `"select":{"labels":["bug"],"milestones":["Q1"]}`
+    shown = preview(ann, narrowed)
+    expect shown.json_at("issues") == `["WEB-7","WEB-5999"]`
+      and shown.json_at("left_behind") == "[]"
+    expect column(commit(ann, narrowed, shown), "issues", "to_key") == "APP-1, APP-2"
+  })
+}
+
 test "a selection that would move nothing is blocked" {
   with_teams((ann, _, _) => {
     flaky = `"select":{"labels":["flaky"]}`
@@ -236,6 +255,18 @@ test "two people can swap their issues, and a choice that no issue needs has no 
     expect refusal(commit(ann, `"issues":["WEB-1"]`, shown)) == "409 stale_preview"
     expect commit(ann, options, shown).status() == 200
     expect column(ann.get("/projects/APP/issues"), "items", "assignee") == "cy, bo, cy"
+  })
+}
+
+test "handing someone their own issues is still a choice, which the commit has to repeat" {
+  scene.with_ann_leading(["WEB", "APP"], ann => {
+    _ = file(ann, "WEB", `"assignee":"ann"`)
+    options = `"issues":["WEB-1"],"assignees":{"ann":"ann"}`
+    shown = preview(ann, options)
+    expect shown.json_at("reassigned") == `[{"from":"ann","to":"ann","issues":["WEB-1"]}]`
+    expect refusal(commit(ann, `"issues":["WEB-1"]`, shown)) == "409 stale_preview"
+    expect commit(ann, options, shown).status() == 200
+    expect ann.get("/issues/APP-1").text_at("assignee") == "ann"
   })
 }
 

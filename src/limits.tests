@@ -49,6 +49,21 @@ test "a title has at most 255 characters, a description 20,000, and an issue 20 
   })
 }
 
+test "a body has at most 2,000,000 bytes, no text has U+0000, and a refusal uses up no number" {
+  scene.with_ann_leading(["WEB"], ann => {
+    (path, body) = ("/projects/WEB/issues", `{"title":"t"}`)
+    largest = ann.post(path, body.pad_end(2_000_000))
+    expect largest.status() == 201 and largest.text_at("key") == "WEB-1"
+    expect ann.post(path, body.pad_end(2_000_001)).status() == 413
+    for field in ["title", "description"] {
+      expect ann.post(path, issue_with(field, `"a\u0000"`)).status() == 400
+    }
+
+    expect ann.post("/projects/WEB/labels", `{"name":"a\u0000"}`).status() == 400
+    expect file(ann, "WEB") == "WEB-2"
+  })
+}
+
 test "a name has at most 100 characters" {
   (path, others) = each(
     ("/projects", `,"prefix":"OPS"`),

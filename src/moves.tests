@@ -181,6 +181,36 @@ test "a preview outlasts other work, is only a lead's to commit, and works once"
   })
 }
 
+test "another lead may commit a preview, and the move is then theirs" {
+  scene.with_ann_leading(["WEB", "APP"], ann => {
+    bo = add_member(ann, "bo", ["APP"])
+    expect ann.put("/projects/WEB/members/bo", `{"role":"lead"}`).status() == 204
+    shown = preview_move(ann, "WEB", "APP", [file(ann, "WEB")])
+    expect commit_move(bo, move_body("APP", ["WEB-1"]), shown).status() == 200
+
+    found = ann.get("/issues/WEB-1")
+    expect found.text_at("key") == "APP-1" and column(found, "moves", "moved_by") == "bo"
+  })
+}
+
+test "a preview outlasts a label's passing between its issues, and the target sees who lost it" {
+  scene.with_ann_leading(["WEB", "APP"], ann => {
+    add_entries(ann, "WEB", "labels", ["secret"])
+    cy = add_member(ann, "cy", ["APP"])
+    _ = [file(ann, "WEB", `"labels":["secret"]`), file(ann, "WEB")]
+    shown = preview_move(ann, "WEB", "APP", ["WEB-1", "WEB-2"])
+    expect ann.patch("/issues/WEB-1", `{"labels":[]}`).status() == 200
+    expect ann.patch("/issues/WEB-2", `{"labels":["secret"]}`).status() == 200
+    expect commit_move(ann, move_body("APP", ["WEB-1", "WEB-2"]), shown).status() == 200
+
+    for (key, had) in [("APP-1", "[]"), ("APP-2", `["secret"]`)] {
+      found = cy.get("/issues/{key}")
+      expect found.json_at("labels") == "[]" and found.json_at("moves.0.after.labels") == "[]"
+      expect found.json_at("moves.0.before.labels") == had
+    }
+  })
+}
+
 fn with_choices(chosen: Str) -> Text { `{"to":"APP","issues":["WEB-1"],` + chosen + "}" }
 
 test "a lead may choose matches, and merge labels" {

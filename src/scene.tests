@@ -36,6 +36,15 @@ pub fn add_project(lead: TestClient, prefix: Str) {
   expect lead.post("/projects", body).status() == 201
 }
 
+// Starts the server, where Ann leads these projects. They're empty, and have the usual statuses.
+pub fn with_ann_leading(prefixes: [Str], steps: fn(TestClient)) {
+  with_server(() => {
+    ann = add_account("ann")
+    for prefix in prefixes { add_project(ann, prefix) }
+    steps(ann)
+  })
+}
+
 // Adds a new account to each of the lead's `projects`.
 pub fn add_member(lead: TestClient, name: Str, projects: [Str]) -> TestClient {
   member = add_account(name)
@@ -78,6 +87,23 @@ pub fn run_sql(take statement: Sql) {
   with db.Pool = db.new_pool(), db.Db = test_db.of_scene() {
     _ = db.execute(db.unchecked(statement))
   }
+}
+
+// Files Ann's next `count` issues in WEB by SQL, which is quicker than by the route. `parent_id` is
+// an expression, in which `n` is the new issue's number.
+pub fn file_many(count: Int, parent_id: Sql = "null", status: Str = "To do") {
+  run_sql("""
+    with counted as (
+        update project set last_number = last_number + {count} where prefix = 'WEB'
+        returning last_number),
+      filed as (
+        insert into issue (project, number, parent_id, title, description, status_id, reporter)
+        select 'WEB', n, {parent_id}, 'Work', '',
+          (select id from status where project = 'WEB' and name = {status}), 'ann'
+        from counted, generate_series(last_number - {count} + 1, last_number) n
+        returning project, number, id)
+    insert into issue_key select * from filed
+    """)
 }
 
 // Whether the database refuses the statement because of the rule or constraint with this name.
