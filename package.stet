@@ -5,11 +5,11 @@ limits src/main.stet
   may listen on ($HOST or 127.0.0.1):($PORT or 8080)
   may connect to $DATABASE_URL
 
-  // One file says which rows a statement can reach. Plain SQL can reach any.
+  // One module, with its parts, says which rows a statement can reach. Plain SQL can reach any.
   only src/access may use server/tables
   nobody may use db.unchecked
 
-  // This caller doesn't look at the token again after a wait, as those in src/access.stet do.
+  // This caller doesn't look at the token again after a wait, as those in src/access/callers.stet do.
   nobody may use http.SignedIn.admit
 
   // Any other write has to wait for its turn, by turns.change.

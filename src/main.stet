@@ -43,8 +43,8 @@ pub fn main() {
   // Check the settings first, since a migration can't be undone.
   http_config.validate(host)
 
-  // Each write locks its project (see access.stet). With serializable transactions instead, a large
-  // move in a busy project would conflict on every try.
+  // Each write locks its project (see access/locks.stet). With serializable transactions instead, a
+  // large move in a busy project would conflict on every try.
   var opened = db.open_from_settings(db.all_read_committed())
   opened.set_max_connections(connections)
   opened.migrate<database.Migrations>()

@@ -2,7 +2,7 @@
 //
 // A write that waits for a project's lock holds a database connection, so during a long move a few
 // of those could leave none for reads. They wait here instead, before they take one. It's still the
-// lock that keeps writes apart (see access.stet), so no rule about the data depends on this.
+// lock that keeps writes apart (see access/locks.stet), so no rule about the data depends on this.
 import error
 import json
 import settings
