@@ -19,5 +19,5 @@ import server/row
 import server/row_ids
 import server/tables
 import server/verbs
-import ./issue_key { Key }
+import ./issue_key { Key, Number }
 import ./names { Prefix }

@@ -130,3 +130,17 @@ pub EditingIssue is verbs.Caller<User> {
     EditingIssue { id: found.id, key: given.key, project: found.project, user: by.id }
   }
 }
+
+// ## Writers
+
+// A caller whose writes take turns (see turns.stet). Generic code can't tell that each one's `By` is
+// a SignedIn, so each has to name the function that reads it.
+pub trait Writer: verbs.Caller<User> { const account_of: fn(Self.By) -> Text }
+
+fn signed_in_as(by: SignedIn<User>) -> Text { by.id.account }
+
+pub AnyUser is Writer { account_of = signed_in_as }
+pub Editor is Writer { account_of = signed_in_as }
+pub Lead is Writer { account_of = signed_in_as }
+pub EditingIssue is Writer { account_of = signed_in_as }
+pub Mover is Writer { account_of = signed_in_as }

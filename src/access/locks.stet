@@ -77,29 +77,6 @@ fn lock_if_free(edit tx: Tx, user: User, prefix: Prefix) -> Bool {
 // ## Before a write's transaction
 // These only choose where it waits (see turns.stet), so they give no access.
 
-// A caller whose writes take turns.
-pub trait Writer: verbs.Caller<User> { account_of(by: Self.By) -> Text uses nothing }
-
-pub AnyUser is Writer {
-  fn account_of(by: SignedIn<User>) -> Text { by.id.account }
-}
-
-pub Editor is Writer {
-  fn account_of(by: SignedIn<User>) -> Text { by.id.account }
-}
-
-pub Lead is Writer {
-  fn account_of(by: SignedIn<User>) -> Text { by.id.account }
-}
-
-pub EditingIssue is Writer {
-  fn account_of(by: SignedIn<User>) -> Text { by.id.account }
-}
-
-pub Mover is Writer {
-  fn account_of(by: SignedIn<User>) -> Text { by.id.account }
-}
-
 // Returns the project, if the account belongs to it.
 pub fn joined_project(account: Str, project: Prefix) -> Prefix? {
   db.one<Prefix>("select prefix from {joined_by(account)} where prefix = {project}")
@@ -109,8 +86,7 @@ pub fn joined_project(account: Str, project: Prefix) -> Prefix? {
 pub fn joined_project_with(account: Str, key: Key) -> Prefix? {
   db.one<Prefix>("""
     select project.prefix
-    from {IssueKeys.rows()} join {Issues.rows()} on issue.id = issue_key.issue_id
-    join {joined_by(account)} on project.prefix = issue.project
-    where issue_key.project = {key.project} and issue_key.number = {key.number}
+    from {locations()} found join {joined_by(account)} on project.prefix = found.project
+    where found.key_project = {key.project} and found.key_number = {key.number}
     """)
 }

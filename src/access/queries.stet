@@ -45,17 +45,26 @@ pub fn add_project(edit tx: Tx, caller: AnyUser, prefix: Prefix, name: Str) -> L
 
 // ## Finding issues
 
-// Where the issue that has or had `key` is now.
-data Location is Row { key: Key, id: Int, project: Prefix }
+// Where the issue that has or had a key is now.
+data Location is Row { key_project: Prefix, key_number: Number, id: Int, project: Prefix }
+
+fn Location.key(self) -> Key { Key { project: @key_project, number: @key_number } }
+
+// There's one for every key that was ever given out.
+fn locations() -> sql.Rows<Location> {
+  """
+    select issue_key.project as key_project, issue_key.number as key_number, issue.id, issue.project
+    from {IssueKeys.rows()} join {Issues.rows()} on issue.id = issue_key.issue_id
+    """
+}
 
 // Leaves out a key that was never given out.
 fn locate(edit tx: Tx, wanted: [Key]) -> List<Location> {
   projects: List<Text> = wanted.map(key => copy key.project)
   numbers: List<Int> = wanted.map(key => key.number)
   tx.all<Location>("""
-    select issue_key.project || '-' || issue_key.number as key, issue.id, issue.project
-    from {IssueKeys.rows()} join {Issues.rows()} on issue.id = issue_key.issue_id
-    where (issue_key.project, issue_key.number)
+    select * from {locations()} found
+    where (found.key_project, found.key_number)
       in (select * from unnest({projects}::text[], {numbers}::bigint[]))
     """)
 }
@@ -63,7 +72,7 @@ fn locate(edit tx: Tx, wanted: [Key]) -> List<Location> {
 // Returns the id of the issue that has or had each key, if it's in the member's project now.
 pub fn Member.find_issues(self, edit tx: Tx, wanted: [Key]) -> Map<Key, Int> {
   here = locate(edit tx, wanted).filter(found => found.project == @project)
-  Map.of(here, found => (copy found.key, found.id))
+  Map.of(here, found => (found.key(), found.id))
 }
 
 // Returns those of `ids` that are in the project, and their subtasks at any depth, up to `most`.
