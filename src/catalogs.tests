@@ -7,9 +7,7 @@ with scenarios
 with Keys, keys.KeyChecks = scene.test_keys()
 
 test "a project has the usual statuses unless it lists its own" {
-  with_server(() => {
-    ann = add_account("ann")
-    scene.add_project(ann, "WEB")
+  scene.with_ann_leading(["WEB"], ann => {
     expect column(ann.get("/projects/WEB"), "statuses", "name")
       == "To do, In progress, Done, Canceled"
 
@@ -33,9 +31,7 @@ test "a project always has a status for new issues" {
 
 test "leads add and delete labels and milestones, whose names differ by more than case" {
   list = each("labels", "milestones")
-  with_server(() => {
-    ann = add_account("ann")
-    for prefix in ["WEB", "APP"] { scene.add_project(ann, prefix) }
+  scene.with_ann_leading(["WEB", "APP"], ann => {
     bo = add_member(ann, "bo", ["WEB"])
     id = ann.post("/projects/WEB/{list}", `{"name":"Été"}`).int_at("id")
     expect refusal(ann.post("/projects/WEB/{list}", `{"name":" éTÉ"}`)) == "409 name_taken"

@@ -1,24 +1,14 @@
 // Some lists have no limit, so no reply may have all of one.
 import keys
-import server/scenarios { TestClient }
-import ./scene { add_account, run_sql }
+import server/scenarios
+import ./scene { run_sql, with_one_issue }
 
 with scenarios
 with Keys, keys.KeyChecks = scene.test_keys()
 
-// Ann leads WEB, and has filed WEB-1.
-fn with_issue(steps: fn(TestClient)) {
-  scene.with_server(() => {
-    ann = add_account("ann")
-    scene.add_project(ann, "WEB")
-    _ = scene.file(ann, "WEB")
-    steps(ann)
-  })
-}
-
 test "an issue is still found after thousands of moves with the longest labels" {
   set_time_limit(120s)
-  with_issue(ann => {
+  with_one_issue(ann => {
     run_sql("""
       insert into move (issue_id, from_key, to_key, moved_by, before, after)
       select 1, 'OLD-' || n, 'OLD-' || n + 1, 'ann', fields, fields
@@ -53,7 +43,7 @@ fn grow() {
 
 test "no reply keeps growing with what's stored" {
   set_time_limit(120s)
-  with_issue(ann => {
+  with_one_issue(ann => {
     paths = [
       "/projects", "/projects/WEB", "/projects/WEB/members", "/projects/WEB/issues",
       "/issues/WEB-1",
@@ -69,8 +59,7 @@ test "no reply keeps growing with what's stored" {
 }
 
 test "an issue's moves come 100 at a time, and none is left out" {
-  with_issue(ann => {
-    scene.add_project(ann, "APP")
+  with_one_issue(ann => {
     for _ in 0..50 {
       expect scene.move(ann, "WEB", "APP", ["WEB-1"]).status() == 200
       expect scene.move(ann, "APP", "WEB", ["WEB-1"]).status() == 200

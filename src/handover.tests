@@ -2,7 +2,7 @@
 import keys
 import tasks
 import server/scenarios { Reply, TestClient }
-import ./scene { add_account, add_entries, add_member, column, file, refusal }
+import ./scene { add_entries, add_member, column, file, refusal }
 
 with scenarios
 with Keys, keys.KeyChecks = scene.test_keys()
@@ -24,9 +24,8 @@ const apps: Str = """
 
 // Ann leads WEB and APP. Bo and Cy are members of WEB alone, and Dee of APP alone. `steps` gets
 // Ann, Bo and Dee.
-fn with_teams(steps: fn(TestClient, TestClient, TestClient)) {
-  scene.with_server(() => {
-    ann = add_account("ann")
+fn with_area_to_hand_over(steps: fn(TestClient, TestClient, TestClient)) {
+  scene.with_ann_leading([], ann => {
     for project in [website, apps] { expect ann.post("/projects", project).status() == 201 }
     add_entries(ann, "WEB", "labels", ["Checkout", "bug", "flaky"])
     add_entries(ann, "WEB", "milestones", ["Q1"])
@@ -97,7 +96,7 @@ fn expect_invalid(lead: TestClient, options: Str, field: Str) {
 }
 
 test "a move with none of the options can be committed with the digest of an earlier build" {
-  with_teams((ann, _, _) => {
+  with_area_to_hand_over((ann, _, _) => {
     shown = preview(ann, `"issues":["WEB-1"]`)
     expect shown.json_at("left_behind") == "[]" and shown.json_at("reassigned") == "[]"
     expect shown.json_at("adds") == no_adds
@@ -108,7 +107,7 @@ test "a move with none of the options can be committed with the digest of an ear
 }
 
 test "a handover can be committed with the digest of an earlier build" {
-  with_teams((ann, _, _) => {
+  with_area_to_hand_over((ann, _, _) => {
     options = "{whole_checkout},{choices}"
     shown = preview(ann, options)
     expect shown.text_at("digest")
@@ -120,7 +119,7 @@ test "a handover can be committed with the digest of an earlier build" {
 // ## Selecting
 
 test "a selection takes all of a matching issue's subtasks, and leaves other subtasks behind" {
-  with_teams((ann, _, _) => {
+  with_area_to_hand_over((ann, _, _) => {
     shown = preview(ann, checkout)
     expect shown.json_at("issues") == `["WEB-1","WEB-2"]`
     expect shown.json_at("left_behind") == `["WEB-4"]` and shown.json_at("blockers") == "[]"
@@ -132,7 +131,7 @@ test "a selection takes all of a matching issue's subtasks, and leaves other sub
 }
 
 test "an issue matches if it fits some value in every list" {
-  with_teams((ann, _, _) => {
+  with_area_to_hand_over((ann, _, _) => {
     _ = file(ann, "APP", `"labels":["bug"],"assignee":"ann"`)
     for (select, issues, left_behind) in [
       (`{"labels":["checkout","bug"],"kinds":["done"]}`, `["WEB-3","WEB-4"]`, "[]"),
@@ -169,7 +168,7 @@ test "a label that too many issues have can be narrowed by another list" {
 }
 
 test "a selection that would move nothing is blocked" {
-  with_teams((ann, _, _) => {
+  with_area_to_hand_over((ann, _, _) => {
     flaky = `"select":{"labels":["flaky"]}`
     shown = preview(ann, flaky)
     expect shown.json_at("issues") == "[]" and shown.json_at("left_behind") == `["WEB-2"]`
@@ -180,7 +179,7 @@ test "a selection that would move nothing is blocked" {
 
 test "a commit selects afresh, and is stale if it would move or leave behind other issues" {
   (key, labels) = each(("WEB-5", `["Checkout"]`), ("WEB-4", "[]"), ("WEB-1", `["bug"]`))
-  with_teams((ann, _, _) => {
+  with_area_to_hand_over((ann, _, _) => {
     shown = preview(ann, checkout)
     expect ann.patch("/issues/{key}", `{"labels":` + labels + "}").status() == 200
     expect refusal(commit(ann, checkout, shown)) == "409 stale_preview"
@@ -188,7 +187,7 @@ test "a commit selects afresh, and is stale if it would move or leave behind oth
 }
 
 test "a move has either keys or a selection, whose lists name only what the source has" {
-  with_teams((ann, _, _) => {
+  with_area_to_hand_over((ann, _, _) => {
     expect_invalid(ann, `"labels":{}`, "issues")
     expect_invalid(ann, `"select":null`, "issues")
     expect_invalid(ann, `"issues":["WEB-1"],"select":{}`, "issues")
@@ -213,7 +212,7 @@ test "a move has either keys or a selection, whose lists name only what the sour
 // ## Choosing
 
 test "null drops a label or a milestone, even if the target has it" {
-  with_teams((ann, _, _) => {
+  with_area_to_hand_over((ann, _, _) => {
     add_entries(ann, "APP", "labels", ["checkout"])
     add_entries(ann, "APP", "milestones", ["Q1"])
     options = `"issues":["WEB-1"],"labels":{"Bug":null},"milestones":{"q1":null}`
@@ -229,7 +228,7 @@ test "null drops a label or a milestone, even if the target has it" {
 }
 
 test "null can't drop a status, a name that the source lacks, or one that has another match" {
-  with_teams((ann, _, _) => {
+  with_area_to_hand_over((ann, _, _) => {
     for (field, chosen) in [
       ("labels", `{"design":null}`),
       ("milestones", `{"Q2":null}`),
@@ -244,7 +243,7 @@ test "null can't drop a status, a name that the source lacks, or one that has an
 }
 
 test "two people can swap their issues, and a choice that no issue needs has no row" {
-  with_teams((ann, _, _) => {
+  with_area_to_hand_over((ann, _, _) => {
     expect ann.put("/projects/APP/members/bo", `{"role":"member"}`).status() == 204
     expect ann.put("/projects/APP/members/cy", `{"role":"member"}`).status() == 204
     _ = file(ann, "WEB", `"parent":"WEB-1","assignee":"bo"`)
@@ -271,7 +270,7 @@ test "handing someone their own issues is still a choice, which the commit has t
 }
 
 test "someone whose issues are handed to nobody isn't listed as lacking access" {
-  with_teams((ann, _, _) => {
+  with_area_to_hand_over((ann, _, _) => {
     _ = file(ann, "WEB", `"parent":"WEB-1","assignee":"ann"`)
     options = `"issues":["WEB-1"],"assignees":{"ann":null,"bo":null}`
     shown = preview(ann, options)
@@ -284,7 +283,7 @@ test "someone whose issues are handed to nobody isn't listed as lacking access" 
 }
 
 test "issues are handed only from a member of the source, and only to one of the target" {
-  with_teams((ann, _, _) => {
+  with_area_to_hand_over((ann, _, _) => {
     for chosen in [`{"dee":"ann"}`, `{"dee":null}`, `{"Bo":"dee"}`, `{"bo":"cy"}`, `{"bo":"eve"}`] {
       expect_invalid(ann, `"issues":["WEB-1"],"assignees":` + chosen, "assignees")
     }
@@ -296,7 +295,7 @@ test "issues are handed only from a member of the source, and only to one of the
 // ## Bringing
 
 test "an area of work arrives whole" {
-  with_teams((ann, bo, _) => {
+  with_area_to_hand_over((ann, bo, _) => {
     expect ann.put("/projects/WEB/members/cy", `{"role":"lead"}`).status() == 204
     website_before = lists_of(ann, "WEB")
     shown = preview(ann, whole_checkout)
@@ -320,7 +319,7 @@ test "an area of work arrives whole" {
 }
 
 test "nothing is brought that the lead made a choice for" {
-  with_teams((ann, _, _) => {
+  with_area_to_hand_over((ann, _, _) => {
     options = "{whole_checkout},{choices}"
     shown = preview(ann, options)
     expect shown.json_at("adds")
@@ -337,7 +336,7 @@ test "nothing is brought that the lead made a choice for" {
 }
 
 test "a status isn't brought if the target has its name under another kind" {
-  with_teams((ann, _, _) => {
+  with_area_to_hand_over((ann, _, _) => {
     options = `"issues":["WEB-3"],"bring":["statuses"]`
     shown = preview(ann, options)
     expect shown.json_at("adds")
@@ -363,7 +362,7 @@ test "a commit that would move or add other things is stale, and adds nothing" {
     ("POST", "/projects/APP/milestones", `{"name":"Q1"}`),
     ("PUT", "/projects/APP/members/cy", `{"role":"lead"}`),
   )
-  with_teams((ann, _, _) => {
+  with_area_to_hand_over((ann, _, _) => {
     shown = preview(ann, whole_checkout)
     expect ann.call(method, path, change).status() < 300
     before = lists_of(ann, "APP")
@@ -373,7 +372,7 @@ test "a commit that would move or add other things is stale, and adds nothing" {
 }
 
 test "a change to an issue that still doesn't match leaves a preview fresh" {
-  with_teams((ann, _, _) => {
+  with_area_to_hand_over((ann, _, _) => {
     shown = preview(ann, whole_checkout)
     expect ann.patch("/issues/WEB-5", `{"status":"Doing"}`).status() == 200
     expect commit(ann, whole_checkout, shown).status() == 200
@@ -381,7 +380,7 @@ test "a change to an issue that still doesn't match leaves a preview fresh" {
 }
 
 test "a move may fill the target's labels, but not pass their limit" {
-  with_teams((ann, _, _) => {
+  with_area_to_hand_over((ann, _, _) => {
     scene.run_sql(
       "insert into label (project, name, folded) select 'APP', n, n from generate_series(1, 998) n"
     )
@@ -394,7 +393,7 @@ test "a move may fill the target's labels, but not pass their limit" {
 }
 
 test "statuses and milestones have their limits too, and each list its own blocker" {
-  with_teams((ann, _, _) => {
+  with_area_to_hand_over((ann, _, _) => {
     scene.run_sql("""
       with statuses as (insert into status (project, name, folded, kind)
         select 'APP', n, n, 'done' from generate_series(1, 97) n)
@@ -414,7 +413,7 @@ test "statuses and milestones have their limits too, and each list its own block
 }
 
 test "only the four sorts can be brought, and a choice can't name what would be" {
-  with_teams((ann, _, _) => {
+  with_area_to_hand_over((ann, _, _) => {
     expect_invalid(ann, whole_checkout + `,"assignees":{"bo":"cy"}`, "assignees")
     expect_invalid(ann, whole_checkout + `,"labels":{"flaky":"Checkout"}`, "labels")
     expect_invalid(ann, whole_checkout + `,"statuses":{"Doing":"Review"}`, "statuses")
@@ -426,7 +425,7 @@ test "only the four sorts can be brought, and a choice can't name what would be"
 }
 
 test "only a lead of both projects may bring anything" {
-  with_teams((ann, bo, _) => {
+  with_area_to_hand_over((ann, bo, _) => {
     expect ann.put("/projects/WEB/members/bo", `{"role":"lead"}`).status() == 204
     expect_invalid(bo, whole_checkout, "to")
     expect ann.put("/projects/APP/members/bo", `{"role":"member"}`).status() == 204
@@ -448,7 +447,7 @@ test "only a lead of both projects may bring anything" {
 
 test "whatever fails during a commit, the target gains all of its additions and issues, or none" {
   set_time_limit(5m)
-  with_teams((ann, _, _) => {
+  with_area_to_hand_over((ann, _, _) => {
     shown = preview(ann, whole_checkout)
     retrying = ann.with_header("idempotency-key", "k")
     _ = simulate(() => commit(retrying, whole_checkout, shown))
@@ -464,7 +463,7 @@ test "whatever fails during a commit, the target gains all of its additions and 
 }
 
 test "a commit that fails at its last statement adds nothing" {
-  with_teams((ann, _, _) => {
+  with_area_to_hand_over((ann, _, _) => {
     scene.run_sql("""
       insert into move (issue_id, from_key, to_key, moved_by, before, after)
       values (2, 'WEB-2', 'OLD-1', 'ann', 'null', 'null')
@@ -475,7 +474,7 @@ test "a commit that fails at its last statement adds nothing" {
 }
 
 test "of two moves at once that would bring the same label, one is made" {
-  with_teams((ann, _, _) => {
+  with_area_to_hand_over((ann, _, _) => {
     expect ann.post("/projects/APP/statuses", `{"name":"Out","kind":"done"}`).status() == 201
     options = ["WEB-1", "WEB-3"].map(key => `"bring":["labels"],"issues":["` + key + `"]`)
     shown = options.map(asked => preview(ann, asked))
@@ -489,7 +488,7 @@ test "of two moves at once that would bring the same label, one is made" {
 }
 
 test "a move and a new label can't both take the target's last place" {
-  with_teams((ann, _, _) => {
+  with_area_to_hand_over((ann, _, _) => {
     scene.run_sql(
       "insert into label (project, name, folded) select 'APP', n, n from generate_series(1, 997) n"
     )
@@ -508,7 +507,7 @@ test "a move and a new label can't both take the target's last place" {
 }
 
 test "someone who's made a lead of the target during a move stays one" {
-  with_teams((ann, _, _) => {
+  with_area_to_hand_over((ann, _, _) => {
     shown = preview(ann, whole_checkout)
     statuses = simulate(
       only: [],
@@ -526,7 +525,7 @@ test "someone who's made a lead of the target during a move stays one" {
 // ## Former keys
 
 test "the project that an issue has left is told where it went, and no more" {
-  with_teams((ann, bo, dee) => {
+  with_area_to_hand_over((ann, bo, dee) => {
     expect move(ann, checkout).status() == 200
     whole = dee.get("/issues/WEB-1")
     expect whole.text_at("key") == "APP-1" and not whole.contains(`"moved":`)

@@ -1,16 +1,14 @@
 import keys
 import tasks
 import server/scenarios { TestClient }
-import ./scene { add_account, add_entries, add_member, breaks, file, try_to_file }
+import ./scene { add_entries, add_member, breaks, file, try_to_file }
 
 with scenarios
 with Keys, keys.KeyChecks = scene.test_keys()
 
-// Ann leads WEB and APP, and Bo is a member of WEB alone.
-fn with_team(steps: fn(TestClient, TestClient)) {
-  scene.with_server(() => {
-    ann = add_account("ann")
-    for prefix in ["WEB", "APP"] { scene.add_project(ann, prefix) }
+// Ann leads WEB and APP, and Bo is a member of WEB alone. WEB has two labels and a milestone.
+fn with_bo_in_web(steps: fn(TestClient, TestClient)) {
+  scene.with_ann_leading(["WEB", "APP"], ann => {
     add_entries(ann, "WEB", "labels", ["bug", "ui"])
     add_entries(ann, "WEB", "milestones", ["1.0"])
     steps(ann, add_member(ann, "bo", ["WEB"]))
@@ -18,7 +16,7 @@ fn with_team(steps: fn(TestClient, TestClient)) {
 }
 
 test "each project numbers its own issues, which only its members see" {
-  with_team((ann, bo) => {
+  with_bo_in_web((ann, bo) => {
     expect [file(ann, "WEB"), file(ann, "APP"), file(bo, "WEB")] == ["WEB-1", "APP-1", "WEB-2"]
     expect bo.get("/issues/WEB-1").text_at("status") == "To do"
     for key in ["APP-1", "WEB-3", "WEB-01", "nonsense"] {
@@ -30,7 +28,7 @@ test "each project numbers its own issues, which only its members see" {
 }
 
 test "an issue has a status, labels, a milestone, an assignee and subtasks" {
-  with_team((ann, bo) => {
+  with_bo_in_web((ann, bo) => {
     _ = file(
       bo,
       "WEB",
@@ -46,7 +44,7 @@ test "an issue has a status, labels, a milestone, an assignee and subtasks" {
 }
 
 test "an issue can't use what belongs to another project" {
-  with_team((ann, _) => {
+  with_bo_in_web((ann, _) => {
     _ = file(ann, "WEB")
     for field, value in Map.of_pairs([
       ("status", `"Nope"`),
@@ -64,7 +62,7 @@ test "an issue can't use what belongs to another project" {
 }
 
 test "a project's issues are listed by number, a page at a time" {
-  with_team((ann, bo) => {
+  with_bo_in_web((ann, bo) => {
     for project in ["WEB", "APP", "WEB", "WEB"] { _ = file(ann, project) }
     first = bo.get("/projects/WEB/issues?limit=2")
     expect scene.column(first, "items", "key") == "WEB-1, WEB-2"
@@ -74,7 +72,7 @@ test "a project's issues are listed by number, a page at a time" {
 }
 
 test "an edit changes only the fields that it names, and null clears one" {
-  with_team((ann, bo) => {
+  with_bo_in_web((ann, bo) => {
     _ = file(ann, "WEB", `"labels":["bug"],"milestone":"1.0","assignee":"bo"`)
     edited = bo.patch("/issues/WEB-1", `{"status":"Done","assignee":null}`)
     expect edited.text_at("status") == "Done" and edited.json_at("assignee") == "null"
@@ -87,7 +85,7 @@ test "an edit changes only the fields that it names, and null clears one" {
 }
 
 test "a subtask can be detached from its parent" {
-  with_team((ann, bo) => {
+  with_bo_in_web((ann, bo) => {
     _ = [file(ann, "WEB"), file(ann, "WEB", `"parent":"WEB-1"`)]
     expect bo.delete("/issues/WEB-2/parent").status() == 204
     expect bo.get("/issues/WEB-1").json_at("subtasks") == "[]"
@@ -95,14 +93,14 @@ test "a subtask can be detached from its parent" {
 }
 
 test "issues that are filed at once get different keys" {
-  with_team((ann, bo) => {
+  with_bo_in_web((ann, bo) => {
     filed = tasks.map_index(6, i => file(if i % 2 == 0 { ann } else { bo }, "WEB"))
     expect filed.sorted() == List.filled_by(6, i => "WEB-{i + 1}")
   })
 }
 
 test "what an issue uses can't be deleted, and a member who's removed is unassigned" {
-  with_team((ann, bo) => {
+  with_bo_in_web((ann, bo) => {
     _ = file(bo, "WEB", `"status":"In progress","labels":["ui"],"milestone":"1.0","assignee":"bo"`)
     project = ann.get("/projects/WEB")
     for (list, at) in [("statuses", 1), ("labels", 1), ("milestones", 0)] {
@@ -116,7 +114,7 @@ test "what an issue uses can't be deleted, and a member who's removed is unassig
 }
 
 test "the database never lets a key go to a second issue" {
-  with_team((ann, _) => {
+  with_bo_in_web((ann, _) => {
     for _ in 0..2 { _ = file(ann, "WEB") }
     scene.run_sql("insert into issue_key values ('WEB', 9, 1)")
     expect breaks("issue_key_pkey", "insert into issue_key values ('WEB', 9, 2)")
@@ -127,7 +125,7 @@ test "the database never lets a key go to a second issue" {
 }
 
 test "the database keeps a subtask in its parent's project" {
-  with_team((ann, _) => {
+  with_bo_in_web((ann, _) => {
     _ = [file(ann, "WEB"), file(ann, "APP"), file(ann, "WEB")]
     scene.run_sql("update issue set parent_id = 1 where id = 3")
     expect breaks("subtask_with_parent", "update issue set parent_id = 1 where id = 2")
@@ -136,7 +134,7 @@ test "the database keeps a subtask in its parent's project" {
 }
 
 test "the database keeps an issue's status, labels, milestone and assignee in its project" {
-  with_team((ann, _) => {
+  with_bo_in_web((ann, _) => {
     // WEB has the statuses 1 to 4, the labels 1 and 2, the milestone 1, and Bo.
     _ = [file(ann, "WEB"), file(ann, "APP")]
     scene.run_sql("update issue set status_id = 2, milestone_id = 1, assignee = 'bo' where id = 1")
@@ -160,7 +158,7 @@ test "the database keeps an issue's status, labels, milestone and assignee in it
 }
 
 test "the database keeps the issue that a key finds" {
-  with_team((ann, _) => {
+  with_bo_in_web((ann, _) => {
     _ = file(ann, "WEB")
     expect breaks("issue_key_issue_id_fkey", "delete from issue")
   })

@@ -3,17 +3,15 @@ import json
 import keys
 import tasks
 import server/scenarios { Reply, TestClient }
-import ./scene { add_account, column, file, refusal }
+import ./scene { column, file, refusal }
 
 with scenarios
 with Keys, keys.KeyChecks = scene.test_keys()
 
 // Ann leads WEB and APP. WEB has WEB-1 to WEB-6, and WEB-5 is a subtask of WEB-2. APP has never had
 // an issue.
-fn with_projects(steps: fn(TestClient)) {
-  scene.with_server(() => {
-    ann = add_account("ann")
-    for prefix in ["WEB", "APP"] { scene.add_project(ann, prefix) }
+fn with_six_issues(steps: fn(TestClient)) {
+  scene.with_ann_leading(["WEB", "APP"], ann => {
     for number in 1..=6 {
       _ = file(ann, "WEB", if number == 5 { `"parent":"WEB-2"` } else { "" })
     }
@@ -43,7 +41,7 @@ fn move(lead: TestClient, body: Str, from: Str = "WEB") -> Text {
 }
 
 test "issues and their subtasks keep their numbers, and filing goes on from the highest" {
-  with_projects(ann => {
+  with_six_issues(ann => {
     shown = preview(ann, two_and_four())
     expect shown.json_at("numbers_kept") == `["WEB-2","WEB-4","WEB-5"]`
     expect commit(ann, two_and_four(), shown) == "APP-2, APP-4, APP-5"
@@ -57,7 +55,7 @@ test "issues and their subtasks keep their numbers, and filing goes on from the 
 }
 
 test "those whose numbers are taken get the ones after the highest that's kept" {
-  with_projects(ann => {
+  with_six_issues(ann => {
     for _ in 0..3 { _ = file(ann, "APP") }
     body = keeping("APP", ["WEB-4", "WEB-2", "WEB-1"])
     shown = preview(ann, body)
@@ -72,7 +70,7 @@ test "those whose numbers are taken get the ones after the highest that's kept" 
 }
 
 test "a gap is filled only by an issue that keeps its number" {
-  with_projects(ann => {
+  with_six_issues(ann => {
     _ = move(ann, two_and_four())
     expect move(ann, keeping("APP", ["WEB-3"])) == "APP-3"
     expect move(ann, scene.move_body("APP", ["WEB-1"])) == "APP-6"
@@ -83,7 +81,7 @@ test "a gap is filled only by an issue that keeps its number" {
 }
 
 test "a preview reserves nothing, and outlasts filing that takes none of its numbers" {
-  with_projects(ann => {
+  with_six_issues(ann => {
     shown = preview(ann, two_and_four())
     expect file(ann, "APP") == "APP-1"
     expect commit(ann, two_and_four(), shown) == "APP-2, APP-4, APP-5"
@@ -92,7 +90,7 @@ test "a preview reserves nothing, and outlasts filing that takes none of its num
 }
 
 test "a preview is stale once one of its numbers is taken, and the commit uses up none" {
-  with_projects(ann => {
+  with_six_issues(ann => {
     shown = preview(ann, two_and_four())
     _ = [file(ann, "APP"), file(ann, "APP")]
     expect refusal(scene.commit_move(ann, two_and_four(), shown)) == "409 stale_preview"
@@ -101,7 +99,7 @@ test "a preview is stale once one of its numbers is taken, and the commit uses u
 }
 
 test "a commit is stale if leaving out or adding the option changes which numbers are kept" {
-  with_projects(ann => {
+  with_six_issues(ann => {
     plain = scene.move_body("APP", ["WEB-2", "WEB-4"])
     expect refusal(scene.commit_move(ann, plain, preview(ann, two_and_four())))
       == "409 stale_preview"
@@ -114,7 +112,7 @@ test "a commit is stale if leaving out or adding the option changes which number
 }
 
 test "a blocked move shows the numbers that it would keep, and uses up none" {
-  with_projects(ann => {
+  with_six_issues(ann => {
     body = keeping("APP", ["WEB-5"])
     shown = preview(ann, body)
     expect shown.json_at("numbers_kept") == `["WEB-5"]`
@@ -125,7 +123,7 @@ test "a blocked move shows the numbers that it would keep, and uses up none" {
 }
 
 test "a selection keeps its numbers, for a lead who's only a member of the target" {
-  with_projects(ann => {
+  with_six_issues(ann => {
     bo = scene.add_member(ann, "bo", ["APP"])
     expect ann.put("/projects/WEB/members/bo", `{"role":"lead"}`).status() == 204
     expect move(bo, `{"to":"APP","select":{},"keep_numbers":true}`)
@@ -134,7 +132,7 @@ test "a selection keeps its numbers, for a lead who's only a member of the targe
 }
 
 test "false is the same as leaving the option out, and any other value gets 400" {
-  with_projects(ann => {
+  with_six_issues(ann => {
     for value in [`"yes"`, "null", `"true"`, "1", "[]"] {
       body = two_and_four().replace("true", value)
       for reply in [
@@ -154,7 +152,7 @@ test "false is the same as leaving the option out, and any other value gets 400"
 }
 
 test "an issue that returns doesn't get its old key back" {
-  with_projects(ann => {
+  with_six_issues(ann => {
     _ = move(ann, two_and_four())
     back = keeping("WEB", ["APP-4"])
     shown = preview(ann, back, from: "APP")
@@ -169,7 +167,7 @@ test "an issue that returns doesn't get its old key back" {
 
 // No issue in APP has the number 1, but its key has been given out. See NOTES.md.
 test "an issue doesn't get the key of another that has left the target" {
-  with_projects(ann => {
+  with_six_issues(ann => {
     scene.add_project(ann, "OPS")
     expect scene.move(ann, "APP", "OPS", [file(ann, "APP")]).status() == 200
     body = keeping("APP", ["WEB-1", "WEB-3"])
@@ -181,7 +179,7 @@ test "an issue doesn't get the key of another that has left the target" {
 }
 
 test "an issue that's named by a former key keeps the number that it has now" {
-  with_projects(ann => {
+  with_six_issues(ann => {
     scene.add_project(ann, "OPS")
     _ = file(ann, "APP")
     expect move(ann, scene.move_body("APP", ["WEB-6"])) == "APP-2"
@@ -195,7 +193,7 @@ test "an issue that's named by a former key keeps the number that it has now" {
 // ## Races and faults
 
 test "a move and a new issue can't both take a number" {
-  with_projects(ann => {
+  with_six_issues(ann => {
     _ = file(ann, "APP")
     shown = preview(ann, two_and_four())
     (moved, filed) = simulate(
@@ -214,7 +212,7 @@ test "a move and a new issue can't both take a number" {
 }
 
 test "of two moves at once that would keep the same number, one is made" {
-  with_projects(ann => {
+  with_six_issues(ann => {
     scene.add_project(ann, "OPS")
     for _ in 0..3 { _ = file(ann, "OPS") }
     sources = ["WEB", "OPS"]
@@ -232,7 +230,7 @@ test "of two moves at once that would keep the same number, one is made" {
 }
 
 test "a commit that fails at its last statement uses up no number" {
-  with_projects(ann => {
+  with_six_issues(ann => {
     scene.run_sql("""
       insert into move (issue_id, from_key, to_key, moved_by, before, after)
       values (5, 'WEB-5', 'OLD-1', 'ann', 'null', 'null')
@@ -246,7 +244,7 @@ test "a commit that fails at its last statement uses up no number" {
 
 test "whatever fails during a commit, it takes all of its numbers or none" {
   set_time_limit(5m)
-  with_projects(ann => {
+  with_six_issues(ann => {
     _ = file(ann, "APP")
     body = keeping("APP", ["WEB-1", "WEB-4"])
     shown = preview(ann, body)

@@ -1,21 +1,11 @@
 // Each limit in NOTES.md, at its edge and one past it. slow/largest_move.py has the largest move.
 import json
 import keys
-import server/scenarios { TestClient }
-import ./scene { add_account, add_entries, file, refusal, run_sql, try_to_file }
+import server/scenarios
+import ./scene { add_entries, file, refusal, run_sql, try_to_file, with_one_issue }
 
 with scenarios
 with Keys, keys.KeyChecks = scene.test_keys()
-
-// Ann leads WEB and APP, and has filed WEB-1.
-fn with_projects(steps: fn(TestClient)) {
-  scene.with_server(() => {
-    ann = add_account("ann")
-    for prefix in ["WEB", "APP"] { scene.add_project(ann, prefix) }
-    _ = file(ann, "WEB")
-    steps(ann)
-  })
-}
 
 // Limits count characters, and each of these takes four bytes.
 fn text_of(characters: Int) -> Text { json.quote("🙂".repeat(characters)) }
@@ -36,7 +26,7 @@ test "a title has at most 255 characters, a description 20,000, and an issue 20 
     ("description", text_of(20_000), text_of(20_001)),
     ("labels", json.encode(label_names(20)), json.encode(label_names(21))),
   )
-  with_projects(ann => {
+  with_one_issue(ann => {
     add_entries(ann, "WEB", "labels", label_names(21).map(name => name[..]))
     for (method, path) in [("POST", "/projects/WEB/issues"), ("PATCH", "/issues/WEB-1")] {
       key = ann.call(method, path, issue_with(field, most)).text_at("key")
@@ -71,7 +61,7 @@ test "a name has at most 100 characters" {
     ("/projects/WEB/labels", ""),
     ("/projects/WEB/milestones", ""),
   )
-  with_projects(ann => {
+  with_one_issue(ann => {
     refused = ann.post(path, "\{\"name\":{text_of(101)}{others}}")
     expect refused.status() == 400 and refused.text_at("field") == "name"
     expect ann.post(path, "\{\"name\":{text_of(100)}{others}}").status() == 201
@@ -79,7 +69,7 @@ test "a name has at most 100 characters" {
 }
 
 test "an account's name has at most 40 characters, and a prefix 10" {
-  with_projects(ann => {
+  with_one_issue(ann => {
     for (length, status) in [(41, 400), (40, 201)] {
       body = json.object().put("name", "a".repeat(length)).finish()
       expect scene.admin().post("/accounts", body).status() == status
@@ -91,7 +81,7 @@ test "an account's name has at most 40 characters, and a prefix 10" {
 }
 
 test "a project has at most 1,000 labels and 1,000 milestones, whatever others have" {
-  with_projects(ann => {
+  with_one_issue(ann => {
     run_sql("""
       with labels as (
         insert into label (project, name, folded) select 'WEB', n, n from generate_series(1, 999) n)
@@ -107,7 +97,7 @@ test "a project has at most 1,000 labels and 1,000 milestones, whatever others h
 }
 
 test "a project can't start with 101 statuses" {
-  with_projects(ann => {
+  with_one_issue(ann => {
     statuses = List.filled_by(101, i => "\{\"name\":\"S{i}\",\"kind\":\"todo\"}").join(",")
     body = `{"prefix":"OPS","name":"Ops","statuses":[` + statuses + "]}"
     expect refusal(ann.post("/projects", body)) == "409 too_many"
@@ -116,7 +106,7 @@ test "a project can't start with 101 statuses" {
 }
 
 test "an issue has at most 1,000 subtasks of its own, and each of those may have more" {
-  with_projects(ann => {
+  with_one_issue(ann => {
     run_sql("""
       with counted as (update project set last_number = 1000 where prefix = 'WEB'),
         filed as (
@@ -132,7 +122,7 @@ test "an issue has at most 1,000 subtasks of its own, and each of those may have
 }
 
 test "a move names at most 5,000 keys" {
-  with_projects(ann => {
+  with_one_issue(ann => {
     expect scene.preview_move(ann, "WEB", "APP", List.filled<Str>(5000, "WEB-1")).status() == 200
     refused = scene.preview_move(ann, "WEB", "APP", List.filled<Str>(5001, "WEB-1"))
     expect refused.status() == 400 and refused.text_at("field") == "issues"
@@ -140,7 +130,7 @@ test "a move names at most 5,000 keys" {
 }
 
 test "the subtasks that a selection leaves behind count toward its 5,000 issues" {
-  with_projects(ann => {
+  with_one_issue(ann => {
     // WEB-2 to WEB-5000 are a chain of subtasks in progress, under WEB-1.
     run_sql("""
       with counted as (update project set last_number = 5000 where prefix = 'WEB'),

@@ -2,8 +2,7 @@ import keys
 import tasks
 import server/scenarios { TestClient }
 import ./scene {
-  add_account, add_entries, add_member, column, commit_move, file, move, move_body, preview_move,
-  refusal,
+  add_entries, add_member, column, commit_move, file, move, move_body, preview_move, refusal,
 }
 
 with scenarios
@@ -19,10 +18,8 @@ const apps: Str = """
 
 // Ann leads WEB, which has the usual statuses, and APP, where "Done" is unfinished and nothing is
 // canceled. Bo is a member of WEB alone. WEB-1 has the subtask WEB-2, which has WEB-3.
-fn with_teams(steps: fn(TestClient, TestClient)) {
-  scene.with_server(() => {
-    ann = add_account("ann")
-    scene.add_project(ann, "WEB")
+fn with_family_to_move(steps: fn(TestClient, TestClient)) {
+  scene.with_ann_leading(["WEB"], ann => {
     expect ann.post("/projects", apps).status() == 201
     add_entries(ann, "WEB", "labels", ["bug", "ui"])
     add_entries(ann, "APP", "labels", ["Bug", "design"])
@@ -37,7 +34,7 @@ fn with_teams(steps: fn(TestClient, TestClient)) {
 }
 
 test "a preview shows how everything maps and who lacks access, and changes nothing" {
-  with_teams((ann, _) => {
+  with_family_to_move((ann, _) => {
     before = ann.get("/projects/WEB/issues").body
     shown = preview_move(ann, "WEB", "APP", ["WEB-1"])
     expect shown.json_at("issues") == `["WEB-1","WEB-2","WEB-3"]`
@@ -54,14 +51,14 @@ test "a preview shows how everything maps and who lacks access, and changes noth
 }
 
 test "naming an issue twice, or along with its parent, makes no difference" {
-  with_teams((ann, _) => {
+  with_family_to_move((ann, _) => {
     expect preview_move(ann, "WEB", "APP", ["WEB-3", "WEB-1", "WEB-1"]).body
       == preview_move(ann, "WEB", "APP", ["WEB-1"]).body
   })
 }
 
 test "a move is blocked by a parent that stays, or a kind of status that the target lacks" {
-  with_teams((ann, _) => {
+  with_family_to_move((ann, _) => {
     expect preview_move(ann, "WEB", "APP", ["WEB-2"]).json_at("blockers")
       == `[{"problem":"parent_stays","subtask":"WEB-2"}]`
     expect refusal(move(ann, "WEB", "APP", ["WEB-2"])) == "409 blocked"
@@ -78,7 +75,7 @@ test "a move is blocked by a parent that stays, or a kind of status that the tar
 }
 
 test "a move needs a lead of the source who's in the target, and the source's own issues" {
-  with_teams((ann, bo) => {
+  with_family_to_move((ann, bo) => {
     scene.add_project(bo, "OPS")
     _ = [file(bo, "OPS"), file(ann, "APP")]
     expect preview_move(bo, "WEB", "OPS", ["WEB-1"]).status() == 403
@@ -95,7 +92,7 @@ test "a move needs a lead of the source who's in the target, and the source's ow
 }
 
 test "a commit renumbers an issue and its subtasks, and maps them as previewed" {
-  with_teams((ann, _) => {
+  with_family_to_move((ann, _) => {
     _ = file(ann, "APP")
     expect column(move(ann, "WEB", "APP", ["WEB-1"]), "issues", "to_key") == "APP-2, APP-3, APP-4"
     expect ann.get("/projects/WEB/issues").int_at("items.size") == 0
@@ -109,7 +106,7 @@ test "a commit renumbers an issue and its subtasks, and maps them as previewed" 
 }
 
 test "former keys keep working, and aren't given out again even when the issue comes back" {
-  with_teams((ann, _) => {
+  with_family_to_move((ann, _) => {
     _ = move(ann, "WEB", "APP", ["WEB-1"])
     expect file(ann, "WEB") == "WEB-4"
     expect file(ann, "APP", `"parent":"WEB-1"`) == "APP-4"
@@ -128,7 +125,7 @@ test "former keys keep working, and aren't given out again even when the issue c
 }
 
 test "a move records who made it and what was lost, even once a label is deleted" {
-  with_teams((ann, _) => {
+  with_family_to_move((ann, _) => {
     _ = move(ann, "WEB", "APP", ["WEB-1"])
     label_id = ann.get("/projects/WEB").int_at("labels.1.id")
     expect ann.delete("/projects/WEB/labels/{label_id}").status() == 204
@@ -144,7 +141,7 @@ test "a move records who made it and what was lost, even once a label is deleted
 }
 
 test "a former key gives no access to the project that the issue is in now" {
-  with_teams((ann, bo) => {
+  with_family_to_move((ann, bo) => {
     _ = move(ann, "WEB", "APP", ["WEB-1"])
     expect scene.moved_to(bo.get("/issues/WEB-1")) == "APP-1"
     expect bo.patch("/issues/WEB-1", `{"title":"Mine"}`).status() == 404
@@ -160,7 +157,7 @@ test "a commit is refused if the preview would now be different" {
     ("POST", "/projects/APP/statuses", `{"name":"To do","kind":"todo"}`),
     ("PUT", "/projects/APP/members/bo", `{"role":"member"}`),
   )
-  with_teams((ann, _) => {
+  with_family_to_move((ann, _) => {
     shown = preview_move(ann, "WEB", "APP", ["WEB-1"])
     expect ann.call(method, path, body).status() < 300
     expect refusal(commit_move(ann, move_body("APP", ["WEB-1"]), shown)) == "409 stale_preview"
@@ -169,7 +166,7 @@ test "a commit is refused if the preview would now be different" {
 }
 
 test "a preview outlasts other work, is only a lead's to commit, and works once" {
-  with_teams((ann, bo) => {
+  with_family_to_move((ann, bo) => {
     (body, shown) = (move_body("APP", ["WEB-1"]), preview_move(ann, "WEB", "APP", ["WEB-1"]))
     _ = [file(ann, "WEB"), file(ann, "APP")]
     _ = bo.patch("/issues/WEB-1", `{"title":"Clearer"}`)
@@ -214,7 +211,7 @@ test "a preview outlasts a label's passing between its issues, and the target se
 fn with_choices(chosen: Str) -> Text { `{"to":"APP","issues":["WEB-1"],` + chosen + "}" }
 
 test "a lead may choose matches, and merge labels" {
-  with_teams((ann, _) => {
+  with_family_to_move((ann, _) => {
     _ = ann.patch("/issues/WEB-1", `{"status":"In progress"}`)
     body = with_choices(
       `"statuses":{"in progress":"Done"},"labels":{"bug":"design","ui":"design"},"milestones":{"1.0":"2.0"}`
@@ -231,7 +228,7 @@ test "a lead may choose matches, and merge labels" {
 }
 
 test "a choice can't change a status's kind, name what isn't there, or contradict another" {
-  with_teams((ann, _) => {
+  with_family_to_move((ann, _) => {
     for (field, chosen) in [
       ("statuses", `{"Done":"Done"}`),
       ("statuses", `{"To do":"Shipped"}`),
@@ -251,7 +248,7 @@ test "a choice can't change a status's kind, name what isn't there, or contradic
 // ## Races and faults
 
 test "of two moves of the same issue at once, one is made" {
-  with_teams((ann, _) => {
+  with_family_to_move((ann, _) => {
     scene.add_project(ann, "OPS")
     targets = ["APP", "OPS"]
     shown = targets.map(to => preview_move(ann, "WEB", to, ["WEB-1"]))
@@ -266,7 +263,7 @@ test "of two moves of the same issue at once, one is made" {
 }
 
 test "a subtask that's filed during a move isn't left behind" {
-  with_teams((ann, bo) => {
+  with_family_to_move((ann, bo) => {
     shown = preview_move(ann, "WEB", "APP", ["WEB-1"])
     statuses = simulate(only: [], () => tasks.map_index(2, i => {
       if i == 0 {
@@ -283,7 +280,7 @@ test "a subtask that's filed during a move isn't left behind" {
 }
 
 test "work that's finished during a move stays finished" {
-  with_teams((ann, _) => {
+  with_family_to_move((ann, _) => {
     shown = preview_move(ann, "WEB", "APP", ["WEB-1"])
     _ = ann.post("/projects/WEB/statuses", `{"name":"Shipped","kind":"done"}`)
     statuses = simulate(only: [], () => tasks.map_index(2, i => {
@@ -300,7 +297,7 @@ test "work that's finished during a move stays finished" {
 }
 
 test "a lead who's demoted during a commit moves nothing afterward" {
-  with_teams((ann, bo) => {
+  with_family_to_move((ann, bo) => {
     _ = ann.put("/projects/WEB/members/bo", `{"role":"lead"}`)
     shown = preview_move(ann, "WEB", "APP", ["WEB-1"])
     outcomes = simulate(only: [], () => tasks.map_index(2, i => {
@@ -318,7 +315,7 @@ test "a lead who's demoted during a commit moves nothing afterward" {
 
 test "what a move would use can't be taken from the target partway through it" {
   list = each("statuses", "labels", "milestones", "members")
-  with_teams((ann, _) => {
+  with_family_to_move((ann, _) => {
     _ = ann.put("/projects/APP/members/bo", `{"role":"member"}`)
     apps_now = ann.get("/projects/APP")
     id = match list {
@@ -348,7 +345,7 @@ test "what a move would use can't be taken from the target partway through it" {
 }
 
 test "moves in both directions and new issues, all at once, get different keys" {
-  with_teams((ann, _) => {
+  with_family_to_move((ann, _) => {
     _ = file(ann, "APP")
     given = simulate(only: [], () => tasks.map_index(4, i => match i {
       0 => column(move(ann, "WEB", "APP", ["WEB-1"]), "issues", "to_key")
@@ -364,7 +361,7 @@ test "moves in both directions and new issues, all at once, get different keys" 
 
 test "whatever fails during a commit, it moves all or nothing, and a retry moves nothing twice" {
   set_time_limit(120s)
-  with_teams((ann, _) => {
+  with_family_to_move((ann, _) => {
     (body, shown) = (move_body("APP", ["WEB-1"]), preview_move(ann, "WEB", "APP", ["WEB-1"]))
     retrying = ann.with_header("idempotency-key", "k")
     _ = simulate(() => commit_move(retrying, body, shown))
@@ -387,7 +384,7 @@ fn move_by_hand(status_id: Int) -> Sql {
 }
 
 test "the database refuses a move that strands a subtask or changes a status's kind" {
-  with_teams((ann, _) => {
+  with_family_to_move((ann, _) => {
     expect scene.breaks("subtask_with_parent", move_by_hand(5))
     _ = ann.delete("/issues/WEB-3/parent")
     expect scene.breaks("move_keeps_kind", move_by_hand(8))
@@ -396,7 +393,7 @@ test "the database refuses a move that strands a subtask or changes a status's k
 }
 
 test "the database keeps every move in the issue's history" {
-  with_teams((ann, _) => {
+  with_family_to_move((ann, _) => {
     _ = move(ann, "WEB", "APP", ["WEB-1"])
     expect scene.breaks("move_never_changes", "update move set moved_by = 'bo'")
     expect scene.breaks("move_is_never_deleted", "delete from move")

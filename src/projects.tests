@@ -20,9 +20,7 @@ test "a prefix belongs to one project, which only its members see" {
 }
 
 test "only a lead changes who the members are" {
-  with_server(() => {
-    ann = add_account("ann")
-    scene.add_project(ann, "WEB")
+  scene.with_ann_leading(["WEB"], ann => {
     bo = add_member(ann, "bo", ["WEB"])
     expect bo.get("/projects/WEB/members").json_at("items")
       == `[{"account":"ann","role":"lead"},{"account":"bo","role":"member"}]`

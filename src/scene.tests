@@ -1,4 +1,5 @@
 // Helpers for tests that run the real server beside an empty database, on a simulated network.
+// A file that needs a scene of its own builds it on `with_ann_leading`.
 import json { Json }
 import keys { FakeKeys }
 import sql
@@ -41,6 +42,14 @@ pub fn with_ann_leading(prefixes: [Str], steps: fn(TestClient)) {
   with_server(() => {
     ann = add_account("ann")
     for prefix in prefixes { add_project(ann, prefix) }
+    steps(ann)
+  })
+}
+
+// Ann leads WEB and APP, and has filed WEB-1.
+pub fn with_one_issue(steps: fn(TestClient)) {
+  with_ann_leading(["WEB", "APP"], ann => {
+    _ = file(ann, "WEB")
     steps(ann)
   })
 }

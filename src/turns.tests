@@ -59,11 +59,9 @@ fn while_waiting(
 
 fn promptly(client: TestClient) -> TestClient { client.with_timeout(1s) }
 
-// Ann leads WEB, APP and OPS. APP-1 used to be OPS-1.
-fn with_projects(steps: fn(TestClient)) {
-  scene.with_server(() => {
-    ann = add_account("ann")
-    for prefix in ["WEB", "APP", "OPS"] { scene.add_project(ann, prefix) }
+// Ann leads WEB, APP and OPS. She has filed WEB-1, and APP-1 used to be OPS-1.
+fn with_three_projects(steps: fn(TestClient)) {
+  scene.with_ann_leading(["WEB", "APP", "OPS"], ann => {
     _ = file(ann, "WEB")
     expect scene.move(ann, "OPS", "APP", [file(ann, "OPS")]).status() == 200
     steps(ann)
@@ -104,7 +102,7 @@ test "writes that wait for a move delay neither reads nor another project's writ
     ("PUT", "/projects/WEB/members/ann", `{"role":"lead"}`, 204),
     ("PATCH", "/issues/OPS-1", `{"title":"By its former key"}`, 200),
   )
-  with_projects(ann => {
+  with_three_projects(ann => {
     statuses = while_waiting(
       ["WEB", "APP"],
       30,
@@ -120,7 +118,7 @@ test "writes that wait for a move delay neither reads nor another project's writ
 }
 
 test "reads don't wait, however many projects are locked" {
-  with_projects(ann => {
+  with_three_projects(ann => {
     locked = List.filled_by(20, i => "P{i}")
     for prefix in locked { scene.add_project(ann, prefix) }
     statuses = while_waiting(
@@ -134,7 +132,7 @@ test "reads don't wait, however many projects are locked" {
 }
 
 test "one account's writes can't take every turn, however many of its projects are busy" {
-  with_projects(ann => {
+  with_three_projects(ann => {
     bo = promptly(add_account("bo"))
     scene.add_project(bo, "OWN")
     locked = List.filled_by(12, i => "P{i}")
@@ -150,7 +148,7 @@ test "one account's writes can't take every turn, however many of its projects a
 }
 
 test "someone who isn't a member is refused at once, and so can't tell that a project is busy" {
-  with_projects(ann => {
+  with_three_projects(ann => {
     bo = promptly(add_account("bo"))
     _ = while_waiting(
       ["APP"],
@@ -165,7 +163,7 @@ test "someone who isn't a member is refused at once, and so can't tell that a pr
 }
 
 test "a busy project's prefix is refused at once" {
-  with_projects(_ => {
+  with_three_projects(_ => {
     bo = promptly(add_account("bo"))
     reply = while_locked(["APP"], 5s, () => bo.post("/projects", `{"prefix":"APP","name":"Mine"}`))
     expect scene.refusal(reply) == "409 prefix_taken"
@@ -173,7 +171,7 @@ test "a busy project's prefix is refused at once" {
 }
 
 test "none of an outsider's writes waits for a busy project" {
-  with_projects(ann => {
+  with_three_projects(ann => {
     bo = promptly(add_account("bo"))
     scene.add_project(bo, "OWN")
     _ = file(bo, "OWN")
@@ -191,7 +189,7 @@ test "none of an outsider's writes waits for a busy project" {
 }
 
 test "a client that's slow to send its write holds nobody up" {
-  with_projects(ann => {
+  with_three_projects(ann => {
     slow = ann.with_slow_body(10s)
     statuses = while_waiting(
       [],
@@ -205,7 +203,7 @@ test "a client that's slow to send its write holds nobody up" {
 }
 
 test "a write gives up after 30 seconds and saves nothing, but a commit waits longer" {
-  with_projects(ann => {
+  with_three_projects(ann => {
     patient = ann.with_timeout(5m)
     shown = preview_move(ann, "WEB", "APP", ["WEB-1"])
     statuses = while_locked(["WEB"], 45s, () => tasks.map_index(6, i => {
@@ -248,7 +246,7 @@ test "a commit is refused if its lead lost access while it waited" {
     ("WEB", "DELETE", "", 404),
     ("APP", "DELETE", "", 400),
   )
-  with_projects(ann => {
+  with_three_projects(ann => {
     bo = add_lead(ann, ["WEB", "APP"])
     shown = preview_move(bo, "WEB", "APP", ["WEB-1"])
     (changed, committed) = in_line(
@@ -262,7 +260,7 @@ test "a commit is refused if its lead lost access while it waited" {
 }
 
 test "a commit brings nothing if its lead was demoted in the target while it waited" {
-  with_projects(ann => {
+  with_three_projects(ann => {
     bo = add_lead(ann, ["WEB", "APP"])
     scene.add_entries(ann, "WEB", "labels", ["bug"])
     _ = file(ann, "WEB", `"labels":["bug"]`)
@@ -279,7 +277,7 @@ test "a commit brings nothing if its lead was demoted in the target while it wai
 }
 
 test "a write is refused if its member was removed while it waited" {
-  with_projects(ann => {
+  with_three_projects(ann => {
     bo = add_lead(ann, ["WEB"])
     (removed, filed) =
       in_line("WEB", () => ann.delete("/projects/WEB/members/bo"), () => try_to_file(bo, "WEB"))
@@ -289,7 +287,7 @@ test "a write is refused if its member was removed while it waited" {
 
 test "an edit that waits for a move follows the issue, but only for the target's members" {
   is_in_target = each(true, false)
-  with_projects(ann => {
+  with_three_projects(ann => {
     bo = add_lead(ann, if is_in_target { ["WEB", "APP"][..] } else { ["WEB"][..] })
     (moved, edited) = in_line(
       "WEB",
@@ -306,7 +304,7 @@ fn replace_token(name: Str) -> TestClient {
 }
 
 test "a stolen token can't make its thief a lead once it has been replaced" {
-  with_projects(stolen => {
+  with_three_projects(stolen => {
     eve = add_account("eve")
     (reply, _) = in_line(
       "WEB",
@@ -319,7 +317,7 @@ test "a stolen token can't make its thief a lead once it has been replaced" {
 }
 
 test "no write to a project is saved if its token was replaced while it waited" {
-  with_projects(ann => {
+  with_three_projects(ann => {
     var bo = add_lead(ann, ["WEB", "APP"])
     writes = writes_to_web(ann)
     paths = ["/projects/WEB", "/projects/WEB/members", "/projects/WEB/issues"]
@@ -349,7 +347,7 @@ fn replacing_meanwhile(call: concurrent fn() -> Reply) -> (Reply, TestClient) {
 const late_project: Str = `{"prefix":"LATE","name":"x"}`
 
 test "a token that's replaced before its body arrives creates no project" {
-  with_projects(stolen => {
+  with_three_projects(stolen => {
     (reply, ann) =
       replacing_meanwhile(() => stolen.with_slow_body(1500ms).post("/projects", late_project))
     expect reply.status() == 401
@@ -359,7 +357,7 @@ test "a token that's replaced before its body arrives creates no project" {
 }
 
 test "a token that's replaced before its body arrives is shown no preview" {
-  with_projects(stolen => {
+  with_three_projects(stolen => {
     (reply, ann) = replacing_meanwhile(
       () => preview_move(stolen.with_slow_body(1500ms), "WEB", "APP", ["WEB-1"])
     )
@@ -370,7 +368,7 @@ test "a token that's replaced before its body arrives is shown no preview" {
 
 // Even a GET can have a body, and so choose when it's answered.
 test "no request is answered if its token was replaced while its body was held back" {
-  with_projects(first => {
+  with_three_projects(first => {
     requests = writes_to_web(first) + [
       ("POST", "/projects", copy late_project),
       ("POST", "/projects", `{"prefix":"WEB","name":"Taken"}`),
@@ -397,7 +395,7 @@ test "no request is answered if its token was replaced while its body was held b
 }
 
 test "a replaced token isn't shown a move's reply by repeating it" {
-  with_projects(ann => {
+  with_three_projects(ann => {
     body = scene.move_body("APP", ["WEB-1"])
     shown = preview_move(ann, "WEB", "APP", ["WEB-1"])
     stolen = ann.with_header("idempotency-key", "once")
@@ -496,7 +494,7 @@ fn try_to_commit(lead: TestClient, from: Str, to: Str) -> Reply {
 test "whatever one account has waiting, another's write to an idle project doesn't wait" {
   (kind, is_crowded) = (each(Waiting.all), each(false, true))
   busy = each("APP", "WEB")  // One comes before OPS, and one after.
-  with_projects(first => {
+  with_three_projects(first => {
     gus = promptly(scene.add_member(first, "gus", ["OPS"]))
     crowded = add_projects(first, if is_crowded { 12 } else { 0 })
     ann = replace_token("ann")
@@ -518,7 +516,7 @@ test "whatever one account has waiting, another's write to an idle project doesn
 }
 
 test "an edit that follows its issue to a busy project doesn't hold up the one that it left" {
-  with_projects(ann => {
+  with_three_projects(ann => {
     gus = promptly(scene.add_member(ann, "gus", ["WEB"]))
     edited = while_locked(
       ["APP"],
@@ -550,7 +548,7 @@ test "an edit that follows its issue to a busy project doesn't hold up the one t
 }
 
 test "a token is replaced at once, however many accounts have writes waiting" {
-  with_projects(ann => {
+  with_three_projects(ann => {
     locked = add_projects(ann, 12)
     writers = [
       copy ann,
@@ -579,7 +577,7 @@ fn time_at(reply: Reply, path: Str) -> Moment {
 }
 
 test "a move is dated once its target is free, with one time for all its issues" {
-  with_projects(ann => {
+  with_three_projects(ann => {
     bo = scene.add_member(ann, "bo", ["WEB"])
     _ = file(ann, "WEB", `"parent":"WEB-1"`)
     shown = preview_move(ann, "WEB", "APP", ["WEB-1"])
@@ -599,7 +597,7 @@ test "a move is dated once its target is free, with one time for all its issues"
 test "whatever a write waits for, what it saves is dated between that wait and its reply" {
   (busy, is_move) = each(("WEB", true), ("APP", true), ("WEB", false))
   (is_body_slow, ahead) = (each(false, true), each(0, 3))
-  with_projects(ann => {
+  with_three_projects(ann => {
     shown = preview_move(ann, "WEB", "APP", ["WEB-1"])
     writer = if is_body_slow { ann.with_slow_body(2s) } else { copy ann }
     free_at = Clock.now() + 6s
