@@ -1,6 +1,6 @@
 import keys
 import server/scenarios { anonymous }
-import ./scene { admin, refusal, with_server, with_token }
+import ./scene { admin, named, preview_move, refusal, with_server, with_token }
 
 with scenarios
 with Keys, keys.KeyChecks = scene.test_keys()
@@ -19,7 +19,7 @@ test "the admin has no special access to projects, and only the health check nee
   scene.with_ann_leading(["WEB", "APP"], ann => {
     _ = scene.file(ann, "WEB")
     for path in ["/projects/WEB", "/issues/WEB-1"] { expect admin().get(path).status() == 404 }
-    expect scene.preview_move(admin(), "WEB", "APP", ["WEB-1"]).status() == 404
+    expect preview_move(admin(), named(["WEB-1"])).status() == 404
     expect admin().get("/projects").json_at("items") == "[]"
     expect anonymous().get("/healthz").status() == 200
     expect anonymous().get("/projects").status() == 401

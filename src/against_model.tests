@@ -298,8 +298,7 @@ type Outcome = moved | blocked | stale | invalid
 fn Both.move(edit self, drawn: DrawnMove, between: Change?) -> Outcome {
   request = @request(drawn)
   named = if request.select is none { some(request.named.map(at => @first_key(at))) } else { none }
-  body = json.object()
-    .put("to", @model.projects[request.to].prefix)
+  options = json.object()
     .put("issues", named)
     .put("select", request.select)
     .put("statuses", request.statuses)
@@ -309,13 +308,15 @@ fn Both.move(edit self, drawn: DrawnMove, between: Change?) -> Outcome {
     .put("bring", request.bring)
     .put("keep_numbers", request.keep_numbers)
     .finish()
-  previewed = @ann.post("{@path(request.from)}/moves/preview", body)
+  asked = options.trim_prefix("\{").trim_suffix("}")
+  (from, to) = (copy @model.projects[request.from].prefix, copy @model.projects[request.to].prefix)
+  previewed = scene.preview_move(@ann, asked, from, to)
   shown = json.decode<Preview>(previewed.body)
   expect shown == @model.preview(request)
 
   if between is some(change) { @change(change) }
 
-  reply = scene.commit_move(@ann, body, previewed)
+  reply = scene.commit_move(@ann, asked, previewed)
   now = @model.preview(request) else {
     expect reply.status() == 400
     return :invalid

@@ -1,7 +1,7 @@
 // Some lists have no limit, so no reply may have all of one.
 import keys
 import server/scenarios
-import ./scene { run_sql, with_one_issue }
+import ./scene { move, named, run_sql, with_one_issue }
 
 with scenarios
 with Keys, keys.KeyChecks = scene.test_keys()
@@ -61,8 +61,8 @@ test "no reply keeps growing with what's stored" {
 test "an issue's moves come 100 at a time, and none is left out" {
   with_one_issue(ann => {
     for _ in 0..50 {
-      expect scene.move(ann, "WEB", "APP", ["WEB-1"]).status() == 200
-      expect scene.move(ann, "APP", "WEB", ["WEB-1"]).status() == 200
+      expect move(ann, named(["WEB-1"])).status() == 200
+      expect move(ann, named(["WEB-1"]), from: "APP", to: "WEB").status() == 200
     }
 
     full = ann.get("/issues/WEB-1")
@@ -70,7 +70,7 @@ test "an issue's moves come 100 at a time, and none is left out" {
       == List.filled_by(50, i => "WEB-{i + 1}, APP-{i + 1}").join(", ")
     expect not full.contains(`"next"`)
 
-    _ = scene.move(ann, "WEB", "APP", ["WEB-1"])
+    _ = move(ann, named(["WEB-1"]))
     first = ann.get("/issues/WEB-1")
     expect first.json_at("moves") == full.json_at("moves")
     rest = ann.get("/issues/WEB-1?after={first.text_at("next")}")

@@ -2,7 +2,9 @@
 import keys
 import tasks
 import server/scenarios { Reply, TestClient }
-import ./scene { add_entries, add_member, column, file, refusal }
+import ./scene {
+  add_entries, add_member, column, commit_move, file, move, named, new_keys, preview_move, refusal,
+}
 
 with scenarios
 with Keys, keys.KeyChecks = scene.test_keys()
@@ -46,19 +48,6 @@ fn with_area_to_hand_over(steps: fn(TestClient, TestClient, TestClient)) {
   })
 }
 
-// Each of these takes the fields of a move from WEB to APP, besides `to`.
-fn body(options: Str) -> Text { `{"to":"APP",` + options + "}" }
-
-fn preview(lead: TestClient, options: Str) -> Reply {
-  lead.post("/projects/WEB/moves/preview", body(options))
-}
-
-fn commit(lead: TestClient, options: Str, shown: Reply) -> Reply {
-  scene.commit_move(lead, body(options), shown)
-}
-
-fn move(lead: TestClient, options: Str) -> Reply { commit(lead, options, preview(lead, options)) }
-
 const checkout: Str = `"select":{"labels":["checkout"]}`
 
 const whole_checkout: Str =
@@ -88,8 +77,8 @@ fn fields_of(member: TestClient, key: Str) -> Text {
 
 fn expect_invalid(lead: TestClient, options: Str, field: Str) {
   for reply in [
-    preview(lead, options),
-    lead.post("/projects/WEB/moves", body(options + `,"digest":""`)),
+    preview_move(lead, options),
+    lead.post("/projects/WEB/moves", scene.move_body(options + `,"digest":""`)),
   ] {
     expect reply.status() == 400 and reply.text_at("field") == field
   }
@@ -97,22 +86,22 @@ fn expect_invalid(lead: TestClient, options: Str, field: Str) {
 
 test "a move with none of the options can be committed with the digest of an earlier build" {
   with_area_to_hand_over((ann, _, _) => {
-    shown = preview(ann, `"issues":["WEB-1"]`)
+    shown = preview_move(ann, `"issues":["WEB-1"]`)
     expect shown.json_at("left_behind") == "[]" and shown.json_at("reassigned") == "[]"
     expect shown.json_at("adds") == no_adds
     expect shown.text_at("digest")
       == "655e680e352f4404a9837fb3aa47c5acb72cc35f9c04af646c9b7256a5e8a1fc"
-    expect commit(ann, `"issues":["WEB-1"]`, shown).status() == 200
+    expect commit_move(ann, `"issues":["WEB-1"]`, shown).status() == 200
   })
 }
 
 test "a handover can be committed with the digest of an earlier build" {
   with_area_to_hand_over((ann, _, _) => {
     options = "{whole_checkout},{choices}"
-    shown = preview(ann, options)
+    shown = preview_move(ann, options)
     expect shown.text_at("digest")
       == "6c0ce4ea1be849f987cadbac0adb6aab46e1a9e89283e9cf91f5db0821ab90ac"
-    expect commit(ann, options, shown).status() == 200
+    expect commit_move(ann, options, shown).status() == 200
   })
 }
 
@@ -120,12 +109,12 @@ test "a handover can be committed with the digest of an earlier build" {
 
 test "a selection takes all of a matching issue's subtasks, and leaves other subtasks behind" {
   with_area_to_hand_over((ann, _, _) => {
-    shown = preview(ann, checkout)
+    shown = preview_move(ann, checkout)
     expect shown.json_at("issues") == `["WEB-1","WEB-2"]`
     expect shown.json_at("left_behind") == `["WEB-4"]` and shown.json_at("blockers") == "[]"
     expect shown.json_at("adds") == no_adds
     expect column(shown, "assignees_without_access", "account") == "bo, cy"
-    expect column(commit(ann, checkout, shown), "issues", "to_key") == "APP-1, APP-2"
+    expect new_keys(commit_move(ann, checkout, shown)) == "APP-1, APP-2"
     expect column(ann.get("/projects/WEB/issues"), "items", "key") == "WEB-3, WEB-4, WEB-5"
   })
 }
@@ -142,7 +131,7 @@ test "an issue matches if it fits some value in every list" {
       (`{"milestones":["q1"]}`, `["WEB-1","WEB-2"]`, "[]"),
       (`{"assignees":["ann","cy"]}`, `["WEB-3","WEB-4"]`, `["WEB-2"]`),
     ] {
-      shown = preview(ann, `"select":` + select)
+      shown = preview_move(ann, `"select":` + select)
       expect shown.json_at("issues") == issues and shown.json_at("left_behind") == left_behind
     }
   })
@@ -158,31 +147,31 @@ test "a label that too many issues have can be narrowed by another list" {
       expect ann.patch("/issues/{key}", `{"milestone":"Q1"}`).status() == 200
     }
 
-    expect refusal(preview(ann, `"select":{"labels":["bug"]}`)) == "409 too_many"
+    expect refusal(preview_move(ann, `"select":{"labels":["bug"]}`)) == "409 too_many"
     narrowed = `"select":{"labels":["bug"],"milestones":["Q1"]}`
-    shown = preview(ann, narrowed)
+    shown = preview_move(ann, narrowed)
     expect shown.json_at("issues") == `["WEB-7","WEB-5999"]`
       and shown.json_at("left_behind") == "[]"
-    expect column(commit(ann, narrowed, shown), "issues", "to_key") == "APP-1, APP-2"
+    expect new_keys(commit_move(ann, narrowed, shown)) == "APP-1, APP-2"
   })
 }
 
 test "a selection that would move nothing is blocked" {
   with_area_to_hand_over((ann, _, _) => {
     flaky = `"select":{"labels":["flaky"]}`
-    shown = preview(ann, flaky)
+    shown = preview_move(ann, flaky)
     expect shown.json_at("issues") == "[]" and shown.json_at("left_behind") == `["WEB-2"]`
     expect shown.json_at("blockers") == `[{"problem":"nothing_to_move"}]`
-    expect refusal(commit(ann, flaky, shown)) == "409 blocked"
+    expect refusal(commit_move(ann, flaky, shown)) == "409 blocked"
   })
 }
 
 test "a commit selects afresh, and is stale if it would move or leave behind other issues" {
   (key, labels) = each(("WEB-5", `["Checkout"]`), ("WEB-4", "[]"), ("WEB-1", `["bug"]`))
   with_area_to_hand_over((ann, _, _) => {
-    shown = preview(ann, checkout)
+    shown = preview_move(ann, checkout)
     expect ann.patch("/issues/{key}", `{"labels":` + labels + "}").status() == 200
-    expect refusal(commit(ann, checkout, shown)) == "409 stale_preview"
+    expect refusal(commit_move(ann, checkout, shown)) == "409 stale_preview"
   })
 }
 
@@ -203,8 +192,9 @@ test "a move has either keys or a selection, whose lists name only what the sour
     }
 
     for select in [`{"kinds":[]}`, `{"kinds":["open"]}`, `{"label":["bug"]}`] {
-      expect preview(ann, `"select":` + select).status() == 400
-      expect commit(ann, `"select":` + select, preview(ann, `"select":{}`)).status() == 400
+      expect preview_move(ann, `"select":` + select).status() == 400
+      expect commit_move(ann, `"select":` + select, preview_move(ann, `"select":{}`)).status()
+        == 400
     }
   })
 }
@@ -216,11 +206,11 @@ test "null drops a label or a milestone, even if the target has it" {
     add_entries(ann, "APP", "labels", ["checkout"])
     add_entries(ann, "APP", "milestones", ["Q1"])
     options = `"issues":["WEB-1"],"labels":{"Bug":null},"milestones":{"q1":null}`
-    shown = preview(ann, options)
+    shown = preview_move(ann, options)
     expect shown.json_at("labels.1") == `{"from":"bug","to":null,"issues":1}`
     expect shown.json_at("milestones") == `[{"from":"Q1","to":null,"issues":1}]`
-    expect refusal(commit(ann, `"issues":["WEB-1"]`, shown)) == "409 stale_preview"
-    expect commit(ann, options, shown).status() == 200
+    expect refusal(commit_move(ann, `"issues":["WEB-1"]`, shown)) == "409 stale_preview"
+    expect commit_move(ann, options, shown).status() == 200
 
     moved = ann.get("/issues/APP-1")
     expect moved.json_at("labels") == `["checkout"]` and moved.json_at("milestone") == "null"
@@ -238,7 +228,7 @@ test "null can't drop a status, a name that the source lacks, or one that has an
       expect_invalid(ann, `"issues":["WEB-1"],` + "\"{field}\":{chosen}", field)
     }
 
-    expect preview(ann, `"issues":["WEB-1"],"statuses":{"Review":null}`).status() == 400
+    expect preview_move(ann, `"issues":["WEB-1"],"statuses":{"Review":null}`).status() == 400
   })
 }
 
@@ -248,11 +238,11 @@ test "two people can swap their issues, and a choice that no issue needs has no 
     expect ann.put("/projects/APP/members/cy", `{"role":"member"}`).status() == 204
     _ = file(ann, "WEB", `"parent":"WEB-1","assignee":"bo"`)
     options = `"issues":["WEB-1"],"assignees":{"ann":"dee","cy":"bo","bo":"cy"}`
-    shown = preview(ann, options)
+    shown = preview_move(ann, options)
     expect shown.json_at("reassigned")
       == `[{"from":"bo","to":"cy","issues":["WEB-1","WEB-6"]},{"from":"cy","to":"bo","issues":["WEB-2"]}]`
-    expect refusal(commit(ann, `"issues":["WEB-1"]`, shown)) == "409 stale_preview"
-    expect commit(ann, options, shown).status() == 200
+    expect refusal(commit_move(ann, `"issues":["WEB-1"]`, shown)) == "409 stale_preview"
+    expect commit_move(ann, options, shown).status() == 200
     expect column(ann.get("/projects/APP/issues"), "items", "assignee") == "cy, bo, cy"
   })
 }
@@ -261,10 +251,10 @@ test "handing someone their own issues is still a choice, which the commit has t
   scene.with_ann_leading(["WEB", "APP"], ann => {
     _ = file(ann, "WEB", `"assignee":"ann"`)
     options = `"issues":["WEB-1"],"assignees":{"ann":"ann"}`
-    shown = preview(ann, options)
+    shown = preview_move(ann, options)
     expect shown.json_at("reassigned") == `[{"from":"ann","to":"ann","issues":["WEB-1"]}]`
-    expect refusal(commit(ann, `"issues":["WEB-1"]`, shown)) == "409 stale_preview"
-    expect commit(ann, options, shown).status() == 200
+    expect refusal(commit_move(ann, `"issues":["WEB-1"]`, shown)) == "409 stale_preview"
+    expect commit_move(ann, options, shown).status() == 200
     expect ann.get("/issues/APP-1").text_at("assignee") == "ann"
   })
 }
@@ -273,11 +263,11 @@ test "someone whose issues are handed to nobody isn't listed as lacking access" 
   with_area_to_hand_over((ann, _, _) => {
     _ = file(ann, "WEB", `"parent":"WEB-1","assignee":"ann"`)
     options = `"issues":["WEB-1"],"assignees":{"ann":null,"bo":null}`
-    shown = preview(ann, options)
+    shown = preview_move(ann, options)
     expect shown.json_at("reassigned")
       == `[{"from":"bo","to":null,"issues":["WEB-1"]},{"from":"ann","to":null,"issues":["WEB-6"]}]`
     expect column(shown, "assignees_without_access", "account") == "cy"
-    expect commit(ann, options, shown).status() == 200
+    expect commit_move(ann, options, shown).status() == 200
     expect ann.get("/issues/WEB-6").json_at("assignee") == "null"
   })
 }
@@ -288,7 +278,7 @@ test "issues are handed only from a member of the source, and only to one of the
       expect_invalid(ann, `"issues":["WEB-1"],"assignees":` + chosen, "assignees")
     }
 
-    expect preview(ann, `"issues":["WEB-1"],"assignees":{"\u0000":null}`).status() == 400
+    expect preview_move(ann, `"issues":["WEB-1"],"assignees":{"\u0000":null}`).status() == 400
   })
 }
 
@@ -298,13 +288,13 @@ test "an area of work arrives whole" {
   with_area_to_hand_over((ann, bo, _) => {
     expect ann.put("/projects/WEB/members/cy", `{"role":"lead"}`).status() == 204
     website_before = lists_of(ann, "WEB")
-    shown = preview(ann, whole_checkout)
+    shown = preview_move(ann, whole_checkout)
     expect shown.json_at("adds")
       == `{"statuses":["Backlog","Review"],"labels":["Checkout","flaky"],"milestones":["Q1"],"members":["bo","cy"]}`
     expect shown.json_at("assignees_without_access") == "[]"
     expect lists_of(ann, "APP") == apps_before
 
-    expect commit(ann, whole_checkout, shown).status() == 200
+    expect commit_move(ann, whole_checkout, shown).status() == 200
     expect fields_of(bo, "APP-1") == `"Review" ["BUG","Checkout"] "Q1" "bo"`
     expect fields_of(bo, "APP-2") == `"Backlog" ["flaky"] null "cy"`
     expect bo.get("/issues/APP-2").text_at("parent") == "APP-1"
@@ -321,11 +311,11 @@ test "an area of work arrives whole" {
 test "nothing is brought that the lead made a choice for" {
   with_area_to_hand_over((ann, _, _) => {
     options = "{whole_checkout},{choices}"
-    shown = preview(ann, options)
+    shown = preview_move(ann, options)
     expect shown.json_at("adds")
       == `{"statuses":["Review"],"labels":["Checkout"],"milestones":["Q1"],"members":["cy"]}`
     expect shown.json_at("reassigned") == `[{"from":"bo","to":"dee","issues":["WEB-1"]}]`
-    expect commit(ann, options, shown).status() == 200
+    expect commit_move(ann, options, shown).status() == 200
     expect lists_of(ann, "APP") == "Inbox, Resolved, Review; BUG, Checkout; Q1; ann, cy, dee"
     expect fields_of(ann, "APP-2") == `"Inbox" [] null "cy"`
 
@@ -338,11 +328,11 @@ test "nothing is brought that the lead made a choice for" {
 test "a status isn't brought if the target has its name under another kind" {
   with_area_to_hand_over((ann, _, _) => {
     options = `"issues":["WEB-3"],"bring":["statuses"]`
-    shown = preview(ann, options)
+    shown = preview_move(ann, options)
     expect shown.json_at("adds")
       == `{"statuses":["Backlog"],"labels":[],"milestones":[],"members":[]}`
     expect shown.json_at("blockers") == `[{"problem":"no_status_of_kind","kind":"done"}]`
-    expect refusal(commit(ann, options, shown)) == "409 blocked"
+    expect refusal(commit_move(ann, options, shown)) == "409 blocked"
     expect lists_of(ann, "APP") == apps_before
 
     moved = move(ann, `"select":{"kinds":["done"]},"bring":["statuses"]`)
@@ -363,19 +353,19 @@ test "a commit that would move or add other things is stale, and adds nothing" {
     ("PUT", "/projects/APP/members/cy", `{"role":"lead"}`),
   )
   with_area_to_hand_over((ann, _, _) => {
-    shown = preview(ann, whole_checkout)
+    shown = preview_move(ann, whole_checkout)
     expect ann.call(method, path, change).status() < 300
     before = lists_of(ann, "APP")
-    expect refusal(commit(ann, whole_checkout, shown)) == "409 stale_preview"
+    expect refusal(commit_move(ann, whole_checkout, shown)) == "409 stale_preview"
     expect lists_of(ann, "APP") == before
   })
 }
 
 test "a change to an issue that still doesn't match leaves a preview fresh" {
   with_area_to_hand_over((ann, _, _) => {
-    shown = preview(ann, whole_checkout)
+    shown = preview_move(ann, whole_checkout)
     expect ann.patch("/issues/WEB-5", `{"status":"Doing"}`).status() == 200
-    expect commit(ann, whole_checkout, shown).status() == 200
+    expect commit_move(ann, whole_checkout, shown).status() == 200
   })
 }
 
@@ -384,9 +374,9 @@ test "a move may fill the target's labels, but not pass their limit" {
     scene.run_sql(
       "insert into label (project, name, folded) select 'APP', n, n from generate_series(1, 998) n"
     )
-    shown = preview(ann, whole_checkout)
+    shown = preview_move(ann, whole_checkout)
     expect shown.json_at("blockers") == `[{"problem":"too_many","list":"labels"}]`
-    expect refusal(commit(ann, whole_checkout, shown)) == "409 blocked"
+    expect refusal(commit_move(ann, whole_checkout, shown)) == "409 blocked"
     expect move(ann, "{whole_checkout},{choices}").status() == 200
     expect ann.get("/projects/APP").int_at("labels.size") == 1000
   })
@@ -399,7 +389,7 @@ test "statuses and milestones have their limits too, and each list its own block
         select 'APP', n, n, 'done' from generate_series(1, 97) n)
       insert into milestone (project, name, folded) select 'APP', n, n from generate_series(1, 1000) n
       """)
-    expect column(preview(ann, whole_checkout), "blockers", "list") == "statuses, milestones"
+    expect column(preview_move(ann, whole_checkout), "blockers", "list") == "statuses, milestones"
     for list in ["statuses", "milestones"] {
       expect refusal(move(ann, whole_checkout)) == "409 blocked"
       id = ann.get("/projects/APP").int_at("{list}.2.id")
@@ -417,9 +407,9 @@ test "only the four sorts can be brought, and a choice can't name what would be"
     expect_invalid(ann, whole_checkout + `,"assignees":{"bo":"cy"}`, "assignees")
     expect_invalid(ann, whole_checkout + `,"labels":{"flaky":"Checkout"}`, "labels")
     expect_invalid(ann, whole_checkout + `,"statuses":{"Doing":"Review"}`, "statuses")
-    expect preview(ann, whole_checkout + `,"statuses":{"Review":null}`).status() == 400
-    expect preview(ann, checkout + `,"bring":["assignees"]`).status() == 400
-    expect preview(ann, checkout + `,"bring":["members","members"]`).json_at("adds")
+    expect preview_move(ann, whole_checkout + `,"statuses":{"Review":null}`).status() == 400
+    expect preview_move(ann, checkout + `,"bring":["assignees"]`).status() == 400
+    expect preview_move(ann, checkout + `,"bring":["members","members"]`).json_at("adds")
       == `{"statuses":[],"labels":[],"milestones":[],"members":["bo","cy"]}`
   })
 }
@@ -433,11 +423,11 @@ test "only a lead of both projects may bring anything" {
 
     // The second would add nothing.
     for options in [whole_checkout, `"issues":["WEB-5"],"bring":["labels"]`] {
-      expect preview(bo, options).status() == 403
-      expect commit(bo, options, preview(ann, options)).status() == 403
+      expect preview_move(bo, options).status() == 403
+      expect commit_move(bo, options, preview_move(ann, options)).status() == 403
     }
 
-    expect preview(bo, checkout + `,"bring":[]`).body == preview(bo, checkout).body
+    expect preview_move(bo, checkout + `,"bring":[]`).body == preview_move(bo, checkout).body
     expect move(bo, checkout).status() == 200
     expect lists_of(ann, "APP") == before
   })
@@ -448,16 +438,16 @@ test "only a lead of both projects may bring anything" {
 test "whatever fails during a commit, the target gains all of its additions and issues, or none" {
   set_time_limit(5m)
   with_area_to_hand_over((ann, _, _) => {
-    shown = preview(ann, whole_checkout)
+    shown = preview_move(ann, whole_checkout)
     retrying = ann.with_header("idempotency-key", "k")
-    _ = simulate(() => commit(retrying, whole_checkout, shown))
+    _ = simulate(() => commit_move(retrying, whole_checkout, shown))
 
     // A write waits for the commit, which may still be running if its client gave up.
     _ = file(ann, "WEB")
     arrived = ann.get("/projects/APP/issues").int_at("items.size")
     expect arrived is 0 | 2
     expect lists_of(ann, "APP") == if arrived == 0 { apps_before } else { apps_after }
-    expect column(commit(retrying, whole_checkout, shown), "issues", "to_key") == "APP-1, APP-2"
+    expect new_keys(commit_move(retrying, whole_checkout, shown)) == "APP-1, APP-2"
     expect lists_of(ann, "APP") == apps_after
   })
 }
@@ -477,8 +467,9 @@ test "of two moves at once that would bring the same label, one is made" {
   with_area_to_hand_over((ann, _, _) => {
     expect ann.post("/projects/APP/statuses", `{"name":"Out","kind":"done"}`).status() == 201
     options = ["WEB-1", "WEB-3"].map(key => `"bring":["labels"],"issues":["` + key + `"]`)
-    shown = options.map(asked => preview(ann, asked))
-    replies = simulate(only: [], () => tasks.map_index(2, i => commit(ann, options[i], shown[i])))
+    shown = options.map(asked => preview_move(ann, asked))
+    replies =
+      simulate(only: [], () => tasks.map_index(2, i => commit_move(ann, options[i], shown[i])))
 
     loser = if replies[0].status() == 200 { 1 } else { 0 }
     expect replies[1 - loser].status() == 200 and refusal(replies[loser]) == "409 stale_preview"
@@ -492,11 +483,11 @@ test "a move and a new label can't both take the target's last place" {
     scene.run_sql(
       "insert into label (project, name, folded) select 'APP', n, n from generate_series(1, 997) n"
     )
-    shown = preview(ann, whole_checkout)
+    shown = preview_move(ann, whole_checkout)
     statuses = simulate(
       only: [],
       () => tasks.all(
-        () => commit(ann, whole_checkout, shown).status(),
+        () => commit_move(ann, whole_checkout, shown).status(),
         () => ann.post("/projects/APP/labels", `{"name":"new"}`).status(),
       ),
     )
@@ -508,11 +499,11 @@ test "a move and a new label can't both take the target's last place" {
 
 test "someone who's made a lead of the target during a move stays one" {
   with_area_to_hand_over((ann, _, _) => {
-    shown = preview(ann, whole_checkout)
+    shown = preview_move(ann, whole_checkout)
     statuses = simulate(
       only: [],
       () => tasks.all(
-        () => commit(ann, whole_checkout, shown).status(),
+        () => commit_move(ann, whole_checkout, shown).status(),
         () => ann.put("/projects/APP/members/bo", `{"role":"lead"}`).status(),
       ),
     )
@@ -534,7 +525,7 @@ test "the project that an issue has left is told where it went, and no more" {
     expect bo.get("/issues/WEB-1").body == told
 
     scene.add_project(ann, "OPS")
-    expect scene.move(ann, "APP", "OPS", ["APP-1"]).status() == 200
+    expect move(ann, named(["APP-1"]), from: "APP", to: "OPS").status() == 200
     for query in ["", "?after=WEB-1", "?after=APP-1", "?after=OPS-1"] {
       expect bo.get("/issues/WEB-1{query}").body == told
       expect bo.get("/issues/APP-1{query}").status() == 404

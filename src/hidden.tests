@@ -3,7 +3,7 @@
 import keys
 import server/scenarios { Reply, TestClient }
 import server/two_worlds
-import ./scene { add_account, file, move, preview_move, try_to_file, with_server }
+import ./scene { add_account, file, move, named, preview_move, try_to_file, with_server }
 
 with scenarios
 with Keys, keys.KeyChecks = scene.test_keys()
@@ -15,7 +15,7 @@ fn set_up() -> (TestClient, TestClient) {
   for prefix in ["WEB", "APP", "OPS"] { scene.add_project(ann, prefix) }
   expect ann.put("/projects/WEB/members/bo", `{"role":"lead"}`).status() == 204
   _ = [file(bo, "WEB"), file(bo, "WEB")]
-  expect move(ann, "WEB", "APP", ["WEB-1"]).status() == 200
+  expect move(ann, named(["WEB-1"])).status() == 200
   (ann, bo)
 }
 
@@ -30,7 +30,7 @@ test "an outsider can't tell what becomes of an issue that has left their projec
       () => {
         _ = ann.patch("/issues/APP-1", `{"title":"Layoffs","status":"Done"}`)
         _ = file(ann, "APP", `"parent":"APP-1"`)
-        move(ann, "APP", "OPS", ["APP-1"])
+        move(ann, named(["APP-1"]), from: "APP", to: "OPS")
       },
       () => try_to_file(ann, "APP"),
     )
@@ -46,8 +46,8 @@ fn pry(bo: TestClient, key: Str, project: Str, status: Str) -> List<(Int, Text)>
     bo.patch("/issues/{key}", `{"title":""}`),
     bo.delete("/issues/{key}/parent"),
     try_to_file(bo, "WEB", "\"parent\":\"{key}\""),
-    preview_move(bo, "WEB", "OWN", [key]),
-    preview_move(bo, project, "WEB", [key]),
+    preview_move(bo, named([key]), to: "OWN"),
+    preview_move(bo, named([key]), from: project, to: "WEB"),
     bo.post("/projects/WEB/moves/preview", move_to + "}"),
     bo.post("/projects/WEB/moves", move_to + `,"digest":""}`),
   ]

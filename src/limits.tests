@@ -2,7 +2,10 @@
 import json
 import keys
 import server/scenarios
-import ./scene { add_entries, file, refusal, run_sql, try_to_file, with_one_issue }
+import ./scene {
+  add_entries, commit_move, file, named, preview_move, refusal, run_sql, try_to_file,
+  with_one_issue,
+}
 
 with scenarios
 with Keys, keys.KeyChecks = scene.test_keys()
@@ -123,8 +126,8 @@ test "an issue has at most 1,000 subtasks of its own, and each of those may have
 
 test "a move names at most 5,000 keys" {
   with_one_issue(ann => {
-    expect scene.preview_move(ann, "WEB", "APP", List.filled<Str>(5000, "WEB-1")).status() == 200
-    refused = scene.preview_move(ann, "WEB", "APP", List.filled<Str>(5001, "WEB-1"))
+    expect preview_move(ann, named(List.filled<Str>(5000, "WEB-1"))).status() == 200
+    refused = preview_move(ann, named(List.filled<Str>(5001, "WEB-1")))
     expect refused.status() == 400 and refused.text_at("field") == "issues"
   })
 }
@@ -140,19 +143,18 @@ test "the subtasks that a selection leaves behind count toward its 5,000 issues"
           returning project, number, id)
       insert into issue_key select * from filed
       """)
-    (path, body) =
-      ("/projects/WEB/moves/preview", `{"to":"APP","select":{"kinds":["in_progress"]}}`)
+    asked = `"select":{"kinds":["in_progress"]}`
     _ = file(ann, "WEB", `"status":"In progress"`)
-    shown = ann.post(path, body)
+    shown = preview_move(ann, asked)
     expect shown.json_at("issues") == `["WEB-5001"]` and shown.int_at("left_behind.size") == 4999
 
     // One more is too many, whether it would move without matching, or match.
     _ = file(ann, "WEB", `"parent":"WEB-5001"`)
-    expect refusal(ann.post(path, body)) == "409 too_many"
-    expect refusal(scene.commit_move(ann, body, shown)) == "409 too_many"
+    expect refusal(preview_move(ann, asked)) == "409 too_many"
+    expect refusal(commit_move(ann, asked, shown)) == "409 too_many"
     expect ann.delete("/issues/WEB-5002/parent").status() == 204
-    expect ann.post(path, body).body == shown.body
+    expect preview_move(ann, asked).body == shown.body
     expect ann.patch("/issues/WEB-5002", `{"status":"In progress"}`).status() == 200
-    expect refusal(ann.post(path, body)) == "409 too_many"
+    expect refusal(preview_move(ann, asked)) == "409 too_many"
   })
 }

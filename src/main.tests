@@ -3,7 +3,7 @@ import keys
 import server/access_test { Customer }
 import server/request_search
 import server/scenarios
-import ./scene { add_account, add_entries, add_member, with_server }
+import ./scene { add_account, add_entries, add_member, move, named, preview_move, with_server }
 
 with scenarios
 with Keys, keys.KeyChecks = scene.test_keys()
@@ -26,8 +26,8 @@ fn set_up_team(name: Str) -> Customer {
   fields = "\"labels\":[\"{name} a\"],\"milestone\":\"{name} a\",\"assignee\":\"{name}\""
   parent = scene.file(member, first, fields)
   _ = scene.file(member, first, "\"parent\":\"{parent}\"")
-  _ = scene.move(lead, second, first, [scene.file(member, second, fields)])
-  _ = scene.preview_move(lead, first, second, [parent])
+  _ = move(lead, named([scene.file(member, second, fields)]), from: second, to: first)
+  _ = preview_move(lead, named([parent]), from: first, to: second)
   Customer {
     people: [lead, member],
     refused: [

@@ -2,7 +2,7 @@ import keys
 import tasks
 import server/scenarios { TestClient }
 import ./scene {
-  add_entries, add_member, column, commit_move, file, move, move_body, preview_move, refusal,
+  add_entries, add_member, column, commit_move, file, move, named, new_keys, preview_move, refusal,
 }
 
 with scenarios
@@ -36,7 +36,7 @@ fn with_family_to_move(steps: fn(TestClient, TestClient)) {
 test "a preview shows how everything maps and who lacks access, and changes nothing" {
   with_family_to_move((ann, _) => {
     before = ann.get("/projects/WEB/issues").body
-    shown = preview_move(ann, "WEB", "APP", ["WEB-1"])
+    shown = preview_move(ann, named(["WEB-1"]))
     expect shown.json_at("issues") == `["WEB-1","WEB-2","WEB-3"]`
     expect shown.json_at("statuses.0") == `{"from":"To do","to":"Inbox","kind":"todo","issues":2}`
     expect shown.json_at("statuses.1") == `{"from":"Done","to":"Shipped","kind":"done","issues":1}`
@@ -52,24 +52,24 @@ test "a preview shows how everything maps and who lacks access, and changes noth
 
 test "naming an issue twice, or along with its parent, makes no difference" {
   with_family_to_move((ann, _) => {
-    expect preview_move(ann, "WEB", "APP", ["WEB-3", "WEB-1", "WEB-1"]).body
-      == preview_move(ann, "WEB", "APP", ["WEB-1"]).body
+    expect preview_move(ann, named(["WEB-3", "WEB-1", "WEB-1"])).body
+      == preview_move(ann, named(["WEB-1"])).body
   })
 }
 
 test "a move is blocked by a parent that stays, or a kind of status that the target lacks" {
   with_family_to_move((ann, _) => {
-    expect preview_move(ann, "WEB", "APP", ["WEB-2"]).json_at("blockers")
+    expect preview_move(ann, named(["WEB-2"])).json_at("blockers")
       == `[{"problem":"parent_stays","subtask":"WEB-2"}]`
-    expect refusal(move(ann, "WEB", "APP", ["WEB-2"])) == "409 blocked"
+    expect refusal(move(ann, named(["WEB-2"]))) == "409 blocked"
     _ = ann.patch("/issues/WEB-3", `{"status":"Canceled"}`)
-    expect preview_move(ann, "WEB", "APP", ["WEB-1"]).json_at("blockers")
+    expect preview_move(ann, named(["WEB-1"])).json_at("blockers")
       == `[{"problem":"no_status_of_kind","kind":"canceled"}]`
-    expect refusal(move(ann, "WEB", "APP", ["WEB-1"])) == "409 blocked"
+    expect refusal(move(ann, named(["WEB-1"]))) == "409 blocked"
 
     _ = ann.post("/projects/APP/statuses", `{"name":"Dropped","kind":"canceled"}`)
     _ = ann.delete("/issues/WEB-2/parent")
-    expect column(move(ann, "WEB", "APP", ["WEB-2"]), "issues", "to_key") == "APP-1, APP-2"
+    expect new_keys(move(ann, named(["WEB-2"]))) == "APP-1, APP-2"
     expect ann.get("/issues/WEB-3").text_at("status") == "Dropped"
   })
 }
@@ -78,23 +78,23 @@ test "a move needs a lead of the source who's in the target, and the source's ow
   with_family_to_move((ann, bo) => {
     scene.add_project(bo, "OPS")
     _ = [file(bo, "OPS"), file(ann, "APP")]
-    expect preview_move(bo, "WEB", "OPS", ["WEB-1"]).status() == 403
+    expect preview_move(bo, named(["WEB-1"]), to: "OPS").status() == 403
     for to in ["OPS", "NONE", "WEB"] {
-      expect preview_move(ann, "WEB", to, ["WEB-1"]).text_at("field") == "to"
+      expect preview_move(ann, named(["WEB-1"]), to: to).text_at("field") == "to"
     }
 
     for key in ["OPS-1", "APP-1", "WEB-9"] {
-      expect preview_move(ann, "WEB", "APP", ["WEB-1", key]).text_at("field") == "issues"
+      expect preview_move(ann, named(["WEB-1", key])).text_at("field") == "issues"
     }
 
-    expect preview_move(ann, "WEB", "APP", []).status() == 400
+    expect preview_move(ann, named([])).status() == 400
   })
 }
 
 test "a commit renumbers an issue and its subtasks, and maps them as previewed" {
   with_family_to_move((ann, _) => {
     _ = file(ann, "APP")
-    expect column(move(ann, "WEB", "APP", ["WEB-1"]), "issues", "to_key") == "APP-2, APP-3, APP-4"
+    expect new_keys(move(ann, named(["WEB-1"]))) == "APP-2, APP-3, APP-4"
     expect ann.get("/projects/WEB/issues").int_at("items.size") == 0
 
     (parent, subtask) = (ann.get("/issues/APP-2"), ann.get("/issues/APP-3"))
@@ -107,11 +107,11 @@ test "a commit renumbers an issue and its subtasks, and maps them as previewed" 
 
 test "former keys keep working, and aren't given out again even when the issue comes back" {
   with_family_to_move((ann, _) => {
-    _ = move(ann, "WEB", "APP", ["WEB-1"])
+    _ = move(ann, named(["WEB-1"]))
     expect file(ann, "WEB") == "WEB-4"
     expect file(ann, "APP", `"parent":"WEB-1"`) == "APP-4"
     expect scene.try_to_file(ann, "WEB", `"parent":"WEB-1"`).status() == 400
-    expect column(move(ann, "APP", "WEB", ["WEB-1"]), "issues", "to_key")
+    expect new_keys(move(ann, named(["WEB-1"]), from: "APP", to: "WEB"))
       == "WEB-5, WEB-6, WEB-7, WEB-8"
     for key in ["WEB-1", "APP-1", "WEB-5"] {
       found = ann.get("/issues/{key}")
@@ -126,7 +126,7 @@ test "former keys keep working, and aren't given out again even when the issue c
 
 test "a move records who made it and what was lost, even once a label is deleted" {
   with_family_to_move((ann, _) => {
-    _ = move(ann, "WEB", "APP", ["WEB-1"])
+    _ = move(ann, named(["WEB-1"]))
     label_id = ann.get("/projects/WEB").int_at("labels.1.id")
     expect ann.delete("/projects/WEB/labels/{label_id}").status() == 204
 
@@ -142,7 +142,7 @@ test "a move records who made it and what was lost, even once a label is deleted
 
 test "a former key gives no access to the project that the issue is in now" {
   with_family_to_move((ann, bo) => {
-    _ = move(ann, "WEB", "APP", ["WEB-1"])
+    _ = move(ann, named(["WEB-1"]))
     expect scene.moved_to(bo.get("/issues/WEB-1")) == "APP-1"
     expect bo.patch("/issues/WEB-1", `{"title":"Mine"}`).status() == 404
     expect add_member(ann, "cy", ["APP"]).get("/issues/WEB-1").text_at("key") == "APP-1"
@@ -158,23 +158,23 @@ test "a commit is refused if the preview would now be different" {
     ("PUT", "/projects/APP/members/bo", `{"role":"member"}`),
   )
   with_family_to_move((ann, _) => {
-    shown = preview_move(ann, "WEB", "APP", ["WEB-1"])
+    shown = preview_move(ann, named(["WEB-1"]))
     expect ann.call(method, path, body).status() < 300
-    expect refusal(commit_move(ann, move_body("APP", ["WEB-1"]), shown)) == "409 stale_preview"
+    expect refusal(commit_move(ann, named(["WEB-1"]), shown)) == "409 stale_preview"
     expect ann.get("/issues/WEB-1").text_at("key") == "WEB-1"
   })
 }
 
 test "a preview outlasts other work, is only a lead's to commit, and works once" {
   with_family_to_move((ann, bo) => {
-    (body, shown) = (move_body("APP", ["WEB-1"]), preview_move(ann, "WEB", "APP", ["WEB-1"]))
+    (asked, shown) = (named(["WEB-1"]), preview_move(ann, named(["WEB-1"])))
     _ = [file(ann, "WEB"), file(ann, "APP")]
     _ = bo.patch("/issues/WEB-1", `{"title":"Clearer"}`)
-    expect commit_move(bo, body, shown).status() == 403
-    expect commit_move(ann, body, shown).status() == 200
-    expect commit_move(ann, body, shown).status() == 400
-    expect move(ann, "APP", "WEB", ["WEB-1"]).status() == 200
-    expect refusal(commit_move(ann, body, shown)) == "409 stale_preview"
+    expect commit_move(bo, asked, shown).status() == 403
+    expect commit_move(ann, asked, shown).status() == 200
+    expect commit_move(ann, asked, shown).status() == 400
+    expect move(ann, named(["WEB-1"]), from: "APP", to: "WEB").status() == 200
+    expect refusal(commit_move(ann, asked, shown)) == "409 stale_preview"
   })
 }
 
@@ -182,8 +182,8 @@ test "another lead may commit a preview, and the move is then theirs" {
   scene.with_ann_leading(["WEB", "APP"], ann => {
     bo = add_member(ann, "bo", ["APP"])
     expect ann.put("/projects/WEB/members/bo", `{"role":"lead"}`).status() == 204
-    shown = preview_move(ann, "WEB", "APP", [file(ann, "WEB")])
-    expect commit_move(bo, move_body("APP", ["WEB-1"]), shown).status() == 200
+    shown = preview_move(ann, named([file(ann, "WEB")]))
+    expect commit_move(bo, named(["WEB-1"]), shown).status() == 200
 
     found = ann.get("/issues/WEB-1")
     expect found.text_at("key") == "APP-1" and column(found, "moves", "moved_by") == "bo"
@@ -195,10 +195,10 @@ test "a preview outlasts a label's passing between its issues, and the target se
     add_entries(ann, "WEB", "labels", ["secret"])
     cy = add_member(ann, "cy", ["APP"])
     _ = [file(ann, "WEB", `"labels":["secret"]`), file(ann, "WEB")]
-    shown = preview_move(ann, "WEB", "APP", ["WEB-1", "WEB-2"])
+    shown = preview_move(ann, named(["WEB-1", "WEB-2"]))
     expect ann.patch("/issues/WEB-1", `{"labels":[]}`).status() == 200
     expect ann.patch("/issues/WEB-2", `{"labels":["secret"]}`).status() == 200
-    expect commit_move(ann, move_body("APP", ["WEB-1", "WEB-2"]), shown).status() == 200
+    expect commit_move(ann, named(["WEB-1", "WEB-2"]), shown).status() == 200
 
     for (key, had) in [("APP-1", "[]"), ("APP-2", `["secret"]`)] {
       found = cy.get("/issues/{key}")
@@ -208,18 +208,18 @@ test "a preview outlasts a label's passing between its issues, and the target se
   })
 }
 
-fn with_choices(chosen: Str) -> Text { `{"to":"APP","issues":["WEB-1"],` + chosen + "}" }
+fn with_choices(chosen: Str) -> Text { `"issues":["WEB-1"],` + chosen }
 
 test "a lead may choose matches, and merge labels" {
   with_family_to_move((ann, _) => {
     _ = ann.patch("/issues/WEB-1", `{"status":"In progress"}`)
-    body = with_choices(
+    asked = with_choices(
       `"statuses":{"in progress":"Done"},"labels":{"bug":"design","ui":"design"},"milestones":{"1.0":"2.0"}`
     )
-    shown = ann.post("/projects/WEB/moves/preview", body)
+    shown = preview_move(ann, asked)
     expect column(shown, "statuses", "to") == "Done, Shipped, Inbox"
-    expect refusal(commit_move(ann, move_body("APP", ["WEB-1"]), shown)) == "409 stale_preview"
-    expect commit_move(ann, body, shown).status() == 200
+    expect refusal(commit_move(ann, named(["WEB-1"]), shown)) == "409 stale_preview"
+    expect commit_move(ann, asked, shown).status() == 200
 
     moved = ann.get("/issues/WEB-1")
     expect moved.text_at("status") == "Done" and moved.text_at("status_kind") == "in_progress"
@@ -239,7 +239,7 @@ test "a choice can't change a status's kind, name what isn't there, or contradic
       ("statuses", `{"In progress":"Done","in progress":"Building"}`),
       ("labels", `{"bug":"Bug","BUG":"design"}`),
     ] {
-      reply = ann.post("/projects/WEB/moves/preview", with_choices("\"{field}\":{chosen}"))
+      reply = preview_move(ann, with_choices("\"{field}\":{chosen}"))
       expect reply.status() == 400 and reply.text_at("field") == field
     }
   })
@@ -251,9 +251,9 @@ test "of two moves of the same issue at once, one is made" {
   with_family_to_move((ann, _) => {
     scene.add_project(ann, "OPS")
     targets = ["APP", "OPS"]
-    shown = targets.map(to => preview_move(ann, "WEB", to, ["WEB-1"]))
+    shown = targets.map(to => preview_move(ann, named(["WEB-1"]), to: to))
     statuses = simulate(only: [], () => {
-      tasks.map_index(2, i => commit_move(ann, move_body(targets[i], ["WEB-1"]), shown[i]).status())
+      tasks.map_index(2, i => commit_move(ann, named(["WEB-1"]), shown[i]).status())
     })
 
     expect statuses.sorted() == [200, 400]
@@ -264,11 +264,9 @@ test "of two moves of the same issue at once, one is made" {
 
 test "a subtask that's filed during a move isn't left behind" {
   with_family_to_move((ann, bo) => {
-    shown = preview_move(ann, "WEB", "APP", ["WEB-1"])
+    shown = preview_move(ann, named(["WEB-1"]))
     statuses = simulate(only: [], () => tasks.map_index(2, i => {
-      if i == 0 {
-        return commit_move(ann, move_body("APP", ["WEB-1"]), shown).status()
-      }
+      if i == 0 { return commit_move(ann, named(["WEB-1"]), shown).status() }
 
       scene.try_to_file(bo, "WEB", `"parent":"WEB-3"`).status()
     }))
@@ -281,12 +279,10 @@ test "a subtask that's filed during a move isn't left behind" {
 
 test "work that's finished during a move stays finished" {
   with_family_to_move((ann, _) => {
-    shown = preview_move(ann, "WEB", "APP", ["WEB-1"])
+    shown = preview_move(ann, named(["WEB-1"]))
     _ = ann.post("/projects/WEB/statuses", `{"name":"Shipped","kind":"done"}`)
     statuses = simulate(only: [], () => tasks.map_index(2, i => {
-      if i == 0 {
-        return commit_move(ann, move_body("APP", ["WEB-1"]), shown).status()
-      }
+      if i == 0 { return commit_move(ann, named(["WEB-1"]), shown).status() }
 
       ann.patch("/issues/WEB-3", `{"status":"Shipped"}`).status()
     }))
@@ -299,11 +295,9 @@ test "work that's finished during a move stays finished" {
 test "a lead who's demoted during a commit moves nothing afterward" {
   with_family_to_move((ann, bo) => {
     _ = ann.put("/projects/WEB/members/bo", `{"role":"lead"}`)
-    shown = preview_move(ann, "WEB", "APP", ["WEB-1"])
+    shown = preview_move(ann, named(["WEB-1"]))
     outcomes = simulate(only: [], () => tasks.map_index(2, i => {
-      if i == 0 {
-        return commit_move(ann, move_body("APP", ["WEB-1"]), shown).status()
-      }
+      if i == 0 { return commit_move(ann, named(["WEB-1"]), shown).status() }
 
       expect bo.put("/projects/WEB/members/ann", `{"role":"member"}`).status() == 204
       bo.get("/projects/WEB/issues").int_at("items.size")
@@ -324,11 +318,11 @@ test "what a move would use can't be taken from the target partway through it" {
       else => apps_now.json_at("{list}.0.id")
     }
 
-    shown = preview_move(ann, "WEB", "APP", ["WEB-1"])
+    shown = preview_move(ann, named(["WEB-1"]))
     (committed, deleted) = simulate(
       only: [],
       () => tasks.all(
-        () => commit_move(ann, move_body("APP", ["WEB-1"]), shown),
+        () => commit_move(ann, named(["WEB-1"]), shown),
         () => ann.delete("/projects/APP/{list}/{id}").status(),
       ),
     )
@@ -348,8 +342,8 @@ test "moves in both directions and new issues, all at once, get different keys" 
   with_family_to_move((ann, _) => {
     _ = file(ann, "APP")
     given = simulate(only: [], () => tasks.map_index(4, i => match i {
-      0 => column(move(ann, "WEB", "APP", ["WEB-1"]), "issues", "to_key")
-      1 => column(move(ann, "APP", "WEB", ["APP-1"]), "issues", "to_key")
+      0 => new_keys(move(ann, named(["WEB-1"])))
+      1 => new_keys(move(ann, named(["APP-1"]), from: "APP", to: "WEB"))
       2 => file(ann, "APP")
       else => file(ann, "WEB")
     }))
@@ -362,11 +356,11 @@ test "moves in both directions and new issues, all at once, get different keys" 
 test "whatever fails during a commit, it moves all or nothing, and a retry moves nothing twice" {
   set_time_limit(120s)
   with_family_to_move((ann, _) => {
-    (body, shown) = (move_body("APP", ["WEB-1"]), preview_move(ann, "WEB", "APP", ["WEB-1"]))
+    (asked, shown) = (named(["WEB-1"]), preview_move(ann, named(["WEB-1"])))
     retrying = ann.with_header("idempotency-key", "k")
-    _ = simulate(() => commit_move(retrying, body, shown))
+    _ = simulate(() => commit_move(retrying, asked, shown))
     expect ann.get("/projects/APP/issues").int_at("items.size") is 0 | 3
-    expect column(commit_move(retrying, body, shown), "issues", "to_key") == "APP-1, APP-2, APP-3"
+    expect new_keys(commit_move(retrying, asked, shown)) == "APP-1, APP-2, APP-3"
     expect column(ann.get("/issues/WEB-3"), "moves", "to_key") == "APP-3"
   })
 }
@@ -394,7 +388,7 @@ test "the database refuses a move that strands a subtask or changes a status's k
 
 test "the database keeps every move in the issue's history" {
   with_family_to_move((ann, _) => {
-    _ = move(ann, "WEB", "APP", ["WEB-1"])
+    _ = move(ann, named(["WEB-1"]))
     expect scene.breaks("move_never_changes", "update move set moved_by = 'bo'")
     expect scene.breaks("move_is_never_deleted", "delete from move")
     scene.run_sql("insert into issue_key values ('APP', 9, 1)")

@@ -121,23 +121,30 @@ pub fn breaks(rule: Str, statement: Sql) -> Bool {
   false
 }
 
-pub fn move_body(to: Str, issues: [Str]) -> Text {
-  json.object().put("to", to).put("issues", issues).finish()
+// ## Moves
+// `fields` is what a move's body has besides `to`, such as `"select":{}` or `named(["WEB-1"])`.
+
+pub fn named(issues: [Str]) -> Text { `"issues":` + json.encode(issues) }
+
+pub fn move_body(fields: Str, to: Str = "APP") -> Text { "\{\"to\":{json.quote(to)},{fields}}" }
+
+pub fn preview_move(lead: TestClient, fields: Str, from: Str = "WEB", to: Str = "APP") -> Reply {
+  lead.post("/projects/{from}/moves/preview", move_body(fields, to))
 }
 
-pub fn preview_move(lead: TestClient, from: Str, to: Str, issues: [Str]) -> Reply {
-  lead.post("/projects/{from}/moves/preview", move_body(to, issues))
+// Commits a move between the projects in the preview `shown`, and quotes its digest.
+pub fn commit_move(lead: TestClient, fields: Str, shown: Reply) -> Reply {
+  body = move_body(fields + `,"digest":` + shown.json_at("digest"), shown.text_at("to"))
+  lead.post("/projects/{shown.text_at("from")}/moves", body)
 }
 
-// Commits the move that was asked for in `body`, quoting the preview that it got.
-pub fn commit_move(lead: TestClient, body: Str, shown: Reply) -> Reply {
-  with_digest = body.trim_suffix("}") + `,"digest":` + shown.json_at("digest") + "}"
-  lead.post("/projects/{shown.text_at("from")}/moves", with_digest)
+// Previews a move and commits it, and returns the commit's reply.
+pub fn move(lead: TestClient, fields: Str, from: Str = "WEB", to: Str = "APP") -> Reply {
+  commit_move(lead, fields, preview_move(lead, fields, from, to))
 }
 
-pub fn move(lead: TestClient, from: Str, to: Str, issues: [Str]) -> Reply {
-  commit_move(lead, move_body(to, issues), preview_move(lead, from, to, issues))
-}
+// The keys that a commit gave its issues, in the order of its reply.
+pub fn new_keys(committed: Reply) -> Text { column(committed, "issues", "to_key") }
 
 data Departure { to_key: Text, moved_by: Text, moved_at: Moment }
 data Gone is Json { moved: Departure }

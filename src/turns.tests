@@ -6,7 +6,7 @@ import time
 import server/db
 import server/scenarios { Reply, TestClient }
 import server/test_db
-import ./scene { add_account, file, preview_move, try_to_file }
+import ./scene { add_account, commit_move, file, move, named, preview_move, try_to_file }
 
 with scenarios
 with Keys, keys.KeyChecks = scene.test_keys()
@@ -63,7 +63,7 @@ fn promptly(client: TestClient) -> TestClient { client.with_timeout(1s) }
 fn with_three_projects(steps: fn(TestClient)) {
   scene.with_ann_leading(["WEB", "APP", "OPS"], ann => {
     _ = file(ann, "WEB")
-    expect scene.move(ann, "OPS", "APP", [file(ann, "OPS")]).status() == 200
+    expect move(ann, named([file(ann, "OPS")]), from: "OPS").status() == 200
     steps(ann)
   })
 }
@@ -71,7 +71,7 @@ fn with_three_projects(steps: fn(TestClient)) {
 // Returns the method, path and body of each kind of write that a lead can make to WEB.
 fn writes_to_web(ann: TestClient) -> List<(Text, Text, Text)> {
   for list in ["labels", "milestones"] { scene.add_entries(ann, "WEB", list, ["old"]) }
-  digest = preview_move(ann, "WEB", "APP", ["WEB-1"]).json_at("digest")
+  digest = preview_move(ann, named(["WEB-1"])).json_at("digest")
   [
     ("PUT", "/projects/WEB/members/ann", `{"role":"member"}`),
     ("DELETE", "/projects/WEB/members/ann", ""),
@@ -93,7 +93,7 @@ fn expect_prompt_reads(ann: TestClient) {
     expect promptly(ann).get(path).status() == 200
   }
 
-  expect preview_move(promptly(ann), "WEB", "APP", ["WEB-1"]).status() == 200
+  expect preview_move(promptly(ann), named(["WEB-1"])).status() == 200
 }
 
 test "writes that wait for a move delay neither reads nor another project's writes" {
@@ -205,11 +205,11 @@ test "a client that's slow to send its write holds nobody up" {
 test "a write gives up after 30 seconds and saves nothing, but a commit waits longer" {
   with_three_projects(ann => {
     patient = ann.with_timeout(5m)
-    shown = preview_move(ann, "WEB", "APP", ["WEB-1"])
+    shown = preview_move(ann, named(["WEB-1"]))
     statuses = while_locked(["WEB"], 45s, () => tasks.map_index(6, i => {
       if i < 5 { return try_to_file(patient, "WEB").status() }
       _ = tasks.sleep(1s)
-      scene.commit_move(patient, scene.move_body("APP", ["WEB-1"]), shown).status()
+      commit_move(patient, named(["WEB-1"]), shown).status()
     }))
 
     expect statuses == [503, 503, 503, 503, 503, 200]
@@ -248,11 +248,11 @@ test "a commit is refused if its lead lost access while it waited" {
   )
   with_three_projects(ann => {
     bo = add_lead(ann, ["WEB", "APP"])
-    shown = preview_move(bo, "WEB", "APP", ["WEB-1"])
+    shown = preview_move(bo, named(["WEB-1"]))
     (changed, committed) = in_line(
       project,
       () => ann.call(method, "/projects/{project}/members/bo", body),
-      () => scene.commit_move(bo, scene.move_body("APP", ["WEB-1"]), shown),
+      () => commit_move(bo, named(["WEB-1"]), shown),
     )
     expect changed.status() == 204 and committed.status() == status
     expect ann.get("/issues/WEB-1").text_at("key") == "WEB-1"
@@ -264,12 +264,12 @@ test "a commit brings nothing if its lead was demoted in the target while it wai
     bo = add_lead(ann, ["WEB", "APP"])
     scene.add_entries(ann, "WEB", "labels", ["bug"])
     _ = file(ann, "WEB", `"labels":["bug"]`)
-    body = `{"to":"APP","select":{},"bring":["labels"]}`
-    shown = bo.post("/projects/WEB/moves/preview", body)
+    asked = `"select":{},"bring":["labels"]`
+    shown = preview_move(bo, asked)
     (demoted, committed) = in_line(
       "APP",
       () => ann.put("/projects/APP/members/bo", `{"role":"member"}`),
-      () => scene.commit_move(bo, body, shown),
+      () => commit_move(bo, asked, shown),
     )
     expect demoted.status() == 204 and committed.status() == 403
     expect ann.get("/projects/APP").json_at("labels") == "[]"
@@ -291,7 +291,7 @@ test "an edit that waits for a move follows the issue, but only for the target's
     bo = add_lead(ann, if is_in_target { ["WEB", "APP"][..] } else { ["WEB"][..] })
     (moved, edited) = in_line(
       "WEB",
-      () => scene.move(ann, "WEB", "APP", ["WEB-1"]),
+      () => move(ann, named(["WEB-1"])),
       () => bo.patch("/issues/WEB-1", `{"title":"Edited"}`),
     )
     expect moved.status() == 200 and edited.status() == if is_in_target { 200 } else { 404 }
@@ -358,11 +358,10 @@ test "a token that's replaced before its body arrives creates no project" {
 
 test "a token that's replaced before its body arrives is shown no preview" {
   with_three_projects(stolen => {
-    (reply, ann) = replacing_meanwhile(
-      () => preview_move(stolen.with_slow_body(1500ms), "WEB", "APP", ["WEB-1"])
-    )
+    (reply, ann) =
+      replacing_meanwhile(() => preview_move(stolen.with_slow_body(1500ms), named(["WEB-1"])))
     expect reply.status() == 401 and not reply.contains("WEB")
-    expect preview_move(ann, "WEB", "APP", ["WEB-1"]).status() == 200
+    expect preview_move(ann, named(["WEB-1"])).status() == 200
   })
 }
 
@@ -372,7 +371,7 @@ test "no request is answered if its token was replaced while its body was held b
     requests = writes_to_web(first) + [
       ("POST", "/projects", copy late_project),
       ("POST", "/projects", `{"prefix":"WEB","name":"Taken"}`),
-      ("POST", "/projects/WEB/moves/preview", scene.move_body("APP", ["WEB-1"])),
+      ("POST", "/projects/WEB/moves/preview", scene.move_body(named(["WEB-1"]))),
       ("GET", "/projects", ""),
       ("GET", "/projects/WEB", ""),
       ("GET", "/projects/NONE", ""),
@@ -396,12 +395,11 @@ test "no request is answered if its token was replaced while its body was held b
 
 test "a replaced token isn't shown a move's reply by repeating it" {
   with_three_projects(ann => {
-    body = scene.move_body("APP", ["WEB-1"])
-    shown = preview_move(ann, "WEB", "APP", ["WEB-1"])
+    asked = named(["WEB-1"])
+    shown = preview_move(ann, named(["WEB-1"]))
     stolen = ann.with_header("idempotency-key", "once")
-    expect scene.commit_move(stolen, body, shown).status() == 200
-    (reply, _) =
-      replacing_meanwhile(() => scene.commit_move(stolen.with_slow_body(1500ms), body, shown))
+    expect commit_move(stolen, asked, shown).status() == 200
+    (reply, _) = replacing_meanwhile(() => commit_move(stolen.with_slow_body(1500ms), asked, shown))
 
     // That's the library's answer to any repeat whose caller isn't admitted.
     expect scene.refusal(reply) == "409 already_done"
@@ -580,10 +578,10 @@ test "a move is dated once its target is free, with one time for all its issues"
   with_three_projects(ann => {
     bo = scene.add_member(ann, "bo", ["WEB"])
     _ = file(ann, "WEB", `"parent":"WEB-1"`)
-    shown = preview_move(ann, "WEB", "APP", ["WEB-1"])
+    shown = preview_move(ann, named(["WEB-1"]))
     free_at = Clock.now() + 6s
     answered_at = while_locked(["APP"], 6s, () => {
-      expect scene.commit_move(ann, scene.move_body("APP", ["WEB-1"]), shown).status() == 200
+      expect commit_move(ann, named(["WEB-1"]), shown).status() == 200
       Clock.now()
     })
 
@@ -598,7 +596,7 @@ test "whatever a write waits for, what it saves is dated between that wait and i
   (busy, is_move) = each(("WEB", true), ("APP", true), ("WEB", false))
   (is_body_slow, ahead) = (each(false, true), each(0, 3))
   with_three_projects(ann => {
-    shown = preview_move(ann, "WEB", "APP", ["WEB-1"])
+    shown = preview_move(ann, named(["WEB-1"]))
     writer = if is_body_slow { ann.with_slow_body(2s) } else { copy ann }
     free_at = Clock.now() + 6s
     (_, answered_at) = while_locked(
@@ -608,8 +606,7 @@ test "whatever a write waits for, what it saves is dated between that wait and i
         () => tasks.map_index(ahead, _ => ann.put("/projects/WEB/members/ann", `{"role":"lead"}`)),
         () => {
           if is_move {
-            expect scene.commit_move(writer, scene.move_body("APP", ["WEB-1"]), shown).status()
-              == 200
+            expect commit_move(writer, named(["WEB-1"]), shown).status() == 200
           } else {
             expect file(writer, "WEB") == "WEB-2"
           }

@@ -133,8 +133,8 @@ pub EditingIssue is verbs.Caller<User> {
 
 // ## Writers
 
-// A caller whose writes take turns (see turns.stet). Generic code can't tell that each one's `By` is
-// a SignedIn, so each has to name the function that reads it.
+// A caller whose writes take turns (see turns.stet). Generic code can't tell that each one's `By`
+// is a SignedIn, so each has to name the function that reads it.
 pub trait Writer: verbs.Caller<User> { const account_of: fn(Self.By) -> Text }
 
 fn signed_in_as(by: SignedIn<User>) -> Text { by.id.account }
