@@ -19,26 +19,24 @@ test "an issue is still found after thousands of moves with the longest labels" 
   })
 }
 
-// Adds 1,000 each of Ann's projects, WEB's members and issues, and WEB-1's moves.
+// Adds 1,000 each of Ann's projects, WEB's members and issues, and WEB-1's moves. The new issues'
+// numbers keep the others' names apart.
 fn grow() {
   run_sql("""
     with new as (
         select last_number + n as n from project, generate_series(1, 1000) n where prefix = 'WEB'),
-      counted as (update project set last_number = last_number + 1000 where prefix = 'WEB'),
       projects as (insert into project (prefix, name) select 'P' || n + 1000, 'More' from new),
       statuses as (insert into status (project, name, folded, kind)
         select 'P' || n + 1000, 'new', 'new', 'todo' from new),
       accounts as (insert into account (name) select 'a' || n + 1000 from new),
       members as (insert into member select 'P' || n + 1000, 'ann', 'lead' from new
-        union select 'WEB', 'a' || n + 1000, 'member' from new),
-      filed as (insert into issue (project, number, title, description, status_id, reporter)
-        select 'WEB', n, 'More', '', 1, 'ann' from new returning project, number, id),
-      keys as (insert into issue_key select * from filed)
+        union select 'WEB', 'a' || n + 1000, 'member' from new)
     insert into move (issue_id, from_key, to_key, moved_by, before, after)
     select 1, 'OLD-' || n, 'OLD-' || n + 1, 'ann', fields, fields
     from new, jsonb_build_object('status', 'To do', 'status_kind', 'todo', 'labels', '[]'::jsonb) fields
     order by n
     """)
+  scene.file_many(1000)
 }
 
 test "no reply keeps growing with what's stored" {

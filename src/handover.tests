@@ -454,10 +454,7 @@ test "whatever fails during a commit, the target gains all of its additions and 
 
 test "a commit that fails at its last statement adds nothing" {
   with_area_to_hand_over((ann, _, _) => {
-    scene.run_sql("""
-      insert into move (issue_id, from_key, to_key, moved_by, before, after)
-      values (2, 'WEB-2', 'OLD-1', 'ann', 'null', 'null')
-      """)
+    scene.make_commit_fail_last("WEB-2")
     expect move(ann, whole_checkout).status() == 409
     expect lists_of(ann, "APP") == apps_before
   })

@@ -216,10 +216,7 @@ test "of two moves at once that would keep the same number, one is made" {
 
 test "a commit that fails at its last statement uses up no number" {
   with_six_issues(ann => {
-    scene.run_sql("""
-      insert into move (issue_id, from_key, to_key, moved_by, before, after)
-      values (5, 'WEB-5', 'OLD-1', 'ann', 'null', 'null')
-      """)
+    scene.make_commit_fail_last("WEB-5")
     shown = preview_move(ann, two_and_four())
     expect commit_move(ann, two_and_four(), shown).status() == 409
     expect preview_move(ann, two_and_four()).body == shown.body

@@ -110,14 +110,7 @@ test "a project can't start with 101 statuses" {
 
 test "an issue has at most 1,000 subtasks of its own, and each of those may have more" {
   with_one_issue(ann => {
-    run_sql("""
-      with counted as (update project set last_number = 1000 where prefix = 'WEB'),
-        filed as (
-          insert into issue (project, number, parent_id, title, description, status_id, reporter)
-          select 'WEB', n, 1, 'Part', '', 1, 'ann' from generate_series(2, 1000) n
-          returning project, number, id)
-      insert into issue_key select * from filed
-      """)
+    scene.file_many(999, parent_id: "1")
     expect file(ann, "WEB", `"parent":"WEB-1"`) == "WEB-1001"
     expect refusal(try_to_file(ann, "WEB", `"parent":"WEB-1"`)) == "409 too_many"
     expect file(ann, "WEB", `"parent":"WEB-2"`) == "WEB-1002"
@@ -135,14 +128,7 @@ test "a move names at most 5,000 keys" {
 test "the subtasks that a selection leaves behind count toward its 5,000 issues" {
   with_one_issue(ann => {
     // WEB-2 to WEB-5000 are a chain of subtasks in progress, under WEB-1.
-    run_sql("""
-      with counted as (update project set last_number = 5000 where prefix = 'WEB'),
-        filed as (
-          insert into issue (project, number, parent_id, title, description, status_id, reporter)
-          select 'WEB', n, n - 1, 'Part', '', 2, 'ann' from generate_series(2, 5000) n
-          returning project, number, id)
-      insert into issue_key select * from filed
-      """)
+    scene.file_many(4999, parent_id: "n - 1", status: "In progress")
     asked = `"select":{"kinds":["in_progress"]}`
     _ = file(ann, "WEB", `"status":"In progress"`)
     shown = preview_move(ann, asked)

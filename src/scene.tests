@@ -18,25 +18,6 @@ pub fn test_keys() -> FakeKeys {
 
 pub fn with_server(scene: fn()) { test_db.run(main.main, database.Migrations.steps, scene) }
 
-pub fn with_token(name: Str, token: Str) -> TestClient {
-  as_user(name).with_header("authorization", "Bearer {token}")
-}
-
-pub fn admin() -> TestClient { with_token("admin", admin_token) }
-
-pub fn add_account(name: Str) -> TestClient {
-  reply = admin().post("/accounts", json.object().put("name", name).finish())
-  with_token(name, reply.text_at("token"))
-}
-
-// A refusal's status and code, as in "409 name_taken".
-pub fn refusal(reply: Reply) -> Text { "{reply.status()} {reply.text_at("code")}" }
-
-pub fn add_project(lead: TestClient, prefix: Str) {
-  body = json.object().put("prefix", prefix).put("name", "Team {lead.name}").finish()
-  expect lead.post("/projects", body).status() == 201
-}
-
 // Starts the server, where Ann leads these projects. They're empty, and have the usual statuses.
 pub fn with_ann_leading(prefixes: [Str], steps: fn(TestClient)) {
   with_server(() => {
@@ -54,6 +35,24 @@ pub fn with_one_issue(steps: fn(TestClient)) {
   })
 }
 
+// ## Accounts, projects and issues
+
+pub fn with_token(name: Str, token: Str) -> TestClient {
+  as_user(name).with_header("authorization", "Bearer {token}")
+}
+
+pub fn admin() -> TestClient { with_token("admin", admin_token) }
+
+pub fn add_account(name: Str) -> TestClient {
+  reply = admin().post("/accounts", json.object().put("name", name).finish())
+  with_token(name, reply.text_at("token"))
+}
+
+pub fn add_project(lead: TestClient, prefix: Str) {
+  body = json.object().put("prefix", prefix).put("name", "Team {lead.name}").finish()
+  expect lead.post("/projects", body).status() == 201
+}
+
 // Adds a new account to each of the lead's `projects`.
 pub fn add_member(lead: TestClient, name: Str, projects: [Str]) -> TestClient {
   member = add_account(name)
@@ -62,11 +61,6 @@ pub fn add_member(lead: TestClient, name: Str, projects: [Str]) -> TestClient {
   }
 
   member
-}
-
-// The `field` of each item in the list at `path`, joined by commas.
-pub fn column(reply: Reply, path: Str, field: Str) -> Text {
-  List.filled_by(reply.int_at("{path}.size"), i => reply.text_at("{path}.{i}.{field}")).join(", ")
 }
 
 // `list` is "labels" or "milestones".
@@ -90,6 +84,8 @@ pub fn try_to_file(member: TestClient, project: Str, fields: Str = "") -> Reply 
 pub fn file(member: TestClient, project: Str, fields: Str = "") -> Text {
   try_to_file(member, project, fields).text_at("key")
 }
+
+// ## Straight to the database
 
 // Sends a statement straight to the database, so that no route's checks apply.
 pub fn run_sql(take statement: Sql) {
@@ -141,6 +137,26 @@ pub fn commit_move(lead: TestClient, fields: Str, shown: Reply) -> Reply {
 // Previews a move and commits it, and returns the commit's reply.
 pub fn move(lead: TestClient, fields: Str, from: Str = "WEB", to: Str = "APP") -> Reply {
   commit_move(lead, fields, preview_move(lead, fields, from, to))
+}
+
+// Makes any commit that moves this issue get 409 at its last statement, which records the moves. An
+// issue can only have one move from each key, and this plants one from the key that it has now.
+pub fn make_commit_fail_last(key: Str) {
+  run_sql("""
+    insert into move (issue_id, from_key, to_key, moved_by, before, after)
+    values ((select id from issue where project || '-' || number = {key}), {key}, 'OLD-1', 'ann',
+      'null', 'null')
+    """)
+}
+
+// ## Reading replies
+
+// A refusal's status and code, as in "409 name_taken".
+pub fn refusal(reply: Reply) -> Text { "{reply.status()} {reply.text_at("code")}" }
+
+// The `field` of each item in the list at `path`, joined by commas.
+pub fn column(reply: Reply, path: Str, field: Str) -> Text {
+  List.filled_by(reply.int_at("{path}.size"), i => reply.text_at("{path}.{i}.{field}")).join(", ")
 }
 
 // The keys that a commit gave its issues, in the order of its reply.
