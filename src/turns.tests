@@ -11,31 +11,39 @@ import ./scene { add_account, commit_move, file, move, named, preview_move, try_
 with scenarios
 with Keys, keys.KeyChecks = scene.test_keys()
 
-// Locks and updates the projects as a move that takes `time` does, and runs `meanwhile`.
-fn while_locked<R>(projects: [Text], time: Duration, meanwhile: concurrent fn() -> R) -> R {
-  (_, result) = tasks.all(
-    () => with db.Pool = db.new_pool(), db.Db = test_db.of_scene() {
-      db.transaction_no_retry(tx => {
-        tx.execute(
-          db.unchecked(
-            "update project set last_number = last_number where prefix = any({projects})"
-          )
-        )
+// Starts `first`, and `second` after `gap`, and returns both of their results.
+fn staggered<A, B>(
+  gap: Duration,
+  first: concurrent fn() -> A,
+  second: concurrent fn() -> B,
+) -> (A, B) {
+  tasks.all(first, () => {
+    _ = tasks.sleep(gap)
+    second()
+  })
+}
 
-        // A move's record refers to its lead. This read also sends the write above.
-        _ = tx.all<Int>(db.unchecked("select 1 from account for key share"))
-        for _ in 0..time.seconds() {
-          _ = tasks.sleep(1s)
-          _ = tx.all<Int>(db.unchecked("select 1"))  // The database ends a transaction that's idle.
-        }
-      })
-    },
-    () => {
-      _ = tasks.sleep(1s)
-      meanwhile()
-    },
-  )
-  result
+// Locks and updates the projects, as a move that takes `time` does.
+fn hold_locks(projects: [Text], time: Duration) {
+  with db.Pool = db.new_pool(), db.Db = test_db.of_scene() {
+    db.transaction_no_retry(tx => {
+      tx.execute(
+        db.unchecked("update project set last_number = last_number where prefix = any({projects})")
+      )
+
+      // A move's record refers to its lead. This read also sends the write above.
+      _ = tx.all<Int>(db.unchecked("select 1 from account for key share"))
+      for _ in 0..time.seconds() {
+        _ = tasks.sleep(1s)
+        _ = tx.all<Int>(db.unchecked("select 1"))  // The database ends a transaction that's idle.
+      }
+    })
+  }
+}
+
+// Holds the projects' locks for `time`, and starts `meanwhile` a second into that.
+fn while_locked<R>(projects: [Text], time: Duration, meanwhile: concurrent fn() -> R) -> R {
+  staggered(1s, () => hold_locks(projects, time), meanwhile).1
 }
 
 // Runs `meanwhile` once `count` calls of `write` are waiting for locked projects, and returns
@@ -47,13 +55,7 @@ fn while_waiting(
   meanwhile: concurrent fn(),
 ) -> List<Int> {
   while_locked(locked, 15s, () => {
-    tasks.all(
-      () => tasks.map_index(count, i => write(i).status()),
-      () => {
-        _ = tasks.sleep(2s)
-        meanwhile()
-      },
-    ).0
+    staggered(2s, () => tasks.map_index(count, i => write(i).status()), meanwhile).0
   })
 }
 
@@ -66,6 +68,13 @@ fn with_three_projects(steps: fn(TestClient)) {
     expect move(ann, named([file(ann, "OPS")]), from: "OPS").status() == 200
     steps(ann)
   })
+}
+
+// Adds that many projects, and returns their prefixes.
+fn add_projects(lead: TestClient, count: Size) -> List<Text> {
+  prefixes = List.filled_by(count, i => "P{i}")
+  for prefix in prefixes { scene.add_project(lead, prefix) }
+  prefixes
 }
 
 // Returns the method, path and body of each kind of write that a lead can make to WEB.
@@ -119,8 +128,7 @@ test "writes that wait for a move delay neither reads nor another project's writ
 
 test "reads don't wait, however many projects are locked" {
   with_three_projects(ann => {
-    locked = List.filled_by(20, i => "P{i}")
-    for prefix in locked { scene.add_project(ann, prefix) }
+    locked = add_projects(ann, 20)
     statuses = while_waiting(
       locked,
       40,
@@ -135,8 +143,7 @@ test "one account's writes can't take every turn, however many of its projects a
   with_three_projects(ann => {
     bo = promptly(add_account("bo"))
     scene.add_project(bo, "OWN")
-    locked = List.filled_by(12, i => "P{i}")
-    for prefix in locked { scene.add_project(ann, prefix) }
+    locked = add_projects(ann, 12)
     statuses = while_waiting(
       locked,
       24,
@@ -206,13 +213,17 @@ test "a write gives up after 30 seconds and saves nothing, but a commit waits lo
   with_three_projects(ann => {
     patient = ann.with_timeout(5m)
     shown = preview_move(ann, named(["WEB-1"]))
-    statuses = while_locked(["WEB"], 45s, () => tasks.map_index(6, i => {
-      if i < 5 { return try_to_file(patient, "WEB").status() }
-      _ = tasks.sleep(1s)
-      commit_move(patient, named(["WEB-1"]), shown).status()
-    }))
+    (filed, committed) = while_locked(
+      ["WEB"],
+      45s,
+      () => staggered(
+        1s,
+        () => tasks.map_index(5, _ => try_to_file(patient, "WEB").status()),
+        () => commit_move(patient, named(["WEB-1"]), shown).status(),
+      ),
+    )
 
-    expect statuses == [503, 503, 503, 503, 503, 200]
+    expect filed == List.filled(5, 503) and committed == 200
     expect file(ann, "WEB") == "WEB-2"
   })
 }
@@ -225,10 +236,7 @@ fn in_line(
   first: concurrent fn() -> Reply,
   second: concurrent fn() -> Reply,
 ) -> (Reply, Reply) {
-  while_locked([project], 3s, () => tasks.all(first, () => {
-    _ = tasks.sleep(1s)
-    second()
-  }))
+  while_locked([project], 3s, () => staggered(1s, first, second))
 }
 
 fn add_lead(ann: TestClient, projects: [Str]) -> TestClient {
@@ -338,10 +346,7 @@ test "no write to a project is saved if its token was replaced while it waited" 
 
 // Replaces Ann's token half a second into `call`, and returns its reply and her new client.
 fn replacing_meanwhile(call: concurrent fn() -> Reply) -> (Reply, TestClient) {
-  tasks.all(call, () => {
-    _ = tasks.sleep(500ms)
-    replace_token("ann")
-  })
+  staggered(500ms, call, () => replace_token("ann"))
 }
 
 const late_project: Str = `{"prefix":"LATE","name":"x"}`
@@ -408,21 +413,6 @@ test "a replaced token isn't shown a move's reply by repeating it" {
 
 // ## Whom one account's waiting writes hold up
 
-// Adds that many projects, and returns their prefixes.
-fn add_projects(lead: TestClient, count: Size) -> List<Text> {
-  prefixes = List.filled_by(count, i => "P{i}")
-  for prefix in prefixes { scene.add_project(lead, prefix) }
-  prefixes
-}
-
-// Runs `first`, and `second` half a second later.
-fn half_a_second_apart<A, B>(first: concurrent fn() -> A, second: concurrent fn() -> B) -> (A, B) {
-  tasks.all(first, () => {
-    _ = tasks.sleep(500ms)
-    second()
-  })
-}
-
 test "writes by a token that was just issued don't hold up another account's" {
   scene.with_server(() => {
     locked = add_projects(add_account("ann"), 6)
@@ -432,7 +422,8 @@ test "writes by a token that was just issued don't hold up another account's" {
     (statuses, key) = while_locked(
       locked,
       6s,
-      () => half_a_second_apart(
+      () => staggered(
+        500ms,
         () => tasks.map_index(12, i => try_to_file(ann, locked[i % 6]).status()),
         () => file(promptly(gus), "OPS"),
       ),
@@ -445,19 +436,20 @@ test "a token is replaced at once while its writes wait, and none of them is sav
   scene.with_server(() => {
     locked = add_projects(add_account("ann"), 12)
     stolen = replace_token("ann")
-    (statuses, replaced) = while_locked(
+    ((filed, created), replaced) = while_locked(
       locked,
       6s,
-      () => half_a_second_apart(
-        () => tasks.map_index(25, i => {
-          if i < 24 { return try_to_file(stolen, locked[i % 12]).status() }
-          _ = tasks.sleep(100ms)
-          stolen.post("/projects", `{"prefix":"QUEUED","name":"x"}`).status()
-        }),
+      () => staggered(
+        500ms,
+        () => staggered(
+          100ms,
+          () => tasks.map_index(24, i => try_to_file(stolen, locked[i % 12]).status()),
+          () => stolen.post("/projects", `{"prefix":"QUEUED","name":"x"}`).status(),
+        ),
         () => promptly(scene.admin()).post("/accounts/ann/token", ""),
       ),
     )
-    expect replaced.status() == 201 and statuses == List.filled(25, 401)
+    expect replaced.status() == 201 and filed == List.filled(24, 401) and created == 401
 
     ann = scene.with_token("ann", replaced.text_at("token"))
     expect ann.get("/projects").int_at("items.size") == 12
@@ -486,7 +478,7 @@ fn send(ann: TestClient, kind: Waiting, busy: Str) -> Reply {
 
 // It takes its locks, and is then refused for its digest.
 fn try_to_commit(lead: TestClient, from: Str, to: Str) -> Reply {
-  lead.post("/projects/{from}/moves", `{"select":{},"digest":"","to":"` + to + `"}`)
+  lead.post("/projects/{from}/moves", scene.move_body(`"select":{},"digest":""`, to))
 }
 
 test "whatever one account has waiting, another's write to an idle project doesn't wait" {
@@ -499,9 +491,11 @@ test "whatever one account has waiting, another's write to an idle project doesn
     _ = while_locked(
       crowded + [copy busy],
       6s,
-      () => half_a_second_apart(
+      () => staggered(
+        500ms,
         () => tasks.map_index(2 * crowded.size, i => try_to_file(ann, crowded[i / 2])),
-        () => half_a_second_apart(
+        () => staggered(
+          500ms,
           () => tasks.map_index(12, _ => send(ann, kind, busy)),
           () => {
             expect try_to_file(gus, "OPS").end is :status(201)
@@ -519,11 +513,13 @@ test "an edit that follows its issue to a busy project doesn't hold up the one t
     edited = while_locked(
       ["APP"],
       9s,
-      () => tasks.all(
+      () => staggered(
+        5s,
         () => while_locked(
           ["WEB"],
           3s,
-          () => half_a_second_apart(
+          () => staggered(
+            500ms,
             () => ann.patch("/issues/WEB-1", `{"title":"Edited"}`),
 
             // No route could move it while both projects are locked.
@@ -535,10 +531,7 @@ test "an edit that follows its issue to a busy project doesn't hold up the one t
               """),
           ),
         ).0,
-        () => {
-          _ = tasks.sleep(5s)
-          expect try_to_file(gus, "WEB").end is :status(201)
-        },
+        () => { expect try_to_file(gus, "WEB").end is :status(201) },
       ).0,
     )
     expect edited.text_at("key") == "APP-2" and edited.text_at("title") == "Edited"
@@ -602,7 +595,8 @@ test "whatever a write waits for, what it saves is dated between that wait and i
     (_, answered_at) = while_locked(
       [copy busy],
       6s,
-      () => half_a_second_apart(
+      () => staggered(
+        500ms,
         () => tasks.map_index(ahead, _ => ann.put("/projects/WEB/members/ann", `{"role":"lead"}`)),
         () => {
           if is_move {
