@@ -155,11 +155,11 @@ checks. They don't rule out a panic, which would undo the request. These are onl
 | Former keys find their issue and its moves, and what's saved is what was previewed | src/against_model.tests compares the server with a plain model |
 | A move and its additions are all or nothing, whatever fails or races with it | src/moves.tests and src/handover.tests, in some of the possible faults and orders |
 | A preview, or a move that's refused or fails, uses up no numbers | src/kept_numbers.tests, in some of the possible faults and orders |
-| Who may use each route, even if their access ends while they wait to write, or their token is replaced while any request waits | src/main.tests and src/turns.tests |
+| Who may use each route, even if their access ends while they wait to write, or their token is replaced while any request waits | src/main.tests, src/lost_access.tests and src/replaced_tokens.tests |
 | Replies tell an outsider nothing about an issue, apart from `moved` and the gaps in ids (see NOTES.md) | src/hidden.tests and src/handover.tests |
 | Reads and previews don't wait for a move, or behind the writes that do | src/turns.tests, test/crowd.py and slow/largest_move.py |
-| One account's waiting writes hold up neither another's writes to an idle project, nor the replacing of a token | src/turns.tests and test/crowd.py |
-| A move or a new issue is dated after its wait | src/turns.tests |
+| One account's waiting writes hold up neither another's writes to an idle project, nor the replacing of a token | src/turns.tests, src/replaced_tokens.tests and test/crowd.py |
+| A move or a new issue is dated after its wait | src/dates.tests |
 | A move's cost doesn't grow with the issues that stay or with other projects, apart from the search that a `select` makes | test/what_stays.py |
 | The limits on sizes and counts | src/limits.tests and slow/largest_move.py |
 | A lookup or a list works however many moves, issues, members or projects there are | src/growth.tests |
