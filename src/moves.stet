@@ -22,10 +22,8 @@ import ./names { Prefix }
 import ./plan { Plan, Step }
 import ./preview { Preview }
 import ./projects
-import ./selection { Selection }
+import ./selection { KeyList, Selection }
 import ./turns
-
-const max_issues = 5000  // in one move, counting subtasks and those that it leaves behind
 
 pub fn add_routes(edit router: http.Router<User>) {
   // This is for the largest move, which slow/largest_move.py makes.
@@ -34,8 +32,6 @@ pub fn add_routes(edit router: http.Router<User>) {
     turns.change(edit group, "POST /projects/:project/moves", commit, time_limit: 2m)
   })
 }
-
-type KeyList = List<Key> where 1 <= it.size <= max_issues, "must have 1 to 5000 keys"
 
 data Wanted is Json {
   to: Prefix,
@@ -191,8 +187,8 @@ fn load_plan(edit tx: Tx, source: Member, target: Member, wanted: Wanted) -> Pla
   offered = catalogs.load(edit tx, source)
   statuses = Map.of(offered.statuses, status => (status.id, copy status))
   (labels, milestones) = (by_id(offered.labels), by_id(offered.milestones))
-  (moving, left_behind) = find_moving(edit tx, source, offered, wanted)
-  issues = load_issues(edit tx, source, moving).map(stored => plan.Issue {
+  found = selection.find(edit tx, source, offered, wanted.issues, wanted.select)
+  issues = load_issues(edit tx, source, found.moving).map(stored => plan.Issue {
     id: stored.id,
     key: Key { project: source.project, number: stored.number },
     parent_id: stored.parent_id,
@@ -216,7 +212,7 @@ fn load_plan(edit tx: Tx, source: Member, target: Member, wanted: Wanted) -> Pla
     from: source.project,
     to: target.project,
     issues,
-    left_behind,
+    left_behind: found.left_behind,
     target: adds.added_to(as_it_is),
     adds,
     keep_numbers: wanted.keep_numbers,
@@ -258,53 +254,6 @@ fn by_id(entries: Entries) -> Map<Int, Entry> {
 
 fn linked<T: Copy>(rows: Map<Int, T>, id: Int) -> T {
   copy rows.get(id) else panic("foreign keys keep what an issue uses in its project")
-}
-
-// Returns the ids of the issues that would move, and the keys of the matching subtasks that
-// wouldn't.
-fn find_moving(
-  edit tx: Tx,
-  source: Member,
-  offered: Catalog,
-  wanted: Wanted,
-) -> (List<Int>, List<Key>) {
-  (moving, left_behind) = match (wanted.issues, wanted.select) {
-    (some(keys), none) => (find_named(edit tx, source, keys), List<Key>())
-    (none, some(selected)) => find_selected(edit tx, source, offered, selected)
-    else => fail error.with_field(error.bad_request("or select is needed, but not both"), "issues")
-  }
-
-  if moving.size + left_behind.size > max_issues {
-    fail error.conflict("A move can have {max_issues} issues, counting subtasks.", code: "too_many")
-  }
-
-  (moving, left_behind)
-}
-
-// This and `find_selected` stop looking once they've found too many.
-fn find_named(edit tx: Tx, source: Member, keys: [Key]) -> List<Int> {
-  named = source.find_issues(edit tx, keys)
-  ids = keys.map(key => {
-    named.get(key) else fail error.with_field(
-      error.bad_request("has a key that isn't in this project"),
-      "issues",
-    )
-  })
-
-  source.with_subtasks(edit tx, ids, max_issues + 1)
-}
-
-fn find_selected(
-  edit tx: Tx,
-  source: Member,
-  offered: Catalog,
-  selected: Selection,
-) -> (List<Int>, List<Key>) {
-  matching = selected.find(edit tx, source, offered, max_issues + 1)
-  roots = matching.filter(issue => issue.parent_id is none).map(issue => issue.id)
-  moving = Set.of(source.with_subtasks(edit tx, roots, max_issues + 1))
-  staying = matching.filter(issue => not moving.has(issue.id))
-  (moving.keys(), staying.map(issue => Key { project: source.project, number: issue.number }))
 }
 
 fn load_issues(edit tx: Tx, source: Member, moving: [Int]) -> List<Stored> {
