@@ -5,8 +5,8 @@ import ./issue_key { Number }
 import ./mapping { Fields, Target }
 import ./plan { Issue, Plan }
 
-// Each of these is about a plan that's made as in moves.load_plan, where `was` is the target before
-// its additions.
+// Each of these is about a plan that's made as in move_reading.load_plan, where `was` is the target
+// before its additions.
 
 pub proof fn uses_each_addition(
   move: Plan,
