@@ -87,3 +87,47 @@ test "each step does what the preview showed" (
     }
   }
 }
+
+// ## Digests
+
+type Extra = left_behind | reassigned | adds | numbers_kept
+
+// The digest of one preview, in which just these of the lists that may be left out aren't empty.
+fn digest_with(extras: [Extra]) -> Text {
+  (first, second) = (Key { project: "WEB", number: 1 }, Key { project: "WEB", number: 2 })
+  var shown = Preview {
+    from: "WEB",
+    to: "APP",
+    issues: [first],
+    statuses: [StatusMapping { from: `"Né"`, to: none, kind: :done, issues: 1 }],
+    labels: [EntryMapping { from: "bug", to: "Bug", issues: 1 }],
+    milestones: [],
+    assignees_without_access: [Unassigned { account: "cy", issues: [first] }],
+    blockers: [:no_status_of_kind(plan.MissingKind { kind: :done })],
+    left_behind: [],
+    reassigned: [],
+    adds: Adds { statuses: [], labels: [], milestones: [], members: [] },
+    numbers_kept: [],
+  }
+
+  for extra in extras {
+    match extra {
+      :left_behind => shown.left_behind.push(second)
+      :reassigned => shown.reassigned.push(Reassigned { from: "bo", to: none, issues: [first] })
+      :adds => shown.adds.members.push("bo")
+      :numbers_kept => shown.numbers_kept.push(first)
+    }
+  }
+
+  shown.digest()
+}
+
+// A lead may still hold any of these, so they can never change.
+test digest_with {
+  []                     => "4f718b8ef89bc351b992771f53dda066fed38ec0dd70523d72da5a7cec044d1a"
+  [:left_behind]         => "1e7d81ab6c691ee9788f2ea4db0859dc9ed44874603ef6decd8751fa4d1bb0a4"
+  [:reassigned]          => "fcc0e6d33d4cd481a8b6161817eb7e770a57616cf8b40d08ba595303771edeaf"
+  [:adds]                => "9920bc13a7ea3894be1c16255a5a3b337fd47e3fbb148e2f2f29702df19f5496"
+  [:numbers_kept]        => "4b26e5be78e66bfd5b78b85529e5fed92064cc5ee8857720009adc1ff033047a"
+  [:adds, :numbers_kept] => "7707284b845489ca3bcc727d002eea6542d0f6dbeb7e943b9977da3a97144c1a"
+}
