@@ -15,20 +15,22 @@ pub StatusMapping is Json { writes_null = true }
 pub EntryMapping is Json { writes_null = true }
 
 // Someone who isn't a member of the target, and the issues that they'd be unassigned from.
-pub data Unassigned { account: Text, issues: List<Key> }
+pub data Unassigned is Json { account: Text, issues: List<Key> }
 
 // Someone whose issues the lead hands to another, or to nobody.
 pub data Reassigned { from: Text, to: Text?, issues: List<Key> }
 pub Reassigned is Json { writes_null = true }
 
 // The names of what the target would gain, each in the order that it's added.
-pub data Adds {
-  statuses: List<Text>,
-  labels: List<Text>,
-  milestones: List<Text>,
-  members: List<Text>,
+pub data Adds is Json {
+  statuses: List<Text> = [],
+  labels: List<Text> = [],
+  milestones: List<Text> = [],
+  members: List<Text> = [],
 }
 
+// `digest` hashes the JSON of the rows above and of the blockers. So renaming, reordering or adding
+// to their fields would make every preview that a lead still holds stale.
 pub data Preview {
   from: Text,
   to: Text,
@@ -276,15 +278,42 @@ spec fn are_assigned(keys: [Key], account: Str, issues: [Issue]) -> Bool {
   }
 }
 
-// Earlier builds had none of these lists. A digest leaves them out while they're all empty, since a
-// preview doesn't expire, and an earlier build may have shown it.
-const empty_later_lists: Str = `,"left_behind":[],"reassigned":[],"adds":{"statuses":[],"labels":[],"milestones":[],"members":[]}`
-
-// This one came later still, so it's left out by itself.
-const no_numbers_kept: Str = `,"numbers_kept":[]`
-
 // A commit quotes this, to show which preview the lead agreed to. Nothing is stored in between.
+//
+// A preview doesn't expire, so no build may change its digest. That fixes the names and the order
+// here, and the JSON of each row. To add a list, put it last, and leave it out while it's empty.
 pub fn Preview.digest(self) -> Text {
-  shown = json.encode(self).replace(empty_later_lists, "").replace(no_numbers_kept, "")
-  codec.hex(sha256.sha256(shown))
+  // This names every field, so that a new one can't be forgotten here.
+  Preview {
+    from,
+    to,
+    issues,
+    statuses,
+    labels,
+    milestones,
+    assignees_without_access,
+    blockers,
+    left_behind,
+    reassigned,
+    adds,
+    numbers_kept,
+  } = self
+
+  var hashed = json.object()
+    .put("from", from)
+    .put("to", to)
+    .put("issues", issues)
+    .put("statuses", statuses)
+    .put("labels", labels)
+    .put("milestones", milestones)
+    .put("assignees_without_access", assignees_without_access)
+    .put("blockers", blockers)
+
+  // These three are left out together, or not at all.
+  if not (left_behind.is_empty() and reassigned.is_empty() and adds == Adds {}) {
+    hashed = hashed.put("left_behind", left_behind).put("reassigned", reassigned).put("adds", adds)
+  }
+
+  if not numbers_kept.is_empty() { hashed = hashed.put("numbers_kept", numbers_kept) }
+  codec.hex(sha256.sha256(hashed.finish()))
 }

@@ -106,7 +106,7 @@ fn digest_with(extras: [Extra]) -> Text {
     blockers: [:no_status_of_kind(plan.MissingKind { kind: :done })],
     left_behind: [],
     reassigned: [],
-    adds: Adds { statuses: [], labels: [], milestones: [], members: [] },
+    adds: Adds {},
     numbers_kept: [],
   }
 
