@@ -147,10 +147,6 @@ pub fn Plan.steps(self, first_number: Number) -> List<Step>? {
     }
   }
 
-  claim if result is some(steps) and not @keep_numbers {
-    every at, step in steps { step.to_key.number == first_number + at }
-  }
-
   // Each status is the target's, and is of the kind that it was.
   claim if result is some(steps) {
     every step in steps {
