@@ -1,4 +1,21 @@
 // The tables, and the rules that the database keeps whichever route writes to them.
+//
+// ## Indexes on `issue`
+// Once all the steps have run, it has these. Keep the list true when you add a step.
+//
+//     issue_pkey          unique (id)
+//     issue_by_id         unique (id, project)
+//     issue_by_number     unique (project, number)  where number > 0
+//     subtask_by_parent   (parent_id, project)      where parent_id is not null
+//     issue_by_member     (assignee, project)       where assignee is not null
+//     issue_by_status     (status_id)
+//     issue_by_milestone  (milestone_id)
+//
+// Postgres can take a big project for a small one, and then reads all of it to find one issue, even
+// to check a foreign key. So no index on `issue` may offer a project's issues to a statement that
+// didn't ask for them: `project` doesn't come first, and rows that the index isn't for are left
+// out. The exception is `issue_by_number`, whose condition fits every issue, but hides it from a
+// statement that doesn't repeat it.
 import server/db
 import server/db_rules
 import server/idempotency_sql
@@ -183,11 +200,7 @@ pub Migrations is db.Schema {
     db.step("expect_average_projects", "alter table issue alter column project set statistics 1")
       .ignorable(),
 
-    // Postgres can take a big project for a small one, and then reads all of it to find one issue,
-    // even to check a foreign key. So no index on `issue` may offer a project's issues to a
-    // statement that didn't ask for them: `project` doesn't come first, and rows that the index
-    // isn't for are left out. The exception is `issue_by_number`, whose condition fits every issue,
-    // but hides it from a statement that doesn't repeat it.
+    // The next six steps follow the note on indexes, at the top of this file.
     db.step(
       "index_issue_by_id",
       "create unique index concurrently if not exists issue_by_id on issue (id, project)",
