@@ -1,4 +1,5 @@
-// What a project offers its issues: statuses, labels and milestones.
+// What a project offers its issues: statuses, labels and milestones. catalog_store.stet reads and
+// writes them.
 import json { Json }
 import sql { Row }
 import ./names

@@ -12,7 +12,7 @@ import server/row_ids { Id }
 import server/verbs { Verbs }
 import ./access { EditingIssue, Editor, Issues, LookingUp, Member, User }
 import ./catalog { Kind, entry_named }
-import ./catalogs
+import ./catalog_store
 import ./history { Departure, MovesPage }
 import ./issue_key { Key }
 import ./names { Name, Username }
@@ -138,7 +138,7 @@ fn look_up(
     _ = known("assignee", access.find_member(edit tx, account, member.project))
   }
 
-  offered = catalogs.load(edit tx, member)
+  offered = catalog_store.load(edit tx, member)
   chosen = if status is some(name) {
     known("status", offered.status_named(name))
   } else {

@@ -1,6 +1,26 @@
 // An issue tracker that moves issues between projects. Any number of copies can share the database.
-// database.stet has the tables, and access.stet says who may do what. mapping.stet and plan.stet
-// decide what a move does, and moves.stet reads and saves it.
+//
+// What every route stands on:
+// - database.stet has the tables, and the rules that the database keeps.
+// - access.stet and access/ say who is calling, which rows they reach, and how a write locks.
+// - turns.stet is where a write waits before it asks for its lock.
+// - names.stet and issue_key.stet have the types of names and keys.
+// - catalog.stet has the types of a project's statuses, labels and milestones.
+//
+// The routes are in accounts.stet, projects.stet, catalog_store.stet, issues.stet and moves.stet.
+//
+// A move goes through these, in order:
+// - move_reading.stet reads its plan from the database, and selection.stet finds its issues.
+// - choices.stet checks the lead's own matches, and additions.stet works out what's brought.
+// - mapping.stet maps one issue's fields, and plan.stet gives the blockers and each issue's step.
+// - preview.stet has what the lead is shown, and its digest.
+// - move_saving.stet writes the steps, and history.stet keeps each issue's moves.
+//
+// Most claims are in the functions that they're about. Those that span several are proved in
+// as_previewed.stet, as_brought.stet and as_numbered.stet.
+//
+// The tests are in the .tests files. They share the helpers in scene.tests and busy.tests, and
+// model.tests is a plain model of the tracker.
 
 import cores
 import keys
@@ -11,17 +31,17 @@ import server/db { Db }
 import server/http
 import ./access { Rank, User }
 import ./accounts
+import ./catalog_store
 import ./database
-import ./projects
-import ./catalogs
 import ./issues
 import ./moves
+import ./projects
 import ./turns
 
 fn add_routes(edit router: http.Router<User>) {
   accounts.add_routes(edit router)
   projects.add_routes(edit router)
-  catalogs.add_routes(edit router)
+  catalog_store.add_routes(edit router)
   issues.add_routes(edit router)
   moves.add_routes(edit router)
   router.health("/healthz", () => true)

@@ -7,7 +7,7 @@ import server/db { Tx }
 import ./access { Member }
 import ./additions { Sort }
 import ./catalog { Catalog, Entries, Entry }
-import ./catalogs
+import ./catalog_store
 import ./choices { Choices, Matches, Renames }
 import ./issue_key { Key }
 import ./mapping { Fields, Target }
@@ -34,7 +34,7 @@ pub fn load_plan(edit tx: Tx, source: Member, target: Member, wanted: Wanted) ->
 
   if not wanted.bring.is_empty() { access.check_is_lead(target) }
 
-  offered = catalogs.load(edit tx, source)
+  offered = catalog_store.load(edit tx, source)
   statuses = Map.of(offered.statuses, status => (status.id, copy status))
   (labels, milestones) = (by_id(offered.labels), by_id(offered.milestones))
   found = selection.find(edit tx, source, offered, wanted.issues, wanted.select)
@@ -78,7 +78,7 @@ fn load_target(
   from: Catalog,
   wanted: Wanted,
 ) -> Target {
-  to = catalogs.load(edit tx, target)
+  to = catalog_store.load(edit tx, target)
   members = Set.of(tx.all<Text>("select account from {target.members()}"))
   named = source.members_among(edit tx, wanted.assignees.keys())
   Target {

@@ -4,7 +4,7 @@ import sql { Row }
 import server/db { Tx }
 import ./access { Editor, Lead }
 import ./additions { Additions }
-import ./catalogs { CopiedIds }
+import ./catalog_store { CopiedIds }
 import ./history
 import ./plan { Step }
 import ./projects
@@ -47,7 +47,7 @@ pub fn save(edit tx: Tx, lead: Lead, target: Editor, adds: Additions, steps: [St
 
 fn bring(edit tx: Tx, target: Editor, adds: Additions) -> CopiedIds {
   // It hands over just these additions, for the target, and only if the caller leads it.
-  claim before catalogs.add_copies(by, _, added) {
+  claim before catalog_store.add_copies(by, _, added) {
     by.member == target.member and by.member.role is :lead and identical(added, adds.catalog)
   }
 
@@ -56,12 +56,12 @@ fn bring(edit tx: Tx, target: Editor, adds: Additions) -> CopiedIds {
   }
 
   claim if succeeds and not adds.is_empty() {
-    (catalogs.add_copies returned _) and (projects.add_plain_members returned _)
+    (catalog_store.add_copies returned _) and (projects.add_plain_members returned _)
   }
 
   if adds.is_empty() { return CopiedIds {} }
 
   lead = target.as_lead()
   projects.add_plain_members(lead, edit tx, adds.members)
-  catalogs.add_copies(lead, edit tx, adds.catalog)
+  catalog_store.add_copies(lead, edit tx, adds.catalog)
 }

@@ -10,7 +10,7 @@ import server/row_ids { Id }
 import server/verbs { Verbs }
 import ./access { AnyUser, Lead, Member, Projects, Role, User }
 import ./catalog { Entry, Status }
-import ./catalogs { NewStatus }
+import ./catalog_store { NewStatus }
 import ./names { Name, Prefix, Username }
 import ./turns
 
@@ -31,8 +31,8 @@ data Project is Json, Row { prefix: Id<Projects>, name: Text }
 fn add_project(caller: AnyUser, edit tx: Tx, new: NewProject) -> Created<Project> {
   lead = access.add_project(edit tx, caller, new.prefix, new.name)
     else fail error.conflict("That prefix is taken.", code: "prefix_taken")
-  for status in new.statuses else catalogs.usual_statuses {
-    _ = catalogs.add_status(lead, edit tx, status)
+  for status in new.statuses else catalog_store.usual_statuses {
+    _ = catalog_store.add_status(lead, edit tx, status)
   }
 
   Created(Project { prefix: Id<Projects>(new.prefix), name: new.name })
@@ -51,7 +51,7 @@ data ProjectDetail is Json {
 }
 
 fn show_project(member: Member, edit tx: Tx) -> ProjectDetail {
-  offered = catalogs.load(edit tx, member)
+  offered = catalog_store.load(edit tx, member)
   ProjectDetail {
     prefix: member.project,
     name: row.required(tx.one<Text>("select name from {member.project_row()}")),

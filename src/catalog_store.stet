@@ -1,4 +1,4 @@
-// Stores each project's catalog, which its leads change.
+// Keeps each project's catalog in the database, and has the routes by which its leads change it.
 import error
 import json { Json }
 import sql { Row }
