@@ -3,28 +3,24 @@
 import time
 from concurrent.futures import ThreadPoolExecutor
 
-from harness import add_issues, add_project, call, preview, rows_read, server, sql
+from harness import add_issues, add_project, call, commit, keys, metered_server, preview, server, sql
 
 ISSUES = 5000
-
-
-def commit(source, move):
-    assert len(call("POST", f"/projects/{source}/moves", move)["issues"]) == ISSUES
 
 
 def longest_names():
     # This note takes 4 bytes, and 12 once it's folded.
     labels = [chr(ord("a") + n) + "\N{MUSICAL SYMBOL EIGHTH NOTE}" * 99 for n in range(20)]
-    numbers = range(1, ISSUES + 1)
+    move = {"to": "APP", "issues": keys("WEB", range(1, ISSUES + 1))}
 
     # A preview takes up to 25 MB. With a copy of each issue's names, it would take over 160.
     with server(STET_MEMORY="128M"):
-        add_project("WEB", labels)
-        add_project("APP", labels)
+        for prefix in ["WEB", "APP"]:
+            add_project(prefix, labels, status=labels[0])  # The status has as long a name.
         add_issues("WEB", ISSUES)
         with ThreadPoolExecutor(2) as pool:
-            moves = list(pool.map(lambda _: preview("WEB", "APP", numbers), range(2)))
-        commit("WEB", moves[0])
+            shown = list(pool.map(lambda _: preview("WEB", move), range(2)))
+        assert len(commit("WEB", move, shown[0])) == ISSUES
 
 
 def deepest_chain(source, target, is_analyzed):
@@ -37,19 +33,15 @@ def deepest_chain(source, target, is_analyzed):
         if is_analyzed:
             sql("analyze issue")
         add_issues(source, ISSUES, parent="nullif(n - 1, 0)")
-        one_more = {"to": target, "issues": [f"{source}-10000", f"{source}-10001"]}
-        assert call("POST", f"/projects/{source}/moves/preview", one_more, 409)["code"] == "too_many"
+        one_more = {"to": target, "issues": keys(source, [10_000, 10_001])}
+        assert preview(source, one_more, 409)["code"] == "too_many"
 
-    before = rows_read()
-    with server():
-        commit(source, preview(source, target, [10_001]))
+    with metered_server(source, ISSUES, least=1, most=200):
+        chain = {"to": target, "issues": keys(source, [10_001])}
+        assert len(commit(source, chain, preview(source, chain))) == ISSUES
         back = {"to": source, "select": {"labels": ["bug"]}}
-        assert len(call("POST", f"/projects/{target}/moves/preview", back)["issues"]) == ISSUES
-        rest = {**back, "to": target}
-        assert call("POST", f"/projects/{source}/moves/preview", rest, 409)["code"] == "too_many"
-    each = (rows_read() - before) // ISSUES
-    print(f"{source}: {each} rows read for each issue", flush=True)
-    assert 1 <= each <= 200
+        assert len(preview(target, back)["issues"]) == ISSUES
+        assert preview(source, {**back, "to": target}, 409)["code"] == "too_many"
 
 
 def long_name(n):
@@ -58,7 +50,7 @@ def long_name(n):
 
 def add_full_project(prefix):
     """Its issues use 99 statuses, 1,000 labels, 1,000 milestones and an assignee each."""
-    add_project(prefix, [long_name(0)])
+    add_project(prefix, [long_name(0)], status=long_name(0))
     add_issues(prefix, ISSUES)
     name = "lpad(n::text, 4, '0') || repeat(chr(119136), 96)"
     named = f"'{prefix}', {name}, normalize({name}, nfd)"
@@ -88,25 +80,21 @@ def largest_handover():
     move = {"to": "NEW", "select": {**lists, "assignees": members}, "bring": [*lists, "members"]}
     with server():
         add_full_project("OLD")
-        add_project("NEW", [])
+        add_project("NEW")
         samples = [call("GET", f"/issues/OLD-{n}") for n in range(1, ISSUES, 499)]
 
-    before = rows_read()
-    with server():
+    with metered_server("OLD", ISSUES, least=20, most=1000):  # Each has 20 labels.
         start = time.monotonic()
-        shown = call("POST", "/projects/OLD/moves/preview", move)
+        shown = preview("OLD", move)
         assert shown["adds"] == {**lists, "members": members}
         previewed = time.monotonic()
-        commit("OLD", {**move, "digest": shown["digest"]})
+        assert len(commit("OLD", move, shown)) == ISSUES
         print(f"preview: {previewed - start:.1f} s, commit: {time.monotonic() - previewed:.1f} s")
         for issue in samples:
             moved = call("GET", f"/issues/{issue['key']}")
             assert moved["project"] == "NEW"
             for field in ["status", "labels", "milestone", "assignee"]:
                 assert moved[field] == issue[field]
-    each = (rows_read() - before) // ISSUES
-    print(f"OLD: {each} rows read for each issue", flush=True)
-    assert 20 <= each <= 1000  # Each has 20 labels.
 
 
 def most_numbers_kept():
@@ -114,24 +102,20 @@ def most_numbers_kept():
     half, highest = ISSUES // 2, ISSUES + 20_000
     move = {"to": "KB", "select": {}, "keep_numbers": True}
     with server():
-        add_project("KA", [])
-        add_project("KB", [])
+        add_project("KA")
+        add_project("KB")
         add_issues("KA", ISSUES, parent="nullif(n - 1, 0)")
         add_issues("KB", half)
         sql(f"update project set last_number = {ISSUES} where prefix = 'KB'")
         add_issues("KB", highest - ISSUES)
 
-    before = rows_read()
-    with server():
-        shown = call("POST", "/projects/KA/moves/preview", move)
-        assert shown["numbers_kept"] == [f"KA-{n}" for n in range(half + 1, ISSUES + 1)]
-        moved = call("POST", "/projects/KA/moves", {**move, "digest": shown["digest"]})["issues"]
+    with metered_server("KA", ISSUES, least=1, most=200):
+        shown = preview("KA", move)
+        assert shown["numbers_kept"] == keys("KA", range(half + 1, ISSUES + 1))
+        moved = commit("KA", move, shown)
         assert [(issue["from_key"], issue["to_key"]) for issue in moved] == [
             (f"KA-{n}", f"KB-{n if n > half else highest + n}") for n in range(1, ISSUES + 1)
         ]
-    each = (rows_read() - before) // ISSUES
-    print(f"KA: {each} rows read for each issue", flush=True)
-    assert 1 <= each <= 200
 
 
 # Postgres plans by its statistics. It has none, then this project's, and then only other projects'.

@@ -42,7 +42,7 @@ def stalled(count, others):
 
 with server():
     for prefix in ["WEB", "APP", "OPS"]:
-        add_project(prefix, [])
+        add_project(prefix)
         add_issues(prefix, 1)
     gus = call("POST", "/accounts", {"name": "gus"})["token"]
     call("PUT", "/projects/OPS/members/gus", {"role": "member"})

@@ -1,4 +1,4 @@
-"""What the scripts in this folder share: they run the built server, and add many issues by psql."""
+"""What the scripts here and in slow/ share. They run the built server, and add many issues by psql."""
 import contextlib
 import http.client
 import json
@@ -9,8 +9,14 @@ import time
 ADMIN = "the-admins-token-for-this-script"
 
 
-def call(method, path, body=None, status=None, token=ADMIN):
-    connection = http.client.HTTPConnection("127.0.0.1", int(os.environ["PORT"]), timeout=180)
+def port_of(copy):
+    """Several copies of the server can run at once, numbered from 0."""
+    return int(os.environ["PORT"]) + copy
+
+
+def call(method, path, body=None, status=None, token=ADMIN, copy=0):
+    """Returns the reply's JSON. Fails unless it has `status`, or with none, unless it's a success."""
+    connection = http.client.HTTPConnection("127.0.0.1", port_of(copy), timeout=180)
     with contextlib.closing(connection):
         headers = {"authorization": f"Bearer {token}", "content-type": "application/json"}
         connection.request(method, path, body and json.dumps(body, ensure_ascii=False).encode(), headers)
@@ -26,25 +32,51 @@ def sql(statement):
     return subprocess.check_output(command, text=True)
 
 
+def wait_until_ready(copy):
+    for _ in range(300):
+        with contextlib.suppress(OSError):
+            return call("GET", "/healthz", status=200, copy=copy)
+        time.sleep(0.1)
+    raise TimeoutError("the server didn't start")
+
+
 @contextlib.contextmanager
-def server(**settings):
-    env = {**os.environ, "ADMIN_TOKEN": ADMIN, **settings}
-    with open("server.log", "w") as log:
+def server(copy=0, **settings):
+    """Runs a copy of the server during the block, and prints the end of its log if that fails."""
+    env = {**os.environ, "PORT": str(port_of(copy)), "ADMIN_TOKEN": ADMIN, **settings}
+    log_name = f"server{copy}.log"
+    with open(log_name, "w") as log:
         process = subprocess.Popen([os.environ["PROGRAM"]], env=env, stdout=log, stderr=log)
     try:
-        for _ in range(300):
-            with contextlib.suppress(OSError):
-                call("GET", "/healthz")
-                break
-            time.sleep(0.1)
+        wait_until_ready(copy)
         yield
+    except BaseException:
+        subprocess.run(f"grep -v audit {log_name} | tail -20", shell=True)
+        raise
     finally:
         process.terminate()
         process.wait()
 
 
-def add_project(prefix, labels):
-    statuses = [{"name": labels[0] if labels else "Inbox", "kind": "todo"}]
+def rows_read():
+    time.sleep(1)  # Postgres adds a connection's counts as it closes.
+    return int(sql("select sum(seq_tup_read + idx_tup_fetch) from pg_stat_user_tables"))
+
+
+@contextlib.contextmanager
+def metered_server(what, issues, least, most, **settings):
+    """Like `server`, but fails unless Postgres reads `least` to `most` rows for each of `issues`."""
+    before = rows_read()
+    with server(**settings):
+        yield
+    each = (rows_read() - before) // issues
+    print(f"{what}: {each} rows read for each issue", flush=True)
+    assert least <= each <= most
+
+
+def add_project(prefix, labels=(), status="Inbox"):
+    """The admin leads it, and `status` is its only one."""
+    statuses = [{"name": status, "kind": "todo"}]
     call("POST", "/projects", {"prefix": prefix, "name": prefix, "statuses": statuses})
     for name in labels:
         call("POST", f"/projects/{prefix}/labels", {"name": name})
@@ -68,12 +100,16 @@ def add_issues(prefix, count, parent="null"):
     """)
 
 
-def preview(source, target, numbers):
-    """Returns the body that commits the move."""
-    move = {"to": target, "issues": [f"{source}-{number}" for number in numbers]}
-    return {**move, "digest": call("POST", f"/projects/{source}/moves/preview", move)["digest"]}
+def keys(prefix, numbers):
+    return [f"{prefix}-{number}" for number in numbers]
 
 
-def rows_read():
-    time.sleep(1)  # Postgres adds a connection's counts as it closes.
-    return int(sql("select sum(seq_tup_read + idx_tup_fetch) from pg_stat_user_tables"))
+def preview(source, move, status=200, **caller):
+    """Returns the preview of the move whose body is `move`. `caller` may have a token and a copy."""
+    return call("POST", f"/projects/{source}/moves/preview", move, status, **caller)
+
+
+def commit(source, move, shown, **caller):
+    """Commits the move with the digest of the preview `shown`, and returns the issues it moved."""
+    body = {**move, "digest": shown["digest"]}
+    return call("POST", f"/projects/{source}/moves", body, 200, **caller)["issues"]

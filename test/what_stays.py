@@ -4,7 +4,7 @@ import os
 import time
 from concurrent.futures import ThreadPoolExecutor
 
-from harness import add_issues, add_project, call, preview, rows_read, server, sql
+from harness import add_issues, add_project, call, commit, keys, metered_server, preview, server, sql
 
 URL = os.environ["DATABASE_URL"]
 STAYING = 20_000
@@ -36,22 +36,23 @@ def large_families():
     """Moves five issues with 999 subtasks each out of a big project, among many small ones."""
     with server(), ThreadPoolExecutor() as pool:
         add_small_projects(1000, 10)
-        add_project("WEB", [])
-        add_project("APP", [])
+        add_project("WEB")
+        add_project("APP")
         add_issues("WEB", 300_000)
         add_issues("WEB", 5000, parent="case when n > 5 then 1 + n % 5 end")
         sql("analyze issue, issue_key")
 
-        move = preview("WEB", "APP", range(300_001, 300_006))
+        move = {"to": "APP", "issues": keys("WEB", range(300_001, 300_006))}
+        shown = preview("WEB", move)
         start = time.monotonic()
-        commit = pool.submit(call, "POST", "/projects/WEB/moves", move, 200)
+        committing = pool.submit(commit, "WEB", move, shown)
         time.sleep(0.5)
         filing = pool.submit(call, "POST", "/projects/WEB/issues", {"title": "Meanwhile"}, 201)
-        moved = commit.result()["issues"]
+        moved = committing.result()
         took = time.monotonic() - start
         print(f"five families: {took:.1f} s", flush=True)
         assert took < 10
-        assert [issue["to_key"] for issue in moved] == [f"APP-{n}" for n in range(1, 5001)]
+        assert [issue["to_key"] for issue in moved] == keys("APP", range(1, 5001))
         assert filing.result()["key"] == "WEB-305001"
         for n in range(1, 6):
             subtasks = [f"APP-{child}" for child in range(6, 5001) if 1 + child % 5 == n]
@@ -97,22 +98,20 @@ def ways_to_move(name):
     ]
 
 
-def rows_for_each_issue(schema, plans):
+def small_moves(schema, plans):
     """Makes a small move in each way. Postgres may keep one plan for a statement, or not."""
     url = url_with(f"schema={schema}&options=-c%20plan_cache_mode%3Dforce_{plans}_plan")
     with server(DATABASE_URL=url):
         moves = [{"to": "APP", **way} for way in ways_to_move(plans)]
 
-    before = rows_read()
-    with server(DATABASE_URL=url):
+    # Reading either project just once, in any of the moves, would add over 400.
+    what = f"analyzed {schema}, {plans} plans"
+    with metered_server(what, MOVING * len(moves), least=1, most=300, DATABASE_URL=url):
         for move in moves:
-            digest = call("POST", "/projects/WEB/moves/preview", move)["digest"]
-            moved = call("POST", "/projects/WEB/moves", {**move, "digest": digest})["issues"]
-            assert len(moved) == MOVING
-    return (rows_read() - before) // (MOVING * len(moves))
+            assert len(commit("WEB", move, preview("WEB", move))) == MOVING
 
 
-def costs_when_analyzed(when):
+def small_moves_when_analyzed(when):
     """Two big projects grow among small ones, and Postgres gathers its statistics at `when`."""
     sql(f"create schema {when}")
     os.environ["PGOPTIONS"] = f"-c search_path={when}"
@@ -133,18 +132,10 @@ def costs_when_analyzed(when):
             add_issues(prefix, 5000, parent="case when n > 5 then 1 + n % 5 end")
         sql("analyze project, member, status")
         reach("late")
-    return {(when, plans): rows_for_each_issue(when, plans) for plans in ["custom", "generic"]}
-
-
-def small_moves():
-    costs = {}
-    for when in ["never", "early", "late"]:
-        costs |= costs_when_analyzed(when)
-    print(f"rows read for each issue: {costs}", flush=True)
-
-    # Reading either project just once, in any of the moves, would add over 400.
-    assert all(1 <= rows <= 300 for rows in costs.values())
+    for plans in ["custom", "generic"]:
+        small_moves(when, plans)
 
 
 large_families()
-small_moves()
+for when in ["never", "early", "late"]:
+    small_moves_when_analyzed(when)
