@@ -1,21 +1,23 @@
 # Moving issues between projects
 
-An issue tracker with an HTTP API, which keeps its data in Postgres. A lead can move issues to a
-project that has other statuses, labels and members. Each issue gets a new key there, and its old
-keys keep working.
+This is an issue tracker for teams that reorganize. A project's lead can move its issues to another
+project, which may have other statuses, labels and members. The lead previews the move, sees how
+everything will map, and then commits it. Each issue gets a new key, and its old keys keep working.
 
-## Running it
-Build it with `stet build`, and start it on an empty database in Postgres 14 or later. It creates
-its own tables, and several copies can share them. HOST and PORT default to 127.0.0.1 and 8080.
-SQL_POOL is each copy's number of connections, 16 by default. During a move, reads may wait if it's
-under 4, and other projects' writes if it's under 10.
+It's an HTTP service that keeps its data in Postgres.
 
+## Trying it
+You need Stet, Postgres 14 or later, and curl. From the project's folder, build the server and start
+it on a new, empty database:
+
+    stet build
     export ADMIN_TOKEN=$(openssl rand -hex 16)
-    DATABASE_URL=postgres://localhost/issues tmp/main &
+    DATA=$(mktemp -d) kit/bin/with-database tmp/main &
+    until curl -sf 127.0.0.1:8080/healthz; do sleep 1; done
 
-Then add an account and two projects, file an issue, and move it:
+In the same shell, add an account and two projects, file an issue, and move it:
 
-    api() { curl -s "127.0.0.1:8080$1" -H "Authorization: Bearer $TOKEN" ${2:+--json "$2"}; }
+    api() { curl -s "127.0.0.1:8080$1" -H "Authorization: Bearer $TOKEN" ${2:+--json "$2"}; echo; }
     field() { sed "s/.*\"$1\":\"\([^\"]*\)\".*/\1/"; }
 
     TOKEN=$ADMIN_TOKEN
@@ -25,10 +27,25 @@ Then add an account and two projects, file an issue, and move it:
     api /projects/WEB/issues '{"title": "Dark mode", "assignee": "ann"}'
 
     PREVIEW=$(api /projects/WEB/moves/preview '{"to": "APP", "issues": ["WEB-1"]}')
-    echo "$PREVIEW"     # "To do" will become "Inbox".
+    echo "$PREVIEW"
     DIGEST=$(echo "$PREVIEW" | field digest)
     api /projects/WEB/moves '{"to": "APP", "issues": ["WEB-1"], "digest": "'$DIGEST'"}'
-    api /issues/WEB-1   # This is APP-1 now, and has one move.
+    api /issues/WEB-1
+
+The preview shows that "To do" will become "Inbox", and its `digest` tells the commit which preview
+you agreed to. The last reply shows that WEB-1 is now APP-1, and lists its one move. To stop the
+server and its database, run `kill $!`.
+
+## Settings
+To use a database of your own, set DATABASE_URL and run `tmp/main`. The server creates its own
+tables, and several copies of it can share them.
+
+| Setting | What it is |
+|-|-|
+| ADMIN_TOKEN | The token of the admin, who adds accounts. It needs at least 16 bytes. |
+| DATABASE_URL | The database's address, such as `postgres://localhost/issues`. |
+| HOST and PORT | Where the server listens, which is 127.0.0.1 and 8080 by default. |
+| SQL_POOL | Each copy's number of connections, which is 16 by default. During a move, reads may wait if it's under 4, and other projects' writes if it's under 10. |
 
 ## Routes
 | Route | Who | Body |
@@ -52,6 +69,7 @@ Then add an account and two projects, file an issue, and move it:
 
 Lists take `limit` and `after`, which is the last page's `next`. To retry a write to a project or
 an issue safely, send it with an `idempotency-key` header. `GET /healthz` needs no token.
+NOTES.md has the limits and the finer rules.
 
 ## What a move does
 - Subtasks go with their parent, at any depth.
@@ -67,8 +85,12 @@ an issue safely, send it with an `idempotency-key` header. `GET /healthz` needs 
   stay (`parent_stays`), a kind of status that the target lacks (`no_status_of_kind`), no issues
   (`nothing_to_move`), or additions that would pass one of the target's limits (`too_many`). It gets
   409 `stale_preview` if the preview would now differ.
+- A preview counts the issues that have each status, label and milestone, but doesn't name them. So if
+  a label passes from one moving issue to another after the preview, the commit may still go ahead.
 
 ## Handing over an area of work
+A move can describe its issues instead of naming them, and bring along what the target lacks:
+
     {"to": "APP", "select": {"labels": ["checkout"], "kinds": ["todo", "in_progress"]},
      "bring": ["statuses", "labels", "milestones", "members"]}
 
@@ -86,89 +108,67 @@ plain members. The source keeps all its own.
 ## Keeping numbers
 With `"keep_numbers": true`, WEB-412 becomes APP-412, unless APP has ever given out that key, even
 to an issue that has since left. The preview lists the issues that would keep their numbers in
-`numbers_kept`, but reserves nothing. The others block nothing, and take the numbers after the
-target's highest, counting those kept. Filing goes on from the highest too, and doesn't fill the
-gaps. A commit's reply is always in the order of the old numbers.
+`numbers_kept`, but reserves nothing. The others block nothing. As in any move, they take the
+numbers after the target's highest, counting those kept, in the order of their old numbers. Filing
+goes on from the highest too, and doesn't fill the gaps. A commit's reply is always in the order of
+the old numbers.
 
-## What's proved, checked and tested
-**Proved,** of the code that works out a move from the issues, the target and the options that it's
-given:
-- Each issue gets one of the target's statuses, of the kind that it had. So finished work isn't
-  reopened, and unfinished work isn't closed.
-- That status is the one that the lead chose, or else the one of the same name, or else the first of
-  its kind.
-- Each label and milestone becomes the one that the lead chose, or else the target's of the same
-  name. It's dropped if the lead chose null or there's no match. An issue gains no others, and gets no
-  label twice.
-- An issue goes to whoever the lead chose for its assignee, or else keeps that assignee. It's
-  unassigned if the lead chose nobody, or that person isn't a member of the target.
-- If the lead's choices are accepted, none is dropped or made up, and none changes a status's kind.
-- A move is blocked just when it has no issues, a subtask would leave without its parent, the target
-  lacks a kind of status that's needed, or additions would take the target past 100 statuses, 1,000
-  labels or 1,000 milestones. Each blocker that a preview lists is real.
-- With `keep_numbers`, `numbers_kept` lists just the issues whose numbers are free in the target, and
-  each of those keeps its number. The others get consecutive numbers.
-- No two of the issues get the same key, and none gets one that was given out before
-  (src/as_numbered.stet).
-- `bring` adds just what the issues use, the lead made no choice for and the target lacks. A moved
-  issue uses each addition.
-- If statuses, labels, milestones or members are brought, each issue keeps its own. The exceptions are
-  one that the lead made a choice for, and a status whose name the target has under another kind
-  (src/as_brought.stet).
-- A preview lists just the statuses, labels and milestones that the issues use, each with its match
-  and its count. It also lists just the issues that would be unassigned or reassigned.
-- A move takes the issues that its preview lists, changes them as it shows, and adds what's in its
-  `adds` (src/as_previewed.stet).
+## What's proved, and what's only tested
+Working out a move is proved. Reading its inputs from the database and writing its result are only
+tested, and so is the rest of the tracker.
 
-**Proved,** of a commit:
-- It asks for its locks, and only then reads the issues and works out the move afresh.
-- It passes that move on to be saved only if its preview has the digest that the lead quoted.
-- It asks for one new number for each issue that doesn't keep its own, above the highest that's kept,
-  and the move uses those numbers.
-- It asks to add to the target only if it found the caller to be a lead there.
+### Proved
+Given the issues, the target and the lead's options, these hold for every move:
+- **Statuses.** Each issue gets one of the target's statuses, of the kind that it had. So finished
+  work isn't reopened, and unfinished work isn't closed.
+- **Matches.** Statuses, labels, milestones and assignees are matched by the rules under "What a move
+  does". If the lead's choices are accepted, none is dropped or made up.
+- **Blockers.** A move is blocked just when one of the four blockers above applies, and each that a
+  preview lists is real.
+- **Keys.** No two issues get the same key, and none gets one that was given out before. With
+  `keep_numbers`, each keeps its number if that's free.
+- **Bringing.** `bring` adds just what the issues use, the lead made no choice for and the target
+  lacks, and a moved issue uses each addition.
+- **Previews.** A move takes the issues that its preview lists, changes them as it shows, and adds
+  what's in its `adds`.
+- **Commits.** A commit asks for its locks before it reads the issues, and passes on to be saved only
+  a move whose preview has the digest that the lead quoted. It asks to add to the target only if it
+  found the caller to be a lead there.
 
-A preview counts the issues that have each status, label and milestone, but doesn't name them. So if
-a label goes from one moving issue to another after the preview, the commit may still go ahead.
+The proofs assume that a project's keys and names are unique, which the database checks, and that
+what it says of the target's numbers is right, which is only tested. They don't rule out a panic,
+which would undo the request.
 
-**The proofs stop there.** They assume that a project's keys and names are unique, which the database
-checks. They don't rule out a panic, which would undo the request. These are only tested:
-- **Reading:** selecting the issues, finding all their subtasks and those left behind, and reading
-  them, the target and the caller's role.
-- **Options:** accepting valid choices, comparing names without regard to case, and giving the proved
-  code the options that were sent and the target with its additions.
-- **Numbers:** finding which are free in the target, and that the database's new ones are above all
-  that were given out or kept.
-- **Previews:** the order of their lists, and that a changed preview has another digest.
-- **Saving:** locking the right projects and writing the result. That includes the order of
-  additions, and that people who are brought join as plain members.
-
-**Checked by the database on every write,** whichever route makes it:
+### Checked by the database
+Postgres refuses any write that would break one of these rules, whichever route makes it:
 - A key that has been given out is never changed, deleted or given to a second issue.
-- A subtask is in its parent's project.
-- An issue's status, labels, milestone and assignee belong to its project.
+- An issue's parent, status, labels, milestone and assignee all belong to its project.
 - A move keeps the kind of the issue's status, and leaves a record that can't be changed or deleted.
 - The admin has no token but ADMIN_TOKEN.
 
-**Only tested:**
-| Rule | Where |
+### Only tested
+The .tests files are in src/, and the scripts are in test/ and slow/.
+
+| What's tested | Where |
 |-|-|
-| Former keys find their issue and its moves, and what's saved is what was previewed | src/against_model.tests compares the server with a plain model |
-| A move and its additions are all or nothing, whatever fails or races with it | src/moves.tests and src/handover.tests, in some of the possible faults and orders |
-| A preview, or a move that's refused or fails, uses up no numbers | src/kept_numbers.tests, in some of the possible faults and orders |
-| Who may use each route, even if their access ends while they wait to write, or their token is replaced while any request waits | src/main.tests, src/lost_access.tests and src/replaced_tokens.tests |
-| Replies tell an outsider nothing about an issue, apart from `moved` and the gaps in ids (see NOTES.md) | src/hidden.tests and src/handover.tests |
-| Reads and previews don't wait for a move, or behind the writes that do | src/turns.tests, test/crowd.py and slow/largest_move.py |
-| One account's waiting writes hold up neither another's writes to an idle project, nor the replacing of a token | src/turns.tests, src/replaced_tokens.tests and test/crowd.py |
-| A move or a new issue is dated after its wait | src/dates.tests |
-| A move's cost doesn't grow with the issues that stay or with other projects, apart from the search that a `select` makes | test/what_stays.py |
-| The limits on sizes and counts | src/limits.tests and slow/largest_move.py |
-| A lookup or a list works however many moves, issues, members or projects there are | src/growth.tests |
-| Long names or deep subtasks don't multiply a move's memory or the rows that it reads, the largest handover arrives whole, and the largest move keeps the numbers that it can | test/costly_moves.py |
+| The proved code is given the right issues, subtasks and options, and the target with its additions. A move accepts valid choices, and compares names without regard to case. | against_model.tests compares the server with a plain model |
+| A preview's lists are in order, and a changed preview has another digest. | against_model.tests, preview.tests |
+| What's saved is what was previewed, with additions in order and people as plain members. Former keys find their issue and its moves. | against_model.tests, handover.tests |
+| The database tells which numbers are free, and its new ones are above all that were given out or kept. | kept_numbers.tests |
+| A move locks the right projects, and is all or nothing. One that fails adds nothing and uses up no numbers. Only some of the possible faults and races are tried. | moves.tests, handover.tests, kept_numbers.tests |
+| Only the right people may use each route, even if their access ends or their token is replaced while they wait. | main.tests, lost_access.tests, replaced_tokens.tests |
+| Replies tell an outsider nothing about an issue, apart from `moved` and the gaps in ids. | hidden.tests, handover.tests |
+| Reads and previews don't wait for a move. One account's waiting writes hold up neither another's writes to an idle project, nor the replacing of a token. | turns.tests, replaced_tokens.tests, crowd.py |
+| A move or a new issue is dated after its wait. | dates.tests |
+| A move's cost doesn't grow with the issues that stay or with other projects, apart from the search that a `select` makes. | what_stays.py |
+| The limits are kept, the largest moves work, and no reply keeps growing with what's stored. | limits.tests, growth.tests, costly_moves.py, largest_move.py |
 
-The scripts in test/ need psql.
+## Running the checks
+`stet prove` proves the claims, and `stet test --scripts` runs the tests and the scripts in test/,
+which need psql.
 
-slow/largest_move.py moves 5,000 issues with 20 labels each, which takes about 5 seconds, while 600
-writes wait. Filing those takes about a minute, so `stet test --scripts` leaves it out. After
+slow/largest_move.py moves 5,000 issues with 20 labels each while 600 writes wait. The move takes
+about 6 seconds, but filing its issues takes nearly a minute, so you run that script by hand. After
 `stet build`, run:
 
     DATA=$(mktemp -d) PORT=8090 PROGRAM=tmp/main kit/bin/with-database slow/largest_move.py
