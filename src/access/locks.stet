@@ -5,6 +5,8 @@
 // - An Editor or a Lead is admitted by `lock_project`, so its handler begins with the lock.
 // - An edit calls `EditingIssue.lock`, since its issue may move while it waits.
 // - A commit calls `Mover.lock_with`, since it needs two projects.
+//
+// A project that's being added needs no lock, since nobody else can see it yet.
 part of access
 
 fn lock_project(edit tx: Tx, user: User, prefix: Prefix) -> Editor {
